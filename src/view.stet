@@ -1,0 +1,58 @@
+// What the screen shows, and where each key goes.
+import extra/term_ui as ui
+import extra/tui { Style }
+import ./app { App }
+import ./camera { Area }
+import ./commands
+import ./plot
+
+const bad = Style { color: :red, bold: true }
+const muted = Style { dim: true }
+
+// This runs again after every key, so it changes the state only inside a handler.
+pub fn show(edit app: App) {
+  ui.intercept_keys(event => {
+    if app.mode is not :drawing { return false }
+    :key(key, mods) = event else return false
+    app.perform(commands.for_key(key, mods) else return false)
+    true
+  })
+
+  grid(edit app)
+  ui.label("Pen {app.pen.label()}   step {app.camera.step().with_commas()}", style: Style {
+    reverse: true,
+  })
+
+  notice_line(app)
+  match app.mode {
+    :drawing => {}
+    :going_to => if prompt(edit app, "Go to", "x y, such as 1e9 -25") { app.go_to_entry() }
+    :quitting => ui.quit()
+  }
+}
+
+fn grid(edit app: App) {
+  ui.with_size((columns, rows) => {
+    // This isn't in a handler, since a resize can hide the pen too. Repeating it changes nothing.
+    app.camera.follow(app.pen, Area { columns, rows })
+    ui.canvas((edit frame) => plot.paint(edit frame, app))
+  })
+}
+
+fn notice_line(app: App) {
+  match app.notice {
+    :silent => ui.label("arrows move  +/- zoom  g go to  q quit", style: muted)
+    :refusal(reason) => ui.text(reason, style: bad)
+  }
+}
+
+// Returns true when Enter is pressed.
+fn prompt(edit app: App, title: Str, placeholder: Str) -> Bool {
+  var is_entered = false
+  ui.dialog(title, title, () => {
+    is_entered = ui.text_input("entry", edit app.entry, placeholder: placeholder)
+    if ui.is_pressed(:escape) { app.open(:drawing) }
+  })
+
+  is_entered
+}
