@@ -1,4 +1,4 @@
-// The grid of whole numbers.
+// The grid of whole numbers, and every decision about touching, crossing or lining up.
 
 // The usual largest bound in contests, since a difference of two such numbers fits in 64 bits.
 pub const grid_edge = 1_000_000_000_000_000_000
@@ -15,3 +15,100 @@ pub fn Point.at(x: i128, y: i128) -> Point? {
 }
 
 pub fn Point.label(self) -> Text { "({@x}, {@y})" }
+
+// Its ends may be in the same place.
+pub data Segment { from: Point, to: Point }
+
+// Twice the area of the triangle, which is positive if a, b and c turn left. Like all arithmetic in
+// a claim, it has no limit on its size.
+pub spec fn exact_cross(a: Point, b: Point, c: Point) -> Int {
+  (b.x - a.x) * (c.y - a.y) - (b.y - a.y) * (c.x - a.x)
+}
+
+// The dot product of the vectors from a to b and from a to c.
+pub spec fn exact_dot(a: Point, b: Point, c: Point) -> Int {
+  (b.x - a.x) * (c.x - a.x) + (b.y - a.y) * (c.y - a.y)
+}
+
+// Returns 1 if a, b and c turn left, -1 if they turn right, and 0 if they line up.
+pub fn turn(a: Point, b: Point, c: Point) -> Int {
+  claim never panics
+  claim result == exact_cross(a, b, c).sign()
+
+  Int((i128(b.x - a.x) * (c.y - a.y) - i128(b.y - a.y) * (c.x - a.x)).sign())
+}
+
+// Whether the point is on the segment, which includes its ends.
+pub fn Segment.has(self, point: Point) -> Bool {
+  claim never panics
+  claim result == (exact_cross(@from, @to, point) == 0 and exact_dot(point, @from, @to) <= 0)
+
+  if turn(@from, @to, point) != 0 { return false }
+  i128(@from.x - point.x) * (@to.x - point.x) + i128(@from.y - point.y) * (@to.y - point.y) <= 0
+}
+
+// Whether the point is on the segment, and isn't at either end.
+pub fn Segment.has_between_ends(self, point: Point) -> Bool {
+  claim never panics
+
+  @has(point) and point != @from and point != @to
+}
+
+// Whether the other segment's ends are on opposite sides of this one's line.
+fn Segment.separates(self, other: Segment) -> Bool {
+  first = turn(@from, @to, other.from)
+  first != 0 and turn(@from, @to, other.to) == -first
+}
+
+// Whether each passes through the other, at one spot that isn't an end of either.
+pub fn Segment.crosses(self, other: Segment) -> Bool {
+  claim never panics
+
+  @separates(other) and other.separates(self)
+}
+
+// Whether they have any spot in common, on the grid or between its points.
+pub fn Segment.meets(self, other: Segment) -> Bool {
+  claim never panics
+
+  @crosses(other) or @has(other.from) or @has(other.to) or other.has(@from) or other.has(@to)
+}
+
+// Whether they have a stretch in common, and not just one spot.
+pub fn Segment.overlaps(self, other: Segment) -> Bool {
+  claim never panics
+
+  // Such a stretch would run between two of the four ends.
+  @shares(other, @from, @to)
+    or @shares(other, other.from, other.to)
+    or @shares(other, @from, other.from)
+    or @shares(other, @from, other.to)
+    or @shares(other, @to, other.from)
+    or @shares(other, @to, other.to)
+}
+
+fn Segment.shares(self, other: Segment, a: Point, b: Point) -> Bool {
+  a != b and @has(a) and @has(b) and other.has(a) and other.has(b)
+}
+
+// Whether the spot that's `part / whole` of the way along the segment is (x / whole, y / whole).
+spec fn is_spot_along(segment: Segment, part: Int, whole: Int, x: Int, y: Int) -> Bool {
+  0 <= part <= whole
+    and whole > 0
+    and x == whole * segment.from.x + part * (segment.to.x - segment.from.x)
+    and y == whole * segment.from.y + part * (segment.to.y - segment.from.y)
+}
+
+// No touch is missed: a grid point that's any fraction of the way along a segment is found on it.
+pub proof fn no_touch_is_missed(segment: Segment, point: Point, part: Int, whole: Int) {
+  require is_spot_along(segment, part, whole, whole * point.x, whole * point.y)
+  claim segment.has(point)
+}
+
+// No touch is invented: a point that's found on a segment is on its line, and within its extent.
+pub proof fn no_touch_is_invented(segment: Segment, point: Point) {
+  require segment.has(point)
+  claim exact_cross(segment.from, segment.to, point) == 0
+  claim min(segment.from.x, segment.to.x) <= point.x <= max(segment.from.x, segment.to.x)
+  claim min(segment.from.y, segment.to.y) <= point.y <= max(segment.from.y, segment.to.y)
+}
