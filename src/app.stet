@@ -1,11 +1,15 @@
 // The state of the editor, and what each command does to it. There are no ports here.
 import ./camera { Camera }
 import ./commands { Command }
+import ./drawing { Drawing, Polygon }
 import ./geometry { Point }
 import ./typed
 
 // What the keys are going to.
 pub type Mode = drawing | going_to | quitting
+
+// What the pen is in the middle of. A polygon joins the drawing only once it's closed.
+pub type Gesture = idle | outlining(corners: List<Point>)
 
 // The line at the bottom of the screen, which lasts until the next command.
 pub type Notice = silent | refusal(Text)
@@ -14,7 +18,9 @@ pub type Notice = silent | refusal(Text)
 type Refusal { reason: Text }
 
 pub data App {
+  drawing: Drawing = Drawing {},
   pen: Point = geometry.origin,
+  gesture: Gesture = :idle,
   camera: Camera = Camera.new(),
   mode: Mode = :drawing,
   // What has been typed at the open prompt.
@@ -42,7 +48,15 @@ fn App.carry_out(edit self, command: Command) {
     :go_to => @open(:going_to)
     :zoom_in => @camera.zoom_in(@pen)
     :zoom_out => @camera.zoom_out(@pen)
-    :quit => @open(:quitting)
+    :fit => @camera.fit(@drawing.places() + [@pen])
+    :add_point => @add_point()
+    :add_corner => @add_corner()
+    :finish => @finish()
+    :cancel => @gesture = :idle
+    :quit => {
+      @check_idle()
+      @open(:quitting)
+    }
   }
 }
 
@@ -67,4 +81,37 @@ pub fn App.go_to_entry(edit self) {
 
   @pen = Point { x, y }
   @open(:drawing)
+}
+
+fn App.check_idle(self) {
+  if @gesture is not :idle {
+    fail Refusal { reason: "First press Enter to finish, or Esc to cancel." }
+  }
+}
+
+fn App.add_point(edit self) {
+  @check_idle()
+  @drawing.points.push(@pen)
+}
+
+fn App.add_corner(edit self) {
+  match edit @gesture {
+    :idle => @gesture = :outlining([@pen])
+    :outlining(corners) => corners.push(@pen)
+  }
+}
+
+fn App.finish(edit self) {
+  match @gesture {
+    :idle => fail Refusal { reason: "Press v at each corner of a polygon, and then Enter." }
+    :outlining(corners) => {
+      if corners.size < 3 {
+        fail Refusal { reason: "A polygon needs three corners. Press v at each." }
+      }
+
+      @drawing.polygons.push(Polygon { corners })
+    }
+  }
+
+  @gesture = :idle
 }

@@ -2,7 +2,7 @@
 //
 // The screen shows *marks*, which are the grid points whose coordinates are multiples of the zoom's
 // step. A cell is twice as tall as it's wide, so marks are twice as many columns apart as rows.
-import ./geometry { Point }
+import ./geometry { Extent, Point }
 
 // 0 is the closest. From 1 on, the steps are 1, 2, 5, 10, 20 and so on, up to half the grid.
 type Zoom = Int where 0 <= it <= 55
@@ -10,7 +10,7 @@ type Zoom = Int where 0 <= it <= 55
 // The columns and rows that the grid is drawn in.
 pub data Area { columns: Size, rows: Size }
 
-pub type Camera { focus: Point = geometry.origin, zoom: Zoom = 0, area: Area }
+pub type Camera { focus: Point = geometry.origin, zoom: Zoom = 0, pub readonly area: Area }
 
 pub fn Camera.new() -> Camera { Camera { area: Area { columns: 0, rows: 0 } } }
 
@@ -53,6 +53,16 @@ pub fn Camera.zoom_out(edit self, pen: Point) { @zoom_to(@zoom + 1, pen) }
 fn Camera.zoom_to(edit self, zoom: Int, pen: Point) {
   @zoom = Zoom.of(zoom) else return
   @focus = pen
+}
+
+// Chooses the closest zoom that shows all of these places.
+pub fn Camera.fit(edit self, places: [Point]) {
+  box = Extent.around(places) else return
+  @focus = Point { x: (box.low.x + box.high.x) / 2, y: (box.low.y + box.high.y) / 2 }
+  @zoom = 0
+  while [box.low, box.high].any(corner => @cell_of(corner.x, corner.y) is none) {
+    @zoom = Zoom.of(@zoom + 1) else return
+  }
 }
 
 // Takes on the area's size, and centers the pen again if it has left the area.

@@ -13,6 +13,11 @@ pub table Command | letter: Char {
   go_to           | 'g'
   zoom_in         | '+'
   zoom_out        | '-'
+  fit             | 'f'
+  add_point       | ' '
+  add_corner      | 'v'
+  finish          | 'V'
+  cancel          | 'z'
   quit            | 'q'
 }
 
@@ -34,6 +39,8 @@ table for_other_key(key: Key, mods: Mods) -> Command? {
   :up        | :shift => :far_up
   :right     | :shift => :far_right
   :char('=') | :plain => :zoom_in
+  :enter     | :plain => :finish
+  :escape    | :plain => :cancel
   _          | _      => none
 }
 

@@ -16,6 +16,25 @@ pub fn Point.at(x: i128, y: i128) -> Point? {
 
 pub fn Point.label(self) -> Text { "({@x}, {@y})" }
 
+// An upright rectangle, by its lower left and upper right corners.
+pub data Extent { low: Point, high: Point } where low.x <= high.x and low.y <= high.y
+
+pub fn Extent.has(self, point: Point) -> Bool {
+  @low.x <= point.x <= @high.x and @low.y <= point.y <= @high.y
+}
+
+// The smallest rectangle that has all of the places, or none if there aren't any.
+pub fn Extent.around(places: [Point]) -> Extent? {
+  first = try places.first()
+  var low = first, high = first
+  for place in places {
+    low = Point { x: min(low.x, place.x), y: min(low.y, place.y) }
+    high = Point { x: max(high.x, place.x), y: max(high.y, place.y) }
+  }
+
+  Extent { low, high }
+}
+
 // Its ends may be in the same place.
 pub data Segment { from: Point, to: Point }
 

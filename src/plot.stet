@@ -2,11 +2,68 @@
 import extra/tui { Frame, Style }
 import ./app { App }
 import ./camera { Camera }
-import ./geometry { Point }
+import ./dots { Layer }
+import ./drawing { Drawing, Vertex }
+import ./geometry { Point, Segment }
+
+const polygon_style = Style { color: :cyan }
+const point_style = Style { color: :green }
+const unfinished_style = Style { color: :magenta }
 
 pub fn paint(edit frame: Frame, app: App) {
   paint_marks(edit frame, app.camera)
-  paint_glyph(edit frame, app.camera, app.pen, "+", Style { reverse: true, bold: true })
+  edges = app.drawing.edges().map(edge => app.drawing.segment_of(edge))
+  paint_segments(edit frame, app.camera, edges, polygon_style)
+  if app.gesture is :outlining(corners) { paint_outline(edit frame, app.camera, corners, app.pen) }
+  paint_vertices(edit frame, app.camera, app.drawing)
+
+  pen_glyph = if app.drawing.places().has(app.pen) { "●" } else { "+" }
+  paint_glyph(edit frame, app.camera, app.pen, pen_glyph, Style { reverse: true, bold: true })
+}
+
+fn paint_segments(edit frame: Frame, camera: Camera, segments: [Segment], style: Style) {
+  var layer = Layer.new(camera)
+  for segment in segments { layer.add_segment(segment) }
+  layer.paint(edit frame, style)
+}
+
+// Paints an unfinished polygon, whose last edge follows the pen.
+fn paint_outline(edit frame: Frame, camera: Camera, corners: [Point], pen: Point) {
+  segments =
+    List.filled_by(corners.size, i => Segment { from: corners[i], to: corners.get(i + 1) else pen })
+  paint_segments(edit frame, camera, segments, unfinished_style)
+  for corner in corners {
+    paint_glyph(edit frame, camera, corner, "□", unfinished_style)
+  }
+}
+
+// A cell that holds several vertices shows a ring. A label is left out if it would cover a vertex
+// or another label.
+fn paint_vertices(edit frame: Frame, camera: Camera, drawing: Drawing) {
+  var by_cell = Map<(Int, Int), List<Vertex>>()
+  for vertex in drawing.vertices() {
+    place = drawing.place_of(vertex)
+    by_cell.get_or_insert(camera.cell_of(place.x, place.y) else continue, []).push(vertex)
+  }
+
+  var used = Set.of(by_cell.keys())
+  for (column, row), vertices in by_cell {
+    (glyph, style) = match vertices[0] {
+      :point(_) => ("●", point_style)
+      :corner(_, _) => ("■", polygon_style)
+    }
+
+    frame.put(column, row, if vertices.size > 1 { "◎" } else { glyph }, Style {
+      ..style,
+      bold: true,
+    })
+
+    label = vertices[0].label() + if vertices.size > 1 { "+" } else { "" }
+    cells = List.filled_by(label.size, i => (column + 1 + i, row))
+    if cells.any(cell => used.has(cell)) or column + label.size >= frame.columns { continue }
+    used.extend(cells)
+    frame.put(column + 1, row, label, style)
+  }
 }
 
 fn paint_glyph(edit frame: Frame, camera: Camera, place: Point, glyph: Str, style: Style) {

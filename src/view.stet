@@ -1,7 +1,7 @@
 // What the screen shows, and where each key goes.
 import extra/term_ui as ui
 import extra/tui { Style }
-import ./app { App }
+import ./app { App, Gesture }
 import ./camera { Area }
 import ./commands
 import ./plot
@@ -41,9 +41,14 @@ fn grid(edit app: App) {
 
 fn notice_line(app: App) {
   match app.notice {
-    :silent => ui.label("arrows move  +/- zoom  g go to  q quit", style: muted)
+    :silent => ui.label(hint(app.gesture), style: muted)
     :refusal(reason) => ui.text(reason, style: bad)
   }
+}
+
+table hint(gesture: Gesture) -> Str {
+  :idle         => "arrows move  +/- zoom  g go to  Space point  v corner  q quit"
+  :outlining(_) => "v next corner  Enter close the polygon  Esc cancel"
 }
 
 // Returns true when Enter is pressed.

@@ -26,3 +26,21 @@ test "a mistake at the prompt can be mended or abandoned" {
   expect screen_after("g5\r 6\r").contains("Pen (5, 6)")
   expect screen_after("g5 6\x1bl").contains("Pen (1, 0)")
 }
+
+test "Space draws a point, and v and Enter draw a polygon" {
+  (app, screen) = after("vllllvkkkv\rhhh j")
+  for line in screen.lines() { trace(line) }
+  expect app.drawing.places().map(place => (place.x, place.y)) == [(0, 0), (4, 0), (4, 3), (1, 3)]
+  expect ["■A1", "■A2", "■A3", "●p1"].all(label => screen.contains(label))
+}
+
+test "an unfinished polygon isn't closed early, or lost by quitting" {
+  expect screen_after("vlv\r").contains("needs three corners")
+  expect after("vlvq").0.mode is :drawing
+  expect after("vlv\x1bq").0.mode is :quitting
+}
+
+test "f brings the whole drawing into sight" {
+  screen = screen_after(" g-1e18 1e18\r g1e18 -1e18\r g5e17 5e17\rf")
+  expect ["p1", "p2", "p3"].all(label => screen.contains(label))
+}

@@ -1,0 +1,83 @@
+// The points and polygons of one test case, and the names that the user knows them by.
+import ./geometry { Point, Segment }
+
+// A polygon may cross itself or repeat a corner. Only a promise rules that out.
+pub data Polygon { corners: List<Point> } where corners.size >= 3, "needs three corners"
+
+pub data Drawing { points: List<Point> = [], polygons: List<Polygon> = [] }
+
+// A loose point, such as p3, or a polygon's corner, such as B2.
+pub type Vertex = point(index: Size) | corner(polygon: Size, index: Size)
+
+// The edge from corner `from` to the one after it, which is `to`.
+pub data Edge { polygon: Size, from: Size, to: Size }
+
+pub fn Polygon.after(self, index: Size) -> Size {
+  if index + 1 < @corners.size { index + 1 } else { 0 }
+}
+
+// The edge that starts at this corner.
+pub fn Polygon.side(self, index: Size) -> Segment {
+  require index < @corners.size
+
+  Segment { from: @corners[index], to: @corners[@after(index)] }
+}
+
+// Every vertex, with the polygons' corners first.
+pub fn Drawing.vertices(self) -> List<Vertex> {
+  var vertices = List<Vertex>()
+  for number, polygon in @polygons {
+    for index in 0..polygon.corners.size { vertices.push(:corner(number, index)) }
+  }
+
+  for index in 0..@points.size { vertices.push(:point(index)) }
+  vertices
+}
+
+// Where each of `vertices` is, in the same order.
+pub fn Drawing.places(self) -> List<Point> {
+  @polygons.flat_map(polygon => polygon.corners) + @points
+}
+
+pub fn Drawing.edges(self) -> List<Edge> {
+  var edges = List<Edge>()
+  for number, polygon in @polygons {
+    for from in 0..polygon.corners.size {
+      edges.push(Edge { polygon: number, from, to: polygon.after(from) })
+    }
+  }
+
+  edges
+}
+
+pub fn Drawing.place_of(self, vertex: Vertex) -> Point {
+  match vertex {
+    :point(index) => @points[index]
+    :corner(polygon, index) => @polygons[polygon].corners[index]
+  }
+}
+
+pub fn Drawing.segment_of(self, edge: Edge) -> Segment { @polygons[edge.polygon].side(edge.from) }
+
+// Polygons are A to Z, then AA, AB and so on.
+pub fn polygon_label(number: Size) -> Text {
+  letter = Char(u8('A' + number % 26))
+  if number < 26 { "{letter}" } else { "{polygon_label(number / 26 - 1)}{letter}" }
+}
+
+pub fn Vertex.label(self) -> Text {
+  match self {
+    :point(index) => "p{index + 1}"
+    :corner(polygon, index) => "{polygon_label(polygon)}{index + 1}"
+  }
+}
+
+pub fn Edge.label(self) -> Text {
+  "{Vertex.corner(@polygon, @from).label()}-{Vertex.corner(@polygon, @to).label()}"
+}
+
+expect [0, 25, 26, 701, 702].map(number => polygon_label(number)) == ["A", "Z", "AA", "ZZ", "AAA"]
+
+test "vertices and places are in the same order" (drawing: Drawing) {
+  expect drawing.vertices().map(vertex => drawing.place_of(vertex)) == drawing.places()
+}
