@@ -16,6 +16,13 @@ pub fn Point.at(x: i128, y: i128) -> Point? {
 
 pub fn Point.label(self) -> Text { "({@x}, {@y})" }
 
+// The range that a problem allows for every coordinate.
+pub data Limits { low: Coordinate, high: Coordinate } where low <= high, "has low above high"
+
+pub fn Limits.has(self, point: Point) -> Bool {
+  @low <= point.x <= @high and @low <= point.y <= @high
+}
+
 // An upright rectangle, by its lower left and upper right corners.
 pub data Extent { low: Point, high: Point } where low.x <= high.x and low.y <= high.y
 

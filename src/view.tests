@@ -29,7 +29,6 @@ test "a mistake at the prompt can be mended or abandoned" {
 
 test "Space draws a point, and v and Enter draw a polygon" {
   (app, screen) = after("vllllvkkkv\rhhh j")
-  for line in screen.lines() { trace(line) }
   expect app.drawing.places().map(place => (place.x, place.y)) == [(0, 0), (4, 0), (4, 3), (1, 3)]
   expect ["■A1", "■A2", "■A3", "●p1"].all(label => screen.contains(label))
 }
