@@ -1,8 +1,12 @@
 // The state of the editor, and what each command does to it. There are no ports here.
 import ./camera { Camera }
 import ./commands { Command }
-import ./drawing { Drawing, Polygon }
-import ./geometry { Point }
+import ./drawing { Drawing, Edge, Polygon, Vertex }
+import ./geometry { Limits, Point, Segment }
+import ./guide { Guide, Heading }
+
+part aiming
+
 import ./typed
 
 // What the keys are going to.
@@ -21,6 +25,13 @@ pub data App {
   drawing: Drawing = Drawing {},
   pen: Point = geometry.origin,
   gesture: Gesture = :idle,
+  limits: Limits = Limits { low: -1_000_000_000, high: 1_000_000_000 },
+  // The two pins that the chosen line runs through.
+  line_start: Point? = none,
+  line_end: Point? = none,
+  // What Tab and e last went to. They may be out of date, so use `vertex_at_pen` and `chosen_edge`.
+  last_vertex: Vertex? = none,
+  last_edge: Edge? = none,
   camera: Camera = Camera.new(),
   mode: Mode = :drawing,
   // What has been typed at the open prompt.
@@ -52,7 +63,19 @@ fn App.carry_out(edit self, command: Command) {
     :add_point => @add_point()
     :add_corner => @add_corner()
     :finish => @finish()
-    :cancel => @gesture = :idle
+    :cancel => @cancel()
+    :next_vertex => @visit_vertex(:forward)
+    :previous_vertex => @visit_vertex(:backward)
+    :pin_start => @line_start = @pen
+    :pin_end => @line_end = @pen
+    :next_edge => @choose_edge(:forward)
+    :previous_edge => @choose_edge(:backward)
+    :next_on_line => @jump(0, :forward)
+    :previous_on_line => @jump(0, :backward)
+    :next_miss_left => @jump(1, :forward)
+    :previous_miss_left => @jump(1, :backward)
+    :next_miss_right => @jump(-1, :forward)
+    :previous_miss_right => @jump(-1, :backward)
     :quit => {
       @check_idle()
       @open(:quitting)
@@ -87,6 +110,12 @@ fn App.check_idle(self) {
   if @gesture is not :idle {
     fail Refusal { reason: "First press Enter to finish, or Esc to cancel." }
   }
+}
+
+// Drops what the pen is in the middle of, or else the chosen line.
+fn App.cancel(edit self) {
+  if @gesture is :idle { (@line_start, @line_end) = (none, none) }
+  @gesture = :idle
 }
 
 fn App.add_point(edit self) {

@@ -38,25 +38,39 @@ pub fn Layer.new(camera: Camera) -> Layer {
   }
 }
 
-pub fn Layer.add_segment(edit self, segment: Segment) {
+// How much of the line through a segment's ends is drawn.
+pub type Stroke = between_ends | dotted_and_endless
+
+pub fn Layer.add_segment(edit self, segment: Segment, stroke: Stroke) {
   from = (segment.from.x * @dots_per_mark, -segment.from.y * @dots_per_mark)
   to = (segment.to.x * @dots_per_mark, -segment.to.y * @dots_per_mark)
   if (to.0 - from.0).abs() >= (to.1 - from.1).abs() {
-    for (x, y) in sweep(@across, @down, from, to) { @add_dot(x, y) }
+    for (x, y) in sweep(@across, @down, from, to, stroke) { @add_dot(x, y) }
   } else {
-    for (y, x) in sweep(@down, @across, (from.1, from.0), (to.1, to.0)) { @add_dot(x, y) }
+    for (y, x) in sweep(@down, @across, (from.1, from.0), (to.1, to.0), stroke) { @add_dot(x, y) }
   }
 }
 
 // Lists the line's dots that are in sight, one for each dot along `major`. The ends are given as
 // (major, minor), and they're at least as far apart on the first as on the second.
-fn sweep(major: Axis, minor: Axis, from: (i128, i128), to: (i128, i128)) -> List<(Int, Int)> {
+fn sweep(
+  major: Axis,
+  minor: Axis,
+  from: (i128, i128),
+  to: (i128, i128),
+  stroke: Stroke,
+) -> List<(Int, Int)> {
   var dots = List<(Int, Int)>()
-  first = max(major.dot_at(min(from.0, to.0)), 0)
-  last = min(major.dot_at(max(from.0, to.0)), i128(major.dot_count - 1))
+  var first = i128(0), last = i128(major.dot_count - 1)
+  if stroke is :between_ends {
+    first = max(major.dot_at(min(from.0, to.0)), first)
+    last = min(major.dot_at(max(from.0, to.0)), last)
+  }
+
   if from == to or first > last { return dots }
 
   for dot in Int(first)..=Int(last) {
+    if stroke is :dotted_and_endless and dot % 2 == 1 { continue }
     rise = (major.fine_at(dot) - from.0).mul_div(to.1 - from.1, to.0 - from.0, :half_even)
       else panic("the slope is at most 1")
     other = minor.dot_at(from.1 + rise)

@@ -1,9 +1,9 @@
 import ./camera { Area }
 import ./geometry { Point, grid_edge, origin }
 
-fn picture(camera: Camera, segment: Segment) -> Text {
+fn picture(camera: Camera, segment: Segment, stroke: Stroke = :between_ends) -> Text {
   var layer = Layer.new(camera), frame = Frame.new((camera.area.columns, camera.area.rows))
-  layer.add_segment(segment)
+  layer.add_segment(segment, stroke)
   layer.paint(edit frame, Style {})
   frame.text()
 }
@@ -23,8 +23,8 @@ test "a diagonal of the whole grid looks like a short one from close up" {
   expect not picture(small_camera(), diagonal(5)).is_blank()
 }
 
-test "any segment can be drawn at any zoom" (segment: Segment, zooms: u8) {
+test "any segment can be drawn at any zoom" (segment: Segment, stroke: Stroke, zooms: u8) {
   var camera = small_camera()
   for _ in 0..zooms % 64 { camera.zoom_out(segment.from) }
-  _ = picture(camera, segment)
+  _ = picture(camera, segment, stroke)
 }

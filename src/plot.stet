@@ -2,29 +2,59 @@
 import extra/tui { Frame, Style }
 import ./app { App }
 import ./camera { Camera }
-import ./dots { Layer }
+import ./dots { Layer, Stroke }
 import ./drawing { Drawing, Vertex }
 import ./geometry { Point, Segment }
 
 const polygon_style = Style { color: :cyan }
 const point_style = Style { color: :green }
+const line_style = Style { color: :blue }
 const unfinished_style = Style { color: :magenta }
 
 pub fn paint(edit frame: Frame, app: App) {
   paint_marks(edit frame, app.camera)
+  paint_line(edit frame, app)
   edges = app.drawing.edges().map(edge => app.drawing.segment_of(edge))
   paint_segments(edit frame, app.camera, edges, polygon_style)
   if app.gesture is :outlining(corners) { paint_outline(edit frame, app.camera, corners, app.pen) }
+  if app.chosen_edge() is some(edge) {
+    paint_segments(edit frame, app.camera, [app.drawing.segment_of(edge)], line_style)
+  }
+
+  for (pin, glyph) in [(app.line_start, "a"), (app.line_end, "b")] {
+    paint_glyph(edit frame, app.camera, pin else continue, glyph, Style {
+      ..line_style,
+      bold: true,
+    })
+  }
+
   paint_vertices(edit frame, app.camera, app.drawing)
 
-  pen_glyph = if app.drawing.places().has(app.pen) { "●" } else { "+" }
+  pen_glyph = if app.vertex_at_pen() is not none { "●" } else { "+" }
   paint_glyph(edit frame, app.camera, app.pen, pen_glyph, Style { reverse: true, bold: true })
 }
 
-fn paint_segments(edit frame: Frame, camera: Camera, segments: [Segment], style: Style) {
+fn paint_segments(
+  edit frame: Frame,
+  camera: Camera,
+  segments: [Segment],
+  style: Style,
+  stroke: Stroke = :between_ends,
+) {
   var layer = Layer.new(camera)
-  for segment in segments { layer.add_segment(segment) }
+  for segment in segments { layer.add_segment(segment, stroke) }
   layer.paint(edit frame, style)
+}
+
+fn paint_line(edit frame: Frame, app: App) {
+  line = app.line() else return
+  paint_segments(
+    edit frame,
+    app.camera,
+    [Segment { from: line.from, to: line.to }],
+    line_style,
+    :dotted_and_endless,
+  )
 }
 
 // Paints an unfinished polygon, whose last edge follows the pen.

@@ -19,10 +19,7 @@ pub fn show(edit app: App) {
   })
 
   grid(edit app)
-  ui.label("Pen {app.pen.label()}   step {app.camera.step().with_commas()}", style: Style {
-    reverse: true,
-  })
-
+  pen_lines(app)
   notice_line(app)
   match app.mode {
     :drawing => {}
@@ -39,6 +36,38 @@ fn grid(edit app: App) {
   })
 }
 
+fn pen_lines(app: App) {
+  vertex = if app.vertex_at_pen() is some(found) { " at {found.label()}" } else { "" }
+  ui.row(style: Style { reverse: true }, () => {
+    ui.label("Pen {app.pen.label()}{vertex}", width: :fill)
+    ui.label("step {app.camera.step().with_commas()}")
+  })
+
+  ui.text(line_status(app))
+}
+
+// The verdict comes first, since long coordinates can fill the row.
+fn line_status(app: App) -> Text {
+  line = app.line() else return "No line yet. Pin one with a and b, or choose an edge with e."
+  track = line.track_of(app.pen)
+  side = if track > 0 { "left" } else { "right" }
+  relation: Text = if track == 0 {
+    "Exactly on"
+  } else if track.abs() == 1 {
+    "Barely {side} of"
+  } else {
+    "{track.abs()} tracks {side} of"
+  }
+
+  name: Text = if app.chosen_edge() is some(edge) {
+    edge.label()
+  } else {
+    "{line.from.label()} to {line.to.label()}"
+  }
+
+  "{relation} the line {name}"
+}
+
 fn notice_line(app: App) {
   match app.notice {
     :silent => ui.label(hint(app.gesture), style: muted)
@@ -47,7 +76,7 @@ fn notice_line(app: App) {
 }
 
 table hint(gesture: Gesture) -> Str {
-  :idle         => "arrows move  +/- zoom  g go to  Space point  v corner  q quit"
+  :idle         => "arrows move  +/- zoom  g go to  Space point  v corner  n [ ] jump  q quit"
   :outlining(_) => "v next corner  Enter close the polygon  Esc cancel"
 }
 

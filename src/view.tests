@@ -13,7 +13,7 @@ fn screen_after(keys: Str) -> Text { after(keys).1 }
 test "letters and arrows move the pen by the zoom's step" {
   expect screen_after("llk").contains("Pen (2, 1)")
   expect screen_after("\x1b[D\x1b[1;2B").contains("Pen (-1, -10)")
-  expect screen_after("l----l").contains("Pen (11, 0)   step 10")
+  expect screen_after("l----l").contains(each("Pen (11, 0)", "step 10\n"))
 }
 
 test "the pen goes to typed coordinates, and stops at the grid's edge" {
@@ -42,4 +42,40 @@ test "an unfinished polygon isn't closed early, or lost by quitting" {
 test "f brings the whole drawing into sight" {
   screen = screen_after(" g-1e18 1e18\r g1e18 -1e18\r g5e17 5e17\rf")
   expect ["p1", "p2", "p3"].all(label => screen.contains(label))
+}
+
+test "the pen jumps along a pinned line, and barely misses it on either side" {
+  pinned = "ag10 6\rbg0 0\r"
+  for (keys, pen, relation) in [
+    ("n", "(5, 3)", "Exactly on"),
+    ("nnN", "(5, 3)", "Exactly on"),
+    ("[", "(3, 2)", "Barely left of"),
+    ("]", "(2, 1)", "Barely right of"),
+    ("\{", "(-2, -1)", "Barely left of"),
+    ("}", "(-3, -2)", "Barely right of"),
+    ("k", "(0, 1)", "5 tracks left of"),
+  ] {
+    screen = screen_after(pinned + keys)
+    expect screen.contains("Pen {pen}") and screen.contains("{relation} the line (0, 0) to (10, 6)")
+  }
+}
+
+test "a jump needs a line, and stays within the limits" {
+  expect screen_after(each("n", "abn", "alb\x1bn")).contains("Choose a line first")
+  screen = screen_after("ag1e9 1\rbn")
+  expect screen.contains("Pen (1000000000, 1)") and screen.contains("within the limits")
+}
+
+const triangle = "vg8 0\rvg0 6\rv\r"
+
+test "Tab visits each vertex, even where two are in one place" {
+  expect screen_after("{triangle} \t").contains("Pen (0, 0) at A1")
+  expect screen_after("{triangle} \x1b[Z").contains("Pen (0, 6) at A3")
+  expect screen_after("{triangle} \t\t\t\t").contains("Pen (0, 6) at p1")
+}
+
+test "e chooses the edge that leaves the pen, and then the others" {
+  expect screen_after("{triangle}e").contains("Exactly on the line A3-A1")
+  expect screen_after("{triangle}ee").contains("the line A1-A2")
+  expect screen_after("{triangle}eEN").contains("Pen (4, 3)")
 }
