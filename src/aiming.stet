@@ -3,7 +3,7 @@ part of app
 
 // Where several vertices are at the pen, it's the one that Tab went to, or else the last.
 pub fn App.vertex_at_pen(self) -> Vertex? {
-  here = @drawing.vertices().filter(vertex => @drawing.place_of(vertex) == @pen)
+  here = @drawing().vertices().filter(vertex => @drawing().place_of(vertex) == @pen)
   if @last_vertex is some(vertex) and here.has(vertex) { vertex } else { here.last() }
 }
 
@@ -11,7 +11,7 @@ pub fn App.vertex_at_pen(self) -> Vertex? {
 pub fn App.chosen_edge(self) -> Edge? {
   edge = try @last_edge
   pinned = Segment { from: try @line_start, to: try @line_end }
-  if @drawing.edges().has(edge) and @drawing.segment_of(edge) == pinned { edge } else { none }
+  if @drawing().edges().has(edge) and @drawing().segment_of(edge) == pinned { edge } else { none }
 }
 
 pub fn App.line(self) -> Guide? { Guide.through(try @line_start, try @line_end) }
@@ -26,15 +26,15 @@ fn neighbor<T: Copy + Equal + Owned>(items: [T], current: T?, heading: Heading) 
 }
 
 fn App.visit_vertex(edit self, heading: Heading) {
-  vertex = neighbor(@drawing.vertices(), @vertex_at_pen(), heading)
+  vertex = neighbor(@drawing().vertices(), @vertex_at_pen(), heading)
     else fail Refusal { reason: "Nothing has been drawn yet." }
   @last_vertex = vertex
-  @pen = @drawing.place_of(vertex)
+  @pen = @drawing().place_of(vertex)
 }
 
 // Starts with the edge that leaves the pen's corner, unless an edge is chosen already.
 fn App.choose_edge(edit self, heading: Heading) {
-  edges = @drawing.edges()
+  edges = @drawing().edges()
   current = @chosen_edge()
   leaving = edges.first_where(
     edge => current is none and @vertex_at_pen() == :corner(edge.polygon, edge.from)
@@ -42,7 +42,7 @@ fn App.choose_edge(edit self, heading: Heading) {
   edge = leaving
     else neighbor(edges, current, heading)
     else fail Refusal { reason: "There are no polygons yet." }
-  segment = @drawing.segment_of(edge)
+  segment = @drawing().segment_of(edge)
   @last_edge = edge
   (@line_start, @line_end) = (segment.from, segment.to)
 }

@@ -5,15 +5,16 @@ import ./drawing { Drawing, Edge, Polygon, Vertex }
 import ./geometry { Limits, Point, Segment }
 import ./guide { Guide, Heading }
 
-part aiming
+part aiming, editing
 
+import ./history { History }
 import ./typed
 
 // What the keys are going to.
 pub type Mode = drawing | going_to | quitting
 
 // What the pen is in the middle of. A polygon joins the drawing only once it's closed.
-pub type Gesture = idle | outlining(corners: List<Point>)
+pub type Gesture = idle | outlining(corners: List<Point>) | carrying(Vertex)
 
 // The line at the bottom of the screen, which lasts until the next command.
 pub type Notice = silent | refusal(Text)
@@ -22,7 +23,7 @@ pub type Notice = silent | refusal(Text)
 type Refusal { reason: Text }
 
 pub data App {
-  drawing: Drawing = Drawing {},
+  history: History<Drawing> = History.new(Drawing {}),
   pen: Point = geometry.origin,
   gesture: Gesture = :idle,
   limits: Limits = Limits { low: -1_000_000_000, high: 1_000_000_000 },
@@ -41,12 +42,15 @@ pub data App {
 
 const far = 10
 
+pub fn App.drawing(self) -> read Drawing { @history.present.value }
+
 pub fn App.perform(edit self, command: Command) {
   @notice = :silent
   @carry_out(command) catch refusal { @notice = :refusal(refusal.reason) }
 }
 
 fn App.carry_out(edit self, command: Command) {
+  if command.needs_idle_pen { @check_idle() }
   match command {
     :left => @move_pen(-1, 0)
     :down => @move_pen(0, -1)
@@ -59,7 +63,7 @@ fn App.carry_out(edit self, command: Command) {
     :go_to => @open(:going_to)
     :zoom_in => @camera.zoom_in(@pen)
     :zoom_out => @camera.zoom_out(@pen)
-    :fit => @camera.fit(@drawing.places() + [@pen])
+    :fit => @camera.fit(@drawing().places() + [@pen])
     :add_point => @add_point()
     :add_corner => @add_corner()
     :finish => @finish()
@@ -76,10 +80,14 @@ fn App.carry_out(edit self, command: Command) {
     :previous_miss_left => @jump(1, :backward)
     :next_miss_right => @jump(-1, :forward)
     :previous_miss_right => @jump(-1, :backward)
-    :quit => {
-      @check_idle()
-      @open(:quitting)
-    }
+    :carry => @carry()
+    :insert_corner => @insert_corner()
+    :delete_vertex => @delete_vertex()
+    :delete_polygon => @delete_polygon()
+    :reverse_polygon => @reverse_polygon()
+    :undo => @undo()
+    :redo => @redo()
+    :quit => @open(:quitting)
   }
 }
 
@@ -110,37 +118,4 @@ fn App.check_idle(self) {
   if @gesture is not :idle {
     fail Refusal { reason: "First press Enter to finish, or Esc to cancel." }
   }
-}
-
-// Drops what the pen is in the middle of, or else the chosen line.
-fn App.cancel(edit self) {
-  if @gesture is :idle { (@line_start, @line_end) = (none, none) }
-  @gesture = :idle
-}
-
-fn App.add_point(edit self) {
-  @check_idle()
-  @drawing.points.push(@pen)
-}
-
-fn App.add_corner(edit self) {
-  match edit @gesture {
-    :idle => @gesture = :outlining([@pen])
-    :outlining(corners) => corners.push(@pen)
-  }
-}
-
-fn App.finish(edit self) {
-  match @gesture {
-    :idle => fail Refusal { reason: "Press v at each corner of a polygon, and then Enter." }
-    :outlining(corners) => {
-      if corners.size < 3 {
-        fail Refusal { reason: "A polygon needs three corners. Press v at each." }
-      }
-
-      @drawing.polygons.push(Polygon { corners })
-    }
-  }
-
-  @gesture = :idle
 }

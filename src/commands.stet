@@ -1,36 +1,44 @@
 // What the user can ask for while she's drawing, and the key for each.
 import extra/tui { Key, Mods }
 
-pub table Command     | letter: Char {
-  left                | 'h'
-  down                | 'j'
-  up                  | 'k'
-  right               | 'l'
-  far_left            | 'H'
-  far_down            | 'J'
-  far_up              | 'K'
-  far_right           | 'L'
-  go_to               | 'g'
-  zoom_in             | '+'
-  zoom_out            | '-'
-  fit                 | 'f'
-  add_point           | ' '
-  add_corner          | 'v'
-  finish              | 'V'
-  cancel              | 'z'
-  next_vertex         | 't'
-  previous_vertex     | 'T'
-  pin_start           | 'a'
-  pin_end             | 'b'
-  next_edge           | 'e'
-  previous_edge       | 'E'
-  next_on_line        | 'n'
-  previous_on_line    | 'N'
-  next_miss_left      | '['
-  previous_miss_left  | '{'
-  next_miss_right     | ']'
-  previous_miss_right | '}'
-  quit                | 'q'
+// A command that `needs_idle_pen` is refused in the middle of a polygon or a move.
+pub table Command     | letter: Char | needs_idle_pen: Bool {
+  left                | 'h'          | false
+  down                | 'j'          | false
+  up                  | 'k'          | false
+  right               | 'l'          | false
+  far_left            | 'H'          | false
+  far_down            | 'J'          | false
+  far_up              | 'K'          | false
+  far_right           | 'L'          | false
+  go_to               | 'g'          | false
+  zoom_in             | '+'          | false
+  zoom_out            | '-'          | false
+  fit                 | 'f'          | false
+  add_point           | ' '          | true
+  add_corner          | 'v'          | false
+  finish              | 'V'          | false
+  cancel              | 'z'          | false
+  next_vertex         | 't'          | false
+  previous_vertex     | 'T'          | false
+  pin_start           | 'a'          | false
+  pin_end             | 'b'          | false
+  next_edge           | 'e'          | false
+  previous_edge       | 'E'          | false
+  next_on_line        | 'n'          | false
+  previous_on_line    | 'N'          | false
+  next_miss_left      | '['          | false
+  previous_miss_left  | '{'          | false
+  next_miss_right     | ']'          | false
+  previous_miss_right | '}'          | false
+  carry               | 'm'          | false
+  insert_corner       | 'i'          | true
+  delete_vertex       | 'x'          | true
+  delete_polygon      | 'X'          | true
+  reverse_polygon     | 'r'          | true
+  undo                | 'u'          | false
+  redo                | 'U'          | true
+  quit                | 'q'          | true
 }
 
 pub fn for_key(key: Key, mods: Mods) -> Command? {

@@ -23,6 +23,11 @@ pub fn Polygon.side(self, index: Size) -> Segment {
   Segment { from: @corners[index], to: @corners[@after(index)] }
 }
 
+// The same outline the other way round, from the same first corner.
+pub fn Polygon.reversed(self) -> Polygon {
+  Polygon { corners: @corners[..1] + @corners[1..].reversed() }
+}
+
 // Every vertex, with the polygons' corners first.
 pub fn Drawing.vertices(self) -> List<Vertex> {
   var vertices = List<Vertex>()
@@ -54,6 +59,13 @@ pub fn Drawing.place_of(self, vertex: Vertex) -> Point {
   match vertex {
     :point(index) => @points[index]
     :corner(polygon, index) => @polygons[polygon].corners[index]
+  }
+}
+
+pub fn Drawing.move(edit self, vertex: Vertex, to: Point) {
+  match vertex {
+    :point(index) => @points[index] = to
+    :corner(polygon, index) => @polygons[polygon].corners[index] = to
   }
 }
 

@@ -14,11 +14,13 @@ const unfinished_style = Style { color: :magenta }
 pub fn paint(edit frame: Frame, app: App) {
   paint_marks(edit frame, app.camera)
   paint_line(edit frame, app)
-  edges = app.drawing.edges().map(edge => app.drawing.segment_of(edge))
+  var drawing = copy app.drawing()
+  if app.gesture is :carrying(vertex) { drawing.move(vertex, app.pen) }
+  edges = drawing.edges().map(edge => drawing.segment_of(edge))
   paint_segments(edit frame, app.camera, edges, polygon_style)
   if app.gesture is :outlining(corners) { paint_outline(edit frame, app.camera, corners, app.pen) }
   if app.chosen_edge() is some(edge) {
-    paint_segments(edit frame, app.camera, [app.drawing.segment_of(edge)], line_style)
+    paint_segments(edit frame, app.camera, [drawing.segment_of(edge)], line_style)
   }
 
   for (pin, glyph) in [(app.line_start, "a"), (app.line_end, "b")] {
@@ -28,7 +30,7 @@ pub fn paint(edit frame: Frame, app: App) {
     })
   }
 
-  paint_vertices(edit frame, app.camera, app.drawing)
+  paint_vertices(edit frame, app.camera, drawing)
 
   pen_glyph = if app.vertex_at_pen() is not none { "●" } else { "+" }
   paint_glyph(edit frame, app.camera, app.pen, pen_glyph, Style { reverse: true, bold: true })

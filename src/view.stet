@@ -78,6 +78,7 @@ fn notice_line(app: App) {
 table hint(gesture: Gesture) -> Str {
   :idle         => "arrows move  +/- zoom  g go to  Space point  v corner  n [ ] jump  q quit"
   :outlining(_) => "v next corner  Enter close the polygon  Esc cancel"
+  :carrying(_)  => "Enter put it down here  Esc leave it where it was"
 }
 
 // Returns true when Enter is pressed.

@@ -29,7 +29,7 @@ test "a mistake at the prompt can be mended or abandoned" {
 
 test "Space draws a point, and v and Enter draw a polygon" {
   (app, screen) = after("vllllvkkkv\rhhh j")
-  expect app.drawing.places().map(place => (place.x, place.y)) == [(0, 0), (4, 0), (4, 3), (1, 3)]
+  expect app.drawing().places().map(place => (place.x, place.y)) == [(0, 0), (4, 0), (4, 3), (1, 3)]
   expect ["■A1", "■A2", "■A3", "●p1"].all(label => screen.contains(label))
 }
 
@@ -78,4 +78,30 @@ test "e chooses the edge that leaves the pen, and then the others" {
   expect screen_after("{triangle}e").contains("Exactly on the line A3-A1")
   expect screen_after("{triangle}ee").contains("the line A1-A2")
   expect screen_after("{triangle}eEN").contains("Pen (4, 3)")
+}
+
+fn places_after(keys: Str) -> List<(Int, Int)> {
+  after(keys).0.drawing().places().map(place => (Int(place.x), Int(place.y)))
+}
+
+test "a vertex can be moved, or left where it was" {
+  expect places_after("{triangle}mll\r") == [(0, 0), (8, 0), (2, 6)]
+  expect places_after("{triangle}mll\x1b") == [(0, 0), (8, 0), (0, 6)]
+}
+
+test "a corner can be put exactly on an edge, and deleted again" {
+  expect places_after("{triangle}eENi") == [(0, 0), (8, 0), (4, 3), (0, 6)]
+  expect places_after("{triangle}eENix") == places_after(triangle)
+  expect screen_after("{triangle}x").contains("X deletes all of it")
+  expect places_after("{triangle}X") == []
+}
+
+test "r turns a polygon the other way round" {
+  expect places_after("{triangle}r") == [(0, 0), (0, 6), (8, 0)]
+}
+
+test "u takes back a corner of an unfinished polygon, or a whole change" {
+  expect places_after("vlvlvukv\r") == [(0, 0), (1, 0), (2, 1)]
+  expect places_after("{triangle}Xu") == places_after(triangle)
+  expect places_after(" l uuU") == [(0, 0)]
 }

@@ -1,0 +1,14 @@
+test "whatever is done can be undone and redone" (commands: List<Command>) {
+  var app = App {}
+  for command in [Command.add_corner, :right, :add_corner, :up, :add_corner, :finish] + commands {
+    app.perform(command)
+  }
+
+  app.perform(:cancel)
+  for _ in commands { app.perform(:redo) }
+  latest = copy app.drawing()
+  for _ in 0..=commands.size { app.perform(:undo) }
+  expect app.drawing() == Drawing {}
+  for _ in 0..=commands.size { app.perform(:redo) }
+  expect app.drawing() == latest
+}
