@@ -56,12 +56,19 @@ pub spec fn exact_dot(a: Point, b: Point, c: Point) -> Int {
   (b.x - a.x) * (c.x - a.x) + (b.y - a.y) * (c.y - a.y)
 }
 
+pub fn cross(a: Point, b: Point, c: Point) -> i128 {
+  claim never panics
+  claim result == exact_cross(a, b, c)
+
+  i128(b.x - a.x) * (c.y - a.y) - i128(b.y - a.y) * (c.x - a.x)
+}
+
 // Returns 1 if a, b and c turn left, -1 if they turn right, and 0 if they line up.
 pub fn turn(a: Point, b: Point, c: Point) -> Int {
   claim never panics
   claim result == exact_cross(a, b, c).sign()
 
-  Int((i128(b.x - a.x) * (c.y - a.y) - i128(b.y - a.y) * (c.x - a.x)).sign())
+  Int(cross(a, b, c).sign())
 }
 
 // Whether the point is on the segment, which includes its ends.
