@@ -55,3 +55,20 @@ fn App.jump(edit self, track: Int, heading: Heading) {
   @pen = line.jump(@pen, track, heading, @limits)
     else fail Refusal { reason: "There's no such grid point that way within the limits." }
 }
+
+fn App.browse(edit self) {
+  if @findings.coincidences.is_empty() { fail Refusal { reason: "There are no coincidences." } }
+  @open(:browsing(0))
+}
+
+// Brings a coincidence into sight, and puts the pen on it.
+pub fn App.visit_coincidence(edit self, index: Size) {
+  (vertices, edges) = @findings.coincidences[index].members()
+  ends =
+    edges.flat_map(edge => [Vertex.corner(edge.polygon, edge.from), :corner(edge.polygon, edge.to)])
+  members = vertices + ends
+  @camera.fit(members.map(vertex => @drawing().place_of(vertex)))
+  @pen = @drawing().place_of(members[0])
+  @last_vertex = members[0]
+  @open(:drawing)
+}

@@ -1,5 +1,6 @@
 // The state of the editor, and what each command does to it. There are no ports here.
 import ./camera { Camera }
+import ./coincidences { Coincidence }
 import ./commands { Command }
 import ./drawing { Drawing, Edge, Polygon, Vertex }
 import ./geometry { Limits, Point, Segment }
@@ -11,7 +12,7 @@ import ./history { History }
 import ./typed
 
 // What the keys are going to.
-pub type Mode = drawing | going_to | quitting
+pub type Mode = drawing | going_to | browsing(selected: Size) | quitting
 
 // What the pen is in the middle of. A polygon joins the drawing only once it's closed.
 pub type Gesture = idle | outlining(corners: List<Point>) | carrying(Vertex)
@@ -22,8 +23,12 @@ pub type Notice = silent | refusal(Text)
 // A command can't be carried out, and has changed nothing.
 type Refusal { reason: Text }
 
+// What's known about the drawing. It's worked out once for each change.
+pub data Findings { coincidences: List<Coincidence> = [] }
+
 pub data App {
   history: History<Drawing> = History.new(Drawing {}),
+  findings: Frozen<Findings> = Frozen.of(Findings {}),
   pen: Point = geometry.origin,
   gesture: Gesture = :idle,
   limits: Limits = Limits { low: -1_000_000_000, high: 1_000_000_000 },
@@ -43,6 +48,10 @@ pub data App {
 const far = 10
 
 pub fn App.drawing(self) -> read Drawing { @history.present.value }
+
+fn App.examine(edit self) {
+  @findings = Frozen.of(Findings { coincidences: coincidences.find_all(@drawing()) })
+}
 
 pub fn App.perform(edit self, command: Command) {
   @notice = :silent
@@ -87,6 +96,7 @@ fn App.carry_out(edit self, command: Command) {
     :reverse_polygon => @reverse_polygon()
     :undo => @undo()
     :redo => @redo()
+    :browse => @browse()
     :quit => @open(:quitting)
   }
 }

@@ -147,6 +147,16 @@ fn split_ratio(segment: Segment, cutter: Segment) -> (i128, i128) {
   (before / divisor, after / divisor)
 }
 
+// The vertices and the edges that take part.
+pub fn Coincidence.members(self) -> (List<Vertex>, List<Edge>) {
+  match self {
+    :same_place(vertices) | :in_line(vertices) => (vertices, [])
+    :on_edge(vertex, edge) => ([vertex], [edge])
+    :overlap(a, b) | :crossing(a, b) => ([], [a, b])
+    :shared_crossing(edges) | :parallel(edges) => ([], edges)
+  }
+}
+
 pub fn Coincidence.label(self) -> Text {
   match self {
     :same_place(vertices) => "Same place: {vertices.map(vertex => vertex.label()).join(" ")}"

@@ -38,6 +38,7 @@ pub table Command     | letter: Char | needs_idle_pen: Bool {
   reverse_polygon     | 'r'          | true
   undo                | 'u'          | false
   redo                | 'U'          | true
+  browse              | 'o'          | true
   quit                | 'q'          | true
 }
 

@@ -6,6 +6,7 @@ fn App.redraw(edit self, change: fn(edit Drawing)) {
   var drawing = copy @drawing()
   change(edit drawing)
   @history.record(drawing)
+  @examine()
 }
 
 fn App.required_vertex(self) -> Vertex {
@@ -102,8 +103,10 @@ fn App.undo(edit self) {
 
   @check_idle()
   if not @history.undo() { fail Refusal { reason: "There's nothing to undo." } }
+  @examine()
 }
 
 fn App.redo(edit self) {
   if not @history.redo() { fail Refusal { reason: "There's nothing to redo." } }
+  @examine()
 }

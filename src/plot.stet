@@ -2,12 +2,14 @@
 import extra/tui { Frame, Style }
 import ./app { App }
 import ./camera { Camera }
+import ./coincidences { Coincidence }
 import ./dots { Layer, Stroke }
 import ./drawing { Drawing, Vertex }
 import ./geometry { Point, Segment }
 
 const polygon_style = Style { color: :cyan }
 const point_style = Style { color: :green }
+const coincidence_style = Style { color: :yellow, bold: true }
 const line_style = Style { color: :blue }
 const unfinished_style = Style { color: :magenta }
 
@@ -31,6 +33,9 @@ pub fn paint(edit frame: Frame, app: App) {
   }
 
   paint_vertices(edit frame, app.camera, drawing)
+  if app.mode is :browsing(selected) {
+    paint_coincidence(edit frame, app.camera, drawing, app.findings.coincidences[selected])
+  }
 
   pen_glyph = if app.vertex_at_pen() is not none { "●" } else { "+" }
   paint_glyph(edit frame, app.camera, app.pen, pen_glyph, Style { reverse: true, bold: true })
@@ -57,6 +62,19 @@ fn paint_line(edit frame: Frame, app: App) {
     line_style,
     :dotted_and_endless,
   )
+}
+
+fn paint_coincidence(
+  edit frame: Frame,
+  camera: Camera,
+  drawing: Drawing,
+  coincidence: Coincidence,
+) {
+  (vertices, edges) = coincidence.members()
+  paint_segments(edit frame, camera, edges.map(edge => drawing.segment_of(edge)), coincidence_style)
+  for vertex in vertices {
+    paint_glyph(edit frame, camera, drawing.place_of(vertex), "◆", coincidence_style)
+  }
 }
 
 // Paints an unfinished polygon, whose last edge follows the pen.

@@ -1,11 +1,12 @@
 // What the screen shows, and where each key goes.
 import extra/term_ui as ui
 import extra/tui { Style }
-import ./app { App, Gesture }
+import ./app { App, Gesture, Mode }
 import ./camera { Area }
 import ./commands
 import ./plot
 
+const side_columns = 30
 const bad = Style { color: :red, bold: true }
 const muted = Style { dim: true }
 
@@ -18,11 +19,15 @@ pub fn show(edit app: App) {
     true
   })
 
-  grid(edit app)
+  ui.row(height: :fill, () => {
+    grid(edit app)
+    ui.column(width: :fixed(side_columns), () => coincidence_list(edit app))
+  })
+
   pen_lines(app)
   notice_line(app)
   match app.mode {
-    :drawing => {}
+    :drawing | :browsing(_) => {}
     :going_to => if prompt(edit app, "Go to", "x y, such as 1e9 -25") { app.go_to_entry() }
     :quitting => ui.quit()
   }
@@ -33,6 +38,25 @@ fn grid(edit app: App) {
     // This isn't in a handler, since a resize can hide the pen too. Repeating it changes nothing.
     app.camera.follow(app.pen, Area { columns, rows })
     ui.canvas((edit frame) => plot.paint(edit frame, app))
+  })
+}
+
+fn coincidence_list(edit app: App) {
+  findings = copy app.findings
+  count = findings.coincidences.size
+  ui.panel(count.with_noun("coincidence", "coincidences"), height: :fill, () => {
+    :browsing(selected) = app.mode else return ui.scroll_list(
+      "all",
+      count,
+      takes_focus: false,
+      i => ui.text(findings.coincidences[i].label()),
+    )
+
+    chosen =
+      ui.list("coincidences", count, selected, i => ui.text(findings.coincidences[i].label()))
+    app.mode = :browsing(chosen)
+    if ui.is_pressed(:enter) { app.visit_coincidence(chosen) }
+    if ui.is_pressed(:escape) { app.open(:drawing) }
   })
 }
 
@@ -70,15 +94,16 @@ fn line_status(app: App) -> Text {
 
 fn notice_line(app: App) {
   match app.notice {
-    :silent => ui.label(hint(app.gesture), style: muted)
+    :silent => ui.label(hint(app.mode, app.gesture), style: muted)
     :refusal(reason) => ui.text(reason, style: bad)
   }
 }
 
-table hint(gesture: Gesture) -> Str {
-  :idle         => "arrows move  +/- zoom  g go to  Space point  v corner  n [ ] jump  q quit"
-  :outlining(_) => "v next corner  Enter close the polygon  Esc cancel"
-  :carrying(_)  => "Enter put it down here  Esc leave it where it was"
+table hint(mode: Mode, gesture: Gesture) -> Str {
+  :browsing(_) | _             => "Up and Down highlight a coincidence  Enter go to it  Esc back"
+  _            | :idle         => "arrows move  +/- zoom  g go to  Space point  v corner  n [ ] jump  q quit"
+  _            | :outlining(_) => "v next corner  Enter close the polygon  Esc cancel"
+  _            | :carrying(_)  => "Enter put it down here  Esc leave it where it was"
 }
 
 // Returns true when Enter is pressed.

@@ -105,3 +105,16 @@ test "u takes back a corner of an unfinished polygon, or a whole change" {
   expect places_after("{triangle}Xu") == places_after(triangle)
   expect places_after(" l uuU") == [(0, 0)]
 }
+
+test "the list of coincidences follows each change" {
+  expect screen_after(triangle).contains("0 coincidences")
+  expect screen_after("{triangle}eEN ").contains(each("Touch: p1 on A2-A3", "In line: A2 A3 p1"))
+  expect screen_after("{triangle}eEN u").contains("0 coincidences")
+  expect screen_after("{triangle}eEN uU").contains("2 coincidences")
+}
+
+test "a coincidence can be highlighted and visited" {
+  expect screen_after("{triangle}eEN lfo\x1b[B").count("◆") == 3
+  expect screen_after("{triangle}eEN o\x1b[B\r").contains("Pen (8, 0) at A2")
+  expect screen_after("{triangle}eEN o\x1bl").contains("Pen (5, 3)")
+}
