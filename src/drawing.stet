@@ -1,5 +1,5 @@
 // The points and polygons of one test case, and the names that the user knows them by.
-import ./geometry { Point, Segment }
+import ./geometry { Limits, Point, Segment }
 
 // A polygon may cross itself or repeat a corner. Only a promise rules that out.
 pub data Polygon { corners: List<Point> } where corners.size >= 3, "needs three corners"
@@ -41,7 +41,19 @@ pub fn Drawing.vertices(self) -> List<Vertex> {
 
 // Where each of `vertices` is, in the same order.
 pub fn Drawing.places(self) -> List<Point> {
+  claim result == @all_places()
+
   @polygons.flat_map(polygon => polygon.corners) + @points
+}
+
+pub spec fn Drawing.all_places(self) -> [Point] {
+  @polygons.flat_map(polygon => polygon.corners) + @points
+}
+
+pub spec fn Drawing.is_within(self, limits: Limits) -> Bool {
+  (every point in @points { limits.has(point) }) and every polygon in @polygons {
+    every corner in polygon.corners { limits.has(corner) }
+  }
 }
 
 pub fn Drawing.edges(self) -> List<Edge> {
