@@ -52,7 +52,7 @@ fn App.jump(edit self, track: Int, heading: Heading) {
     reason: "Choose a line first: press a and b in two places, or e for an edge.",
   }
 
-  @pen = line.jump(@pen, track, heading, @limits)
+  @pen = line.jump(@pen, track, heading, @rules().limits)
     else fail Refusal { reason: "There's no such grid point that way within the limits." }
 }
 

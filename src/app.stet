@@ -6,13 +6,23 @@ import ./drawing { Drawing, Edge, Polygon, Vertex }
 import ./geometry { Limits, Point, Segment }
 import ./guide { Guide, Heading }
 
-part aiming, editing
+part aiming, editing, setting_up
 
 import ./history { History }
+import ./layout { Layout }
+import ./problem { Problem }
+import ./promises { Promise }
+import ./rules { Rules, Verdict }
 import ./typed
 
 // What the keys are going to.
-pub type Mode = drawing | going_to | browsing(selected: Size) | quitting
+pub type Mode =
+  | drawing
+  | going_to
+  | browsing(selected: Size)
+  | editing_rules(row: Size)
+  | typing_limits
+  | quitting
 
 // What the pen is in the middle of. A polygon joins the drawing only once it's closed.
 pub type Gesture = idle | outlining(corners: List<Point>) | carrying(Vertex)
@@ -24,14 +34,16 @@ pub type Notice = silent | refusal(Text)
 type Refusal { reason: Text }
 
 // What's known about the drawing. It's worked out once for each change.
-pub data Findings { coincidences: List<Coincidence> = [] }
+pub data Findings { coincidences: List<Coincidence>, verdicts: List<Verdict> }
+
+// A problem, and the case that's on the screen.
+pub data Page { problem: Problem, case: Size } where case < problem.cases.size
 
 pub data App {
-  history: History<Drawing> = History.new(Drawing {}),
-  findings: Frozen<Findings> = Frozen.of(Findings {}),
+  history: History<Page>,
+  findings: Frozen<Findings>,
   pen: Point = geometry.origin,
   gesture: Gesture = :idle,
-  limits: Limits = Limits { low: -1_000_000_000, high: 1_000_000_000 },
   // The two pins that the chosen line runs through.
   line_start: Point? = none,
   line_end: Point? = none,
@@ -47,10 +59,29 @@ pub data App {
 
 const far = 10
 
-pub fn App.drawing(self) -> read Drawing { @history.present.value }
+pub fn App.new(take problem: Problem) -> App {
+  findings = Frozen.of(findings_for(problem.rules, problem.cases[0].value))
+  App { history: History.new(Page { problem, case: 0 }), findings }
+}
 
-fn App.examine(edit self) {
-  @findings = Frozen.of(Findings { coincidences: coincidences.find_all(@drawing()) })
+pub fn App.drawing(self) -> read Drawing {
+  @history.present.problem.cases[@history.present.case].value
+}
+
+pub fn App.rules(self) -> read Rules { @history.present.problem.rules }
+
+// Every change to the problem comes through here, so that it can be undone.
+fn App.revise(edit self, change: fn(edit Page)) {
+  var page = copy @history.present.value
+  change(edit page)
+  @history.record(page)
+  @examine()
+}
+
+fn App.examine(edit self) { @findings = Frozen.of(findings_for(@rules(), @drawing())) }
+
+fn findings_for(rules: Rules, drawing: Drawing) -> Findings {
+  Findings { coincidences: coincidences.find_all(drawing), verdicts: rules.judge(drawing) }
 }
 
 pub fn App.perform(edit self, command: Command) {
@@ -97,6 +128,7 @@ fn App.carry_out(edit self, command: Command) {
     :undo => @undo()
     :redo => @redo()
     :browse => @browse()
+    :edit_rules => @open(:editing_rules(0))
     :quit => @open(:quitting)
   }
 }
@@ -114,6 +146,10 @@ fn App.move_pen(edit self, across: Int, up: Int) {
     else fail Refusal { reason: "That would leave the grid, which ends at ±1e18." }
 }
 
+pub fn App.close_prompt(edit self) {
+  @open(if @mode is :typing_limits { :editing_rules(0) } else { :drawing })
+}
+
 pub fn App.go_to_entry(edit self) {
   (x, y) = typed.pair(@entry) else {
     @notice = :refusal("Type two whole numbers from -1e18 to 1e18.")
@@ -121,7 +157,7 @@ pub fn App.go_to_entry(edit self) {
   }
 
   @pen = Point { x, y }
-  @open(:drawing)
+  @close_prompt()
 }
 
 fn App.check_idle(self) {

@@ -1,5 +1,5 @@
 test "whatever is done can be undone and redone" (commands: List<Command>) {
-  var app = App {}
+  var app = App.new(Problem {})
   for command in [Command.add_corner, :right, :add_corner, :up, :add_corner, :finish] + commands {
     app.perform(command)
   }

@@ -39,6 +39,7 @@ pub table Command     | letter: Char | needs_idle_pen: Bool {
   undo                | 'u'          | false
   redo                | 'U'          | true
   browse              | 'o'          | true
+  edit_rules          | 'p'          | true
   quit                | 'q'          | true
 }
 

@@ -1,12 +1,10 @@
 // Commands that change the drawing.
 part of app
 
-// Every change to the drawing comes through here, so that it can be undone.
 fn App.redraw(edit self, change: fn(edit Drawing)) {
   var drawing = copy @drawing()
   change(edit drawing)
-  @history.record(drawing)
-  @examine()
+  @revise(page => page.problem.cases[page.case] = Frozen.of(drawing))
 }
 
 fn App.required_vertex(self) -> Vertex {

@@ -7,6 +7,7 @@ import screen_io { ScreenIo }
 import terminal
 import extra/term_ui as ui
 import ./app { App }
+import ./problem { Problem }
 import ./view
 
 // Draws geometry test cases for a programming contest problem.
@@ -33,7 +34,7 @@ fn run_on_screen(edit app: App) -> ui.Ending {
 
 fn main() -> u8 {
   _ = cli.read<Options>("sketcher") catch e { return cli.report(e) }
-  var app = App {}
+  var app = App.new(Problem {})
   ending = run_on_screen(edit app) catch e {
     return io.report(1, "sketcher: can't use the terminal: {e}")
   }

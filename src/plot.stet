@@ -5,7 +5,7 @@ import ./camera { Camera }
 import ./coincidences { Coincidence }
 import ./dots { Layer, Stroke }
 import ./drawing { Drawing, Vertex }
-import ./geometry { Point, Segment }
+import ./geometry { Limits, Point, Segment }
 
 const polygon_style = Style { color: :cyan }
 const point_style = Style { color: :green }
@@ -14,7 +14,7 @@ const line_style = Style { color: :blue }
 const unfinished_style = Style { color: :magenta }
 
 pub fn paint(edit frame: Frame, app: App) {
-  paint_marks(edit frame, app.camera)
+  paint_marks(edit frame, app.camera, app.rules().limits)
   paint_line(edit frame, app)
   var drawing = copy app.drawing()
   if app.gesture is :carrying(vertex) { drawing.move(vertex, app.pen) }
@@ -121,7 +121,8 @@ fn paint_glyph(edit frame: Frame, camera: Camera, place: Point, glyph: Str, styl
   frame.put(column, row, glyph, style)
 }
 
-fn paint_marks(edit frame: Frame, camera: Camera) {
+// Marks stop at the limits, which shows where those are.
+fn paint_marks(edit frame: Frame, camera: Camera, limits: Limits) {
   (middle_x, middle_y) = camera.middle_mark()
   (middle_column, middle_row) = camera.middle_cell()
   across = middle_column / 2 / camera.rows_per_mark()
@@ -130,6 +131,7 @@ fn paint_marks(edit frame: Frame, camera: Camera) {
   for i in -across..=across {
     for j in -up..=up {
       mark = Point.at(middle_x + i * step, middle_y + j * step) else continue
+      if not limits.has(mark) { continue }
       paint_glyph(edit frame, camera, mark, mark_glyph(mark.x == 0, mark.y == 0), Style {
         dim: true,
       })

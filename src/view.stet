@@ -1,12 +1,14 @@
 // What the screen shows, and where each key goes.
 import extra/term_ui as ui
 import extra/tui { Style }
-import ./app { App, Gesture, Mode }
+import ./app { App, Gesture, Mode, RuleRow }
 import ./camera { Area }
 import ./commands
 import ./plot
+import ./rules { Rules, Verdict }
 
 const side_columns = 30
+const good = Style { color: :green }
 const bad = Style { color: :red, bold: true }
 const muted = Style { dim: true }
 
@@ -21,7 +23,10 @@ pub fn show(edit app: App) {
 
   ui.row(height: :fill, () => {
     grid(edit app)
-    ui.column(width: :fixed(side_columns), () => coincidence_list(edit app))
+    ui.column(width: :fixed(side_columns), () => {
+      verdict_list(app.findings.verdicts)
+      coincidence_list(edit app)
+    })
   })
 
   pen_lines(app)
@@ -29,6 +34,10 @@ pub fn show(edit app: App) {
   match app.mode {
     :drawing | :browsing(_) => {}
     :going_to => if prompt(edit app, "Go to", "x y, such as 1e9 -25") { app.go_to_entry() }
+    :editing_rules(row) => rules_dialog(edit app, row)
+    :typing_limits => if prompt(edit app, "Coordinate limits", "lowest highest, such as 0 1e9") {
+      app.set_limits_from_entry()
+    }
     :quitting => ui.quit()
   }
 }
@@ -38,6 +47,20 @@ fn grid(edit app: App) {
     // This isn't in a handler, since a resize can hide the pen too. Repeating it changes nothing.
     app.camera.follow(app.pen, Area { columns, rows })
     ui.canvas((edit frame) => plot.paint(edit frame, app))
+  })
+}
+
+// Broken rules come first, so that they're in sight on a small screen.
+fn verdict_list(verdicts: [Verdict]) {
+  is_valid = rules.are_all_kept(verdicts)
+  title = if is_valid { "Valid" } else { "NOT VALID" }
+  ui.panel(title, height: :fit, border_style: if is_valid { good } else { bad }, () => {
+    for verdict in verdicts {
+      if verdict.breach is not none { ui.text("✗ {verdict.label()}", style: bad) }
+    }
+
+    kept = verdicts.filter(verdict => verdict.breach is none).map(verdict => verdict.label())
+    if not kept.is_empty() { ui.text("✓ {kept.join(", ")}", style: good) }
   })
 }
 
@@ -100,10 +123,39 @@ fn notice_line(app: App) {
 }
 
 table hint(mode: Mode, gesture: Gesture) -> Str {
-  :browsing(_) | _             => "Up and Down highlight a coincidence  Enter go to it  Esc back"
-  _            | :idle         => "arrows move  +/- zoom  g go to  Space point  v corner  n [ ] jump  q quit"
-  _            | :outlining(_) => "v next corner  Enter close the polygon  Esc cancel"
-  _            | :carrying(_)  => "Enter put it down here  Esc leave it where it was"
+  :browsing(_)                | _             => "Up and Down highlight a coincidence  Enter go to it  Esc back"
+  :editing_rules(_)           | _             => "Up and Down choose a rule  Space change it  Esc back"
+  :going_to or :typing_limits | _             => "Enter accept  Esc back"
+  _                           | :idle         => "arrows move  +/- zoom  g go to  Space point  v corner  n [ ] jump  q quit"
+  _                           | :outlining(_) => "v next corner  Enter close the polygon  Esc cancel"
+  _                           | :carrying(_)  => "Enter put it down here  Esc leave it where it was"
+}
+
+fn rules_dialog(edit app: App, row: Size) {
+  rows = RuleRow.list()
+  ui.dialog("rules", "The problem's rules, for every case", width: :fixed(64), () => {
+    chosen = ui.list(
+      "rules",
+      rows.size,
+      row,
+      height: :fixed(rows.size),
+      i => ui.label(rule_text(app.rules(), rows[i])),
+    )
+    app.mode = :editing_rules(chosen)
+    if ui.is_pressed(:enter) or ui.is_pressed(:char(' ')) { app.change_rule(rows[chosen]) }
+    if ui.is_pressed(:escape) { app.open(:drawing) }
+  })
+}
+
+fn rule_text(declared: Rules, row: RuleRow) -> Text {
+  match row {
+    :limits => "Limits  {declared.limits.low} to {declared.limits.high}"
+    :layout => "Layout  {declared.layout.title}"
+    :promise(promise) => {
+      mark = if declared.promises.has(promise) { "x" } else { " " }
+      "[{mark}] {promise.title.pad_end(18)}{promise.meaning}"
+    }
+  }
 }
 
 // Returns true when Enter is pressed.
@@ -111,7 +163,7 @@ fn prompt(edit app: App, title: Str, placeholder: Str) -> Bool {
   var is_entered = false
   ui.dialog(title, title, () => {
     is_entered = ui.text_input("entry", edit app.entry, placeholder: placeholder)
-    if ui.is_pressed(:escape) { app.open(:drawing) }
+    if ui.is_pressed(:escape) { app.close_prompt() }
   })
 
   is_entered

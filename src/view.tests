@@ -1,8 +1,9 @@
 // These tests type into the view, with no terminal.
+import ./problem { Problem }
 
 // Returns the state and the screen after these keys are typed.
 fn after(keys: Str) -> (App, Text) {
-  var app = App {}, session = ui.Session.new((80, 24))
+  var app = App.new(Problem {}), session = ui.Session.new((80, 24))
   session.send_keys(keys, uses_alt: false)
   frame = session.render((edit provider) => with ui.View = edit provider { show(edit app) })
   (app, frame.text())
@@ -117,4 +118,21 @@ test "a coincidence can be highlighted and visited" {
   expect screen_after("{triangle}eEN lfo\x1b[B").count("◆") == 3
   expect screen_after("{triangle}eEN o\x1b[B\r").contains("Pen (8, 0) at A2")
   expect screen_after("{triangle}eEN o\x1bl").contains("Pen (5, 3)")
+}
+
+// Opens the rules, changes the one that's so many rows down, and closes them.
+fn change_rule(row: Size) -> Text { "p{"\x1b[B".repeat(row)} \x1b" }
+
+test "a declared promise is checked after each change" {
+  strict = "{triangle}{change_rule(6)}"
+  expect screen_after(strict).contains(each("Valid", "Strictly"))
+  expect screen_after("{strict}eENi").contains(each("NOT VALID", "✗ Strictly convex: A3 is"))
+  expect not screen_after("{strict}eENi{change_rule(6)}").contains("NOT VALID")
+}
+
+test "the limits and the layout can be changed, and that can be undone" {
+  expect screen_after("{triangle}p\r0 7\r\x1b").contains("✗ Limits: A2 is outside")
+  expect screen_after("{triangle}p\r7 0\r").contains("the lowest first")
+  expect not screen_after("{triangle}p\r0 7\r\x1bu").contains("NOT VALID")
+  expect screen_after(change_rule(1)).contains("✗ Layout: it needs exactly")
 }

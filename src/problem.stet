@@ -1,0 +1,7 @@
+// Everything that's saved: a problem's rules and its test cases.
+import ./drawing { Drawing }
+import ./rules { Rules }
+
+// The cases are frozen, so that the versions that undo keeps can share them.
+pub data Problem { rules: Rules = Rules {}, cases: List<Frozen<Drawing>> = [Frozen.of(Drawing {})] }
+  where not cases.is_empty(), "needs a case"
