@@ -6,7 +6,7 @@ import ./drawing { Drawing, Edge, Polygon, Vertex }
 import ./geometry { Limits, Point, Segment }
 import ./guide { Guide, Heading }
 
-part aiming, editing, setting_up
+part aiming, cases, editing, setting_up
 
 import ./history { History }
 import ./layout { Layout }
@@ -22,6 +22,7 @@ pub type Mode =
   | browsing(selected: Size)
   | editing_rules(row: Size)
   | typing_limits
+  | helping
   | quitting
 
 // What the pen is in the middle of. A polygon joins the drawing only once it's closed.
@@ -61,13 +62,17 @@ const far = 10
 
 pub fn App.new(take problem: Problem) -> App {
   findings = Frozen.of(findings_for(problem.rules, problem.cases[0].value))
-  App { history: History.new(Page { problem, case: 0 }), findings }
+  var app = App { history: History.new(Page { problem, case: 0 }), findings }
+  app.show_case()
+  app
 }
 
 pub fn App.drawing(self) -> read Drawing {
   @history.present.problem.cases[@history.present.case].value
 }
 
+pub fn App.problem(self) -> read Problem { @history.present.problem }
+pub fn App.case(self) -> Size { @history.present.case }
 pub fn App.rules(self) -> read Rules { @history.present.problem.rules }
 
 // Every change to the problem comes through here, so that it can be undone.
@@ -129,6 +134,12 @@ fn App.carry_out(edit self, command: Command) {
     :redo => @redo()
     :browse => @browse()
     :edit_rules => @open(:editing_rules(0))
+    :next_case => @turn_page(1)
+    :previous_case => @turn_page(-1)
+    :new_case => @add_case(Drawing {})
+    :copy_case => @add_case(copy @drawing())
+    :delete_case => @delete_case()
+    :help => @open(:helping)
     :quit => @open(:quitting)
   }
 }

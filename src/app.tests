@@ -6,9 +6,9 @@ test "whatever is done can be undone and redone" (commands: List<Command>) {
 
   app.perform(:cancel)
   for _ in commands { app.perform(:redo) }
-  latest = copy app.drawing()
+  latest = copy app.problem()
   for _ in 0..=commands.size { app.perform(:undo) }
-  expect app.drawing() == Drawing {}
+  expect app.problem() == Problem {}
   for _ in 0..=commands.size { app.perform(:redo) }
-  expect app.drawing() == latest
+  expect app.problem() == latest
 }

@@ -10,7 +10,13 @@ type Zoom = Int where 0 <= it <= 55
 // The columns and rows that the grid is drawn in.
 pub data Area { columns: Size, rows: Size }
 
-pub type Camera { focus: Point = geometry.origin, zoom: Zoom = 0, pub readonly area: Area }
+pub type Camera {
+  focus: Point = geometry.origin,
+  zoom: Zoom = 0,
+  pub readonly area: Area,
+  // What `fit` was last given. It's fitted again after a resize, unless the camera has moved since.
+  fitted: Extent? = none,
+}
 
 pub fn Camera.new() -> Camera { Camera { area: Area { columns: 0, rows: 0 } } }
 
@@ -52,12 +58,15 @@ pub fn Camera.zoom_out(edit self, pen: Point) { @zoom_to(@zoom + 1, pen) }
 
 fn Camera.zoom_to(edit self, zoom: Int, pen: Point) {
   @zoom = Zoom.of(zoom) else return
-  @focus = pen
+  @center(pen)
 }
+
+fn Camera.center(edit self, pen: Point) { (@focus, @fitted) = (pen, none) }
 
 // Chooses the closest zoom that shows all of these places.
 pub fn Camera.fit(edit self, places: [Point]) {
   box = Extent.around(places) else return
+  @fitted = box
   @focus = Point { x: (box.low.x + box.high.x) / 2, y: (box.low.y + box.high.y) / 2 }
   @zoom = 0
   while [box.low, box.high].any(corner => @cell_of(corner.x, corner.y) is none) {
@@ -67,8 +76,12 @@ pub fn Camera.fit(edit self, places: [Point]) {
 
 // Takes on the area's size, and centers the pen again if it has left the area.
 pub fn Camera.follow(edit self, pen: Point, area: Area) {
-  @area = area
-  if @cell_of(pen.x, pen.y) is none { @focus = pen }
+  if area != @area {
+    @area = area
+    if @fitted is some(box) { @fit([box.low, box.high]) }
+  }
+
+  if area.columns > 0 and area.rows > 0 and @cell_of(pen.x, pen.y) is none { @center(pen) }
 }
 
 test "the pen is in sight at every zoom" (pen: Point, zoom: Zoom) {

@@ -40,6 +40,12 @@ pub table Command     | letter: Char | needs_idle_pen: Bool {
   redo                | 'U'          | true
   browse              | 'o'          | true
   edit_rules          | 'p'          | true
+  next_case           | '.'          | true
+  previous_case       | ','          | true
+  new_case            | 'c'          | true
+  copy_case           | 'C'          | true
+  delete_case         | 'D'          | true
+  help                | '?'          | false
   quit                | 'q'          | true
 }
 
@@ -71,4 +77,30 @@ table for_other_key(key: Key, mods: Mods) -> Command? {
 test "each command has a key of its own" {
   command = each(Command.all)
   expect for_key(:char(command.letter), :plain) == command
+}
+
+// The keys and what they do, for the help screen.
+pub const help_rows: List<(Text, Text)> = [
+  ("arrows hjkl", "move the pen, or ten times as far with Shift"),
+  ("g  Tab t T", "go to typed coordinates, or from vertex to vertex"),
+  ("+ -  f", "zoom in and out, or fit the whole drawing"),
+  ("Space", "draw a point"),
+  ("v  Enter V", "add a polygon's next corner, and close the polygon"),
+  ("a b", "pin the line's start and its end at the pen"),
+  ("e E", "lay the line along the next or the previous edge"),
+  ("n N", "jump to the next or previous grid point on the line"),
+  ("[ \{", "the same, barely missing it on the left"),
+  ("] }", "the same, barely missing it on the right"),
+  ("m  i", "move a vertex, or insert a corner in the chosen edge"),
+  ("x X  r", "delete a vertex or its polygon, or reverse that"),
+  ("u U  Esc z", "undo and redo, or cancel and drop the line"),
+  ("o", "browse the coincidences"),
+  ("p", "set the problem's limits, layout and promises"),
+  (", .  c C D", "previous and next case, or add, copy or delete one"),
+  ("?  q", "show this help, or quit"),
+]
+
+test "the help has every command's key" {
+  letter = each(Command.all.filter(command => not command.name.starts_with("far_"))).letter
+  expect help_rows.any(((keys, _)) => keys.replace("Space", " ").chars.has(letter))
 }

@@ -91,6 +91,9 @@ fn App.reverse_polygon(edit self) {
   @redraw(drawing => drawing.polygons[polygon] = drawing.polygons[polygon].reversed())
 }
 
+// This differs after an undo or a redo if that has brought another case to the screen.
+fn App.position(self) -> (Size, Size) { (@case(), @problem().cases.size) }
+
 // In an unfinished polygon, this takes back the last corner.
 fn App.undo(edit self) {
   if edit @gesture is :outlining(corners) {
@@ -100,11 +103,15 @@ fn App.undo(edit self) {
   }
 
   @check_idle()
+  position = @position()
   if not @history.undo() { fail Refusal { reason: "There's nothing to undo." } }
   @examine()
+  if @position() != position { @show_case() }
 }
 
 fn App.redo(edit self) {
+  position = @position()
   if not @history.redo() { fail Refusal { reason: "There's nothing to redo." } }
   @examine()
+  if @position() != position { @show_case() }
 }

@@ -13,6 +13,9 @@ pub fn History.record(edit self, take next: T) {
   @future.clear()
 }
 
+// Replaces the present version, without making a step to undo.
+pub fn History.amend(edit self, take same: T) { @present = Frozen.of(same) }
+
 // Returns false if there's nothing to undo.
 pub fn History.undo(edit self) -> Bool {
   earlier = @past.pop() else return false

@@ -5,7 +5,7 @@ import ./app { App, Gesture, Mode, RuleRow }
 import ./camera { Area }
 import ./commands
 import ./plot
-import ./rules { Rules, Verdict }
+import ./rules { Rules }
 
 const side_columns = 30
 const good = Style { color: :green }
@@ -24,7 +24,7 @@ pub fn show(edit app: App) {
   ui.row(height: :fill, () => {
     grid(edit app)
     ui.column(width: :fixed(side_columns), () => {
-      verdict_list(app.findings.verdicts)
+      verdict_list(app)
       coincidence_list(edit app)
     })
   })
@@ -38,6 +38,7 @@ pub fn show(edit app: App) {
     :typing_limits => if prompt(edit app, "Coordinate limits", "lowest highest, such as 0 1e9") {
       app.set_limits_from_entry()
     }
+    :helping => help_dialog(edit app)
     :quitting => ui.quit()
   }
 }
@@ -51,9 +52,10 @@ fn grid(edit app: App) {
 }
 
 // Broken rules come first, so that they're in sight on a small screen.
-fn verdict_list(verdicts: [Verdict]) {
+fn verdict_list(app: App) {
+  verdicts = app.findings.verdicts
   is_valid = rules.are_all_kept(verdicts)
-  title = if is_valid { "Valid" } else { "NOT VALID" }
+  title = "Case {app.case() + 1} of {app.problem().cases.size}: {if is_valid { "Valid" } else { "NOT VALID" }}"
   ui.panel(title, height: :fit, border_style: if is_valid { good } else { bad }, () => {
     for verdict in verdicts {
       if verdict.breach is not none { ui.text("✗ {verdict.label()}", style: bad) }
@@ -126,9 +128,17 @@ table hint(mode: Mode, gesture: Gesture) -> Str {
   :browsing(_)                | _             => "Up and Down highlight a coincidence  Enter go to it  Esc back"
   :editing_rules(_)           | _             => "Up and Down choose a rule  Space change it  Esc back"
   :going_to or :typing_limits | _             => "Enter accept  Esc back"
-  _                           | :idle         => "arrows move  +/- zoom  g go to  Space point  v corner  n [ ] jump  q quit"
+  :helping                    | _             => "Esc back"
+  _                           | :idle         => "? help  Space point  v corner  n [ ] jump  +/- zoom  p promises  q quit"
   _                           | :outlining(_) => "v next corner  Enter close the polygon  Esc cancel"
   _                           | :carrying(_)  => "Enter put it down here  Esc leave it where it was"
+}
+
+fn help_dialog(edit app: App) {
+  ui.dialog("help", "Keys", width: :fixed(72), () => {
+    for (keys, effect) in commands.help_rows { ui.label("{keys.pad_end(14)}{effect}") }
+    if ui.is_pressed(:escape) or ui.is_pressed(:char('?')) { app.open(:drawing) }
+  })
 }
 
 fn rules_dialog(edit app: App, row: Size) {

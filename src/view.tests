@@ -136,3 +136,18 @@ test "the limits and the layout can be changed, and that can be undone" {
   expect not screen_after("{triangle}p\r0 7\r\x1bu").contains("NOT VALID")
   expect screen_after(change_rule(1)).contains("✗ Layout: it needs exactly")
 }
+
+test "cases are added, copied, chosen and deleted" {
+  expect screen_after(" c").contains("Case 2 of 2") and places_after(" c") == []
+  expect places_after(" Cl ") == [(0, 0), (1, 0)] and places_after(" Cl ,") == [(0, 0)]
+  expect places_after(" cl .D") == [(1, 0)] and places_after(" cl .Du") == [(0, 0)]
+  expect screen_after("D").contains("needs a case")
+}
+
+test "undo goes to the case that it changes" {
+  expect screen_after(" cg1e9 5\r l ,u").contains(each("Case 2 of 2", "Pen (1000000000, 5)"))
+}
+
+test "? shows the keys" {
+  expect screen_after("?").contains("barely missing it on the right")
+}
