@@ -56,6 +56,8 @@ pub data App {
   // What has been typed at the open prompt.
   entry: Text = "",
   notice: Notice = :silent,
+  // Why the latest save failed. It's shown until one succeeds.
+  save_failure: Text? = none,
 }
 
 const far = 10

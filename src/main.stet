@@ -1,45 +1,94 @@
-// sketcher
+// sketcher FOLDER
 //
-// Draws geometry test cases for a programming contest problem.
+// Draws geometry test cases for a programming contest problem, which is kept in FOLDER.
 import cli
 import io
+import json
 import screen_io { ScreenIo }
 import terminal
 import extra/term_ui as ui
 import ./app { App }
 import ./problem { Problem }
+import ./storage
 import ./view
 
-// Draws geometry test cases for a programming contest problem.
-data Options is cli.Cli {}
+// Draws geometry test cases for a programming contest problem, which is kept in FOLDER.
+data Options { folder: cli.File }
+
+Options is cli.Cli { folder as "FOLDER" }
 
 // How long the program has to finish after a signal such as SIGTERM.
 const time_to_stop = 5s
+const save_interval = 200ms
 
 // No command uses Alt, so Esc and a quick second key are two keys.
 const screen_options = ui.Options { uses_mouse: false, uses_alt: false }
 
-// Takes over the terminal, runs the view until it ends, and then puts the terminal back.
-fn run_on_screen(edit app: App) -> ui.Ending {
+type Failure { message: LogLine }
+
+// `saved` is the problem that the folder holds. After a failed save, that isn't known.
+type State { app: App, saved: Problem? }
+
+fn State.has_changes(self) -> Bool { @saved != @app.problem() }
+
+fn State.save(edit self, folder: Path) {
+  @saved = none
+  storage.save(folder, @app.problem())
+  @saved = @app.problem()
+}
+
+// Drawing goes on after a failure, and the save is tried again.
+fn State.autosave(edit self, folder: Path) {
+  if @has_changes() and ui.every("save", save_interval) {
+    @app.save_failure = none
+    @save(folder) catch e { @app.save_failure = "{e}" }
+  }
+}
+
+fn run(folder: Path) -> ui.Ending {
+  _lock = storage.reserve(folder) catch e {
+    if e.reason is :busy {
+      fail Failure { message: "that problem is open in another sketcher" }
+    }
+
+    fail Failure { message: "can't use the folder: {e}" }
+  }
+
+  loaded = storage.load(folder) catch e {
+    match e {
+      io.Error(reason) => fail Failure { message: "can't read the problem: {reason}" }
+      json.Error(reason) => fail Failure { message: "problem.json isn't valid: {reason}" }
+    }
+  }
+
+  var state = State { app: App.new(loaded), saved: loaded }
   (ending, received) = terminal.full_screen(time_to_stop, screen => with ScreenIo = screen.io() {
-    ui.run(edit app, screen_options, (edit draft, edit provider) => with ui.View = edit provider {
-      view.show(edit draft)
+    ui.run(edit state, screen_options, (edit draft, edit provider) => with ui.View = edit provider {
+      view.show(edit draft.app)
+      draft.autosave(folder)
     })
-  })
+  }) catch e {
+    fail Failure { message: "can't use the terminal: {e}" }
+  }
 
   // If a signal stopped the program, it exits by that signal once main has returned.
   if received is some(signal) { Signals.exit_with_signal(signal) }
+  if state.has_changes() {
+    state.save(folder) catch e {
+      Console.print(state.app.problem().to_json())
+      fail Failure { message: "can't save the problem, so it's printed above: {e}" }
+    }
+  }
+
   ending
 }
 
 fn main() -> u8 {
-  _ = cli.read<Options>("sketcher") catch e { return cli.report(e) }
-  var app = App.new(Problem {})
-  ending = run_on_screen(edit app) catch e {
-    return io.report(1, "sketcher: can't use the terminal: {e}")
+  options = cli.read<Options>("sketcher") catch e { return cli.report(e) }
+  ending = run(options.folder.path()) catch failure {
+    return io.report(1, "sketcher: {failure.message}")
   }
 
-  // Save the user's work however it ended, but act on what they chose only after a quit.
   match ending {
     :quit => 0
     :interrupted => 130  // as a shell reports Ctrl-C

@@ -1,38 +1,108 @@
-// These tests run the real main on a fake terminal. Time is simulated, so waiting takes no time.
-import sockets { FakeSignals }
-import system { FakeEnv, FakeLog, FakeStdin, FakeStdout }
-import unix { FakeTerminal }
-
-with Env = FakeEnv.new(),
-  Log = FakeLog.new(),
-  Signals = FakeSignals.new(),
-  Stdin = FakeStdin { input: [], stays_open: true },
-  Stdout, Console = FakeStdout.new(),
-  Terminal = FakeTerminal.new()
-
-test "q quits, and the terminal is put back" {
-  // If the q were lost, the program would rightly keep running.
-  run_as_written()
-  Stdin.after(1s, "l")
-  Stdin.after(2s, "q")
-  expect main() == 0 and Terminal.mode is :normal
-  expect Stdout.out.contains("Pen")
+// These tests run the real main on a simulated machine, where waiting takes no time.
+import extra/tui
+import server/scenarios {
+  HostProcess, becomes_true, read_file, run_command, start_command, write_file,
 }
 
-test "Ctrl-C isn't a success" {
-  run_as_written()
-  Stdin.after(1s, "\x03")
-  expect main() == 130
+fn screen(sketcher: HostProcess) -> Text {
+  var pane = tui.Pane.new(80, 24, 0)
+  _ = pane.push(sketcher.terminal_output().bytes)
+  pane.frame(0).text()
 }
 
-test "the terminal is put back after SIGTERM" {
-  run_as_written()  // If the signal were lost, the program would rightly keep running.
-  Signals.after(1s, :term)
-  _ = main()
-  expect Terminal.mode is :normal and Signals.exit_signal == :term
+// Types the keys, and waits for the screen to show the text.
+fn press(sketcher: HostProcess, keys: Str, expected: Str) {
+  sketcher.type_text(keys)
+  expect becomes_true(2s, () => screen(sketcher).contains(expected))
 }
 
-test "it says so if there's no terminal" {
-  Terminal.attached = false
-  expect main() == 1 and Log.lines.any(line => line.contains("can't use the terminal"))
+fn start() -> HostProcess {
+  sketcher = start_command("fence", has_terminal: true)
+  expect becomes_true(2s, () => screen(sketcher).contains("Pen"))
+  sketcher
+}
+
+fn saved_point_count() -> Size {
+  text = read_file("fence/problem.json") else return 0
+  saved = json.try_decode<Problem>(text) else panic("the file is damaged")
+  saved.cases[0].points.size
+}
+
+test "a problem is saved at once on quitting, and opens with all of it in sight" with scenarios {
+  scenarios.run(main, autostart: false, () => {
+    first = start()
+    first.type_text("g5 7\r g1e9 0\r q")
+    expect first.wait_for_exit(2s) == 0
+    press(start(), "", each("Pen (5, 7) at p1", "●p2"))
+  })
+}
+
+test "work outlasts Ctrl-C, a signal, a kill and a power cut" with scenarios {
+  scenarios.run(main, autostart: false, () => {
+    interrupted = start()
+    interrupted.type_text(" \x03")
+    expect interrupted.wait_for_exit(2s) == 130 and saved_point_count() == 1
+
+    stopped = start()
+    press(stopped, "l ", "at p2")
+    stopped.signal(:term)
+    _ = stopped.wait_for_exit(6s)
+    expect saved_point_count() == 2
+
+    press(start(), "k ", "at p3")
+    scenarios.wait(1s)
+    scenarios.power_loss()
+    expect saved_point_count() == 3
+  })
+}
+
+test "a second copy can't open the same problem" with scenarios {
+  scenarios.run(main, autostart: false, () => {
+    first = start()
+    second = run_command("fence", has_terminal: true)
+    expect second.exit_code == 1 and (second.stdout + second.stderr).contains("open in another")
+    press(first, " ", "at p1")
+  })
+}
+
+test "a file that isn't a problem is left alone" with scenarios {
+  damaged = each(
+    "shopping list",
+    `{"cases":[]}`,
+    `{"cases":[{"points":[{"x":1000000000000000001,"y":0}]}]}`,
+    `{"cases":[{"polygons":[{"corners":[]}]}]}`,
+    `{"rules":{"limits":{"low":1,"high":0}}}`,
+    `{"rules":{"promises":["round"]}}`,
+  )
+
+  scenarios.run(main, autostart: false, () => {
+    write_file("fence/problem.json", damaged)
+    result = run_command("fence")
+    expect result.exit_code == 1 and result.stderr.contains("problem.json isn't valid")
+    expect read_file("fence/problem.json") == damaged
+  })
+}
+
+test "a failed save is shown, tried again, and printed as a last resort" with scenarios {
+  scenarios.run(main, autostart: false, () => {
+    sketcher = start()
+    scenarios.set_disk_fault(:full)
+    press(sketcher, " ", "Not saved")
+    scenarios.set_disk_fault(:ok)
+    expect becomes_true(
+      2s,
+      () => saved_point_count() == 1 and not screen(sketcher).contains("Not saved"),
+    )
+
+    scenarios.set_disk_fault(:full)
+    sketcher.type_text("g4321 0\r q")
+    expect sketcher.wait_for_exit(2s) == 1 and sketcher.terminal_output().contains(`"x": 4321`)
+  })
+}
+
+test "it says so if there's no terminal" with scenarios {
+  scenarios.run(main, autostart: false, () => {
+    result = run_command("fence")
+    expect result.exit_code == 1 and result.stderr.contains("can't use the terminal")
+  })
 }

@@ -118,6 +118,7 @@ fn line_status(app: App) -> Text {
 }
 
 fn notice_line(app: App) {
+  if app.save_failure is some(reason) { ui.text("Not saved: {reason}", style: bad) }
   match app.notice {
     :silent => ui.label(hint(app.mode, app.gesture), style: muted)
     :refusal(reason) => ui.text(reason, style: bad)
