@@ -32,6 +32,18 @@ pub fn Extent.has(self, point: Point) -> Bool {
 
 // The smallest rectangle that has all of the places, or none if there aren't any.
 pub fn Extent.around(places: [Point]) -> Extent? {
+  claim (result is none) == places.is_empty()
+  claim if result is some(box) {
+    every place in places { box.has(place) }
+  }
+
+  claim if result is some(box) {
+    places.any(place => place.x == box.low.x)
+      and places.any(place => place.x == box.high.x)
+      and places.any(place => place.y == box.low.y)
+      and places.any(place => place.y == box.high.y)
+  }
+
   first = try places.first()
   var low = first, high = first
   for place in places {

@@ -1,0 +1,190 @@
+// Enlarged, shifted and reflected copies of a drawing.
+import ./drawing { Drawing, Polygon }
+import ./geometry { Extent, Limits, Point, Segment, exact_cross, exact_dot }
+
+part proofs/variants
+
+// `word` goes in the file's name.
+pub table Variation  | word: Str {
+  enlarged           | "enlarged"
+  shifted_high       | "shifted-high"
+  shifted_low        | "shifted-low"
+  reflected_x        | "reflected-x"
+  reflected_y        | "reflected-y"
+  reflected_diagonal | "reflected-diagonal"
+}
+
+pub type Mirror = unreflected | negate_x | negate_y | swap_axes
+
+// Takes `anchor` to `target`, and reflects and enlarges everything around it.
+pub data Transform { anchor: Point, target: Point, mirror: Mirror = :unreflected, scale: Int = 1 }
+  where scale >= 1
+
+pub spec fn Transform.image_x(self, point: Point) -> Int {
+  @target.x
+    + @scale * match @mirror {
+      :unreflected | :negate_y => point.x - @anchor.x
+      :negate_x => @anchor.x - point.x
+      :swap_axes => point.y - @anchor.y
+    }
+}
+
+pub spec fn Transform.image_y(self, point: Point) -> Int {
+  @target.y
+    + @scale * match @mirror {
+      :unreflected | :negate_x => point.y - @anchor.y
+      :negate_y => @anchor.y - point.y
+      :swap_axes => point.x - @anchor.x
+    }
+}
+
+pub spec fn Transform.takes(self, point: Point, image: Point) -> Bool {
+  image.x == @image_x(point) and image.y == @image_y(point)
+}
+
+// A reflection would turn a polygon the other way round, so its corners after the first are
+// reversed.
+pub spec fn Transform.takes_polygon(self, polygon: Polygon, image: Polygon) -> Bool {
+  size = polygon.corners.size
+  image.corners.size == size and every i in 0..size {
+    @takes(
+      polygon.corners[if @mirror is :unreflected or i == 0 { i } else { size - i }],
+      image.corners[i],
+    )
+  }
+}
+
+pub spec fn Transform.takes_drawing(self, drawing: Drawing, image: Drawing) -> Bool {
+  image.points.size == drawing.points.size
+    and image.polygons.size == drawing.polygons.size
+    and (every i, point in drawing.points { @takes(point, image.points[i]) })
+    and every i, polygon in drawing.polygons { @takes_polygon(polygon, image.polygons[i]) }
+}
+
+// A transform changes nothing about what's in one place, lines up, touches, overlaps or crosses.
+pub proof fn keeps_coincidences(
+  transform: Transform,
+  a: Segment,
+  b: Segment,
+  new_a: Segment,
+  new_b: Segment,
+) {
+  require transform.takes(a.from, new_a.from), transform.takes(a.to, new_a.to)
+  require transform.takes(b.from, new_b.from), transform.takes(b.to, new_b.to)
+  claim (a.from == a.to) == (new_a.from == new_a.to)
+  claim (exact_cross(a.from, a.to, b.from) == 0)
+    == (exact_cross(new_a.from, new_a.to, new_b.from) == 0)
+  claim a.has_between_ends(b.from) == new_a.has_between_ends(new_b.from)
+  claim a.overlaps(b) == new_a.overlaps(new_b)
+  claim a.crosses(b) == new_a.crosses(new_b)
+
+  keeps_contact(transform, a, a.from, new_a, new_a.from)
+  keeps_contact(transform, a, a.to, new_a, new_a.to)
+  keeps_contact(transform, a, b.from, new_a, new_b.from)
+  keeps_contact(transform, a, b.to, new_a, new_b.to)
+  keeps_contact(transform, b, a.from, new_b, new_a.from)
+  keeps_contact(transform, b, a.to, new_b, new_a.to)
+  keeps_contact(transform, b, b.from, new_b, new_b.from)
+  keeps_contact(transform, b, b.to, new_b, new_b.to)
+}
+
+// Nor does it matter that a reflected polygon's edges run backward.
+pub proof fn direction_is_ignored(a: Segment, backward: Segment, b: Segment) {
+  require backward.from == a.to, backward.to == a.from
+  claim a.has_between_ends(b.from) == backward.has_between_ends(b.from)
+  claim a.overlaps(b) == backward.overlaps(b), b.overlaps(a) == b.overlaps(backward)
+  claim a.crosses(b) == backward.crosses(b), b.crosses(a) == b.crosses(backward)
+}
+
+pub data Variant { transform: Transform, drawing: Drawing }
+
+// Returns none if the drawing is empty, or if it can't be enlarged and that's the variation.
+pub fn variant_of(drawing: Drawing, variation: Variation, limits: Limits) -> Variant? {
+  proved require drawing.is_within(limits)
+  claim if result is some(variant) { variant.transform.takes_drawing(drawing, variant.drawing) }
+  claim if result is some(variant) { variant.drawing.is_within(limits) }
+  claim if variation is not :enlarged { (result is none) == drawing.all_places().is_empty() }
+
+  box = try Extent.around(drawing.places())
+  transform = try plan(variation, box, limits)
+  Variant { transform, drawing: transform.apply_to_drawing(drawing) }
+}
+
+// Shifts go into the limits' corners, and reflections are about the limits' middle.
+fn plan(variation: Variation, box: Extent, limits: Limits) -> Transform? {
+  proved require limits.has(box.low) and limits.has(box.high)
+  claim if result is some(transform) {
+    every point: Point {
+      if box.has(point) {
+        limits.low <= transform.image_x(point) <= limits.high
+          and limits.low <= transform.image_y(point) <= limits.high
+      }
+    }
+  }
+
+  claim variation is :enlarged or result is not none
+
+  lowest = Point { x: limits.low, y: limits.low }
+  highest = Point { x: limits.high, y: limits.high }
+  match variation {
+    :enlarged => enlargement(box, limits)
+    :shifted_high => Transform { anchor: box.high, target: highest }
+    :shifted_low => Transform { anchor: box.low, target: lowest }
+    :reflected_x => Transform {
+      anchor: lowest,
+      target: Point { ..lowest, x: highest.x },
+      mirror: :negate_x,
+    }
+    :reflected_y => Transform {
+      anchor: lowest,
+      target: Point { ..lowest, y: highest.y },
+      mirror: :negate_y,
+    }
+    :reflected_diagonal => Transform { anchor: lowest, target: lowest, mirror: :swap_axes }
+  }
+}
+
+// Enlarges by the largest whole factor that fits, and centers the result in the limits.
+fn enlargement(box: Extent, limits: Limits) -> Transform? {
+  (width, height) = (box.high.x - box.low.x, box.high.y - box.low.y)
+  if width == 0 and height == 0 { return none }
+  room = limits.high - limits.low
+  scale = room / max(width, height)
+  if scale < 2 { return none }
+  target = Point {
+    x: limits.low + (room - scale * width) / 2,
+    y: limits.low + (room - scale * height) / 2,
+  }
+
+  Transform { anchor: box.low, target, scale }
+}
+
+fn Transform.apply(self, point: Point) -> Point {
+  claim @takes(point, result)
+
+  (x, y) = (point.x - @anchor.x, point.y - @anchor.y)
+  (across, up) = match @mirror {
+    :unreflected => (x, y)
+    :negate_x => (-x, y)
+    :negate_y => (x, -y)
+    :swap_axes => (y, x)
+  }
+
+  Point { x: @target.x + @scale * across, y: @target.y + @scale * up }
+}
+
+fn Transform.apply_to_polygon(self, polygon: Polygon) -> Polygon {
+  claim @takes_polygon(polygon, result)
+
+  image = Polygon { corners: polygon.corners.map(corner => @apply(corner)) }
+  if @mirror is :unreflected { image } else { image.reversed() }
+}
+
+fn Transform.apply_to_drawing(self, drawing: Drawing) -> Drawing {
+  claim @takes_drawing(drawing, result)
+
+  Drawing {
+    points: drawing.points.map(point => @apply(point)),
+    polygons: drawing.polygons.map(polygon => @apply_to_polygon(polygon)),
+  }
+}
