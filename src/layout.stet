@@ -15,10 +15,10 @@ pub table Layout      | title: Str                 | polygon_count: PolygonCount
 
 // Says why the drawing can't be written in this layout, or returns none if it can.
 pub fn Layout.mismatch(self, drawing: Drawing) -> Text? {
-  if not @has_points and not drawing.points.is_empty() { return "it has no room for points" }
+  if not @has_points and not drawing.points.is_empty() { return "has no room for points" }
   match @polygon_count {
-    :zero if not drawing.polygons.is_empty() => "it has no room for polygons"
-    :one if drawing.polygons.size != 1 => "it needs exactly one polygon"
+    :zero if not drawing.polygons.is_empty() => "has no room for polygons"
+    :one if drawing.polygons.size != 1 => "needs exactly one polygon"
     else => none
   }
 }

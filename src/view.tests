@@ -134,7 +134,7 @@ test "the limits and the layout can be changed, and that can be undone" {
   expect screen_after("{triangle}p\r0 7\r\x1b").contains("✗ Limits: A2 is outside")
   expect screen_after("{triangle}p\r7 0\r").contains("the lowest first")
   expect not screen_after("{triangle}p\r0 7\r\x1bu").contains("NOT VALID")
-  expect screen_after(change_rule(1)).contains("✗ Layout: it needs exactly")
+  expect screen_after(change_rule(1)).contains("✗ Layout: needs exactly")
 }
 
 test "cases are added, copied, chosen and deleted" {
