@@ -23,13 +23,15 @@ pub type Mode =
   | editing_rules(row: Size)
   | typing_limits
   | helping
+  // These two are requests, which main and the view carry out at once.
+  | exporting
   | quitting
 
 // What the pen is in the middle of. A polygon joins the drawing only once it's closed.
 pub type Gesture = idle | outlining(corners: List<Point>) | carrying(Vertex)
 
 // The line at the bottom of the screen, which lasts until the next command.
-pub type Notice = silent | refusal(Text)
+pub type Notice = silent | news(Text) | refusal(Text)
 
 // A command can't be carried out, and has changed nothing.
 type Refusal { reason: Text }
@@ -141,6 +143,7 @@ fn App.carry_out(edit self, command: Command) {
     :new_case => @add_case(Drawing {})
     :copy_case => @add_case(copy @drawing())
     :delete_case => @delete_case()
+    :export => @open(:exporting)
     :help => @open(:helping)
     :quit => @open(:quitting)
   }

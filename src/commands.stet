@@ -45,6 +45,7 @@ pub table Command     | letter: Char | needs_idle_pen: Bool {
   new_case            | 'c'          | true
   copy_case           | 'C'          | true
   delete_case         | 'D'          | true
+  export              | 'w'          | true
   help                | '?'          | false
   quit                | 'q'          | true
 }
@@ -97,7 +98,7 @@ pub const help_rows: List<(Text, Text)> = [
   ("o", "browse the coincidences"),
   ("p", "set the problem's limits, layout and promises"),
   (", .  c C D", "previous and next case, or add, copy or delete one"),
-  ("?  q", "show this help, or quit"),
+  ("w  ?  q", "export the tests, show this help, or quit"),
 ]
 
 test "the help has every command's key" {

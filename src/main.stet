@@ -8,6 +8,7 @@ import screen_io { ScreenIo }
 import terminal
 import extra/term_ui as ui
 import ./app { App }
+import ./export { Export }
 import ./problem { Problem }
 import ./storage
 import ./view
@@ -45,6 +46,17 @@ fn State.autosave(edit self, folder: Path) {
   }
 }
 
+fn export_tests(edit app: App, folder: Path) {
+  app.open(:drawing)
+  export = Export.of(app.problem())
+  name = storage.write_export(folder, export) catch e {
+    app.notice = :refusal("The export failed: {e}")
+    return
+  }
+
+  app.notice = :news("Wrote {name}: {export.summary()}. See its report.txt.")
+}
+
 fn run(folder: Path) -> ui.Ending {
   _lock = storage.reserve(folder) catch e {
     if e.reason is :busy {
@@ -65,6 +77,7 @@ fn run(folder: Path) -> ui.Ending {
   (ending, received) = terminal.full_screen(time_to_stop, screen => with ScreenIo = screen.io() {
     ui.run(edit state, screen_options, (edit draft, edit provider) => with ui.View = edit provider {
       view.show(edit draft.app)
+      if draft.app.mode is :exporting { export_tests(edit draft.app, folder) }
       draft.autosave(folder)
     })
   }) catch e {

@@ -106,3 +106,41 @@ test "it says so if there's no terminal" with scenarios {
     expect result.exit_code == 1 and result.stderr.contains("can't use the terminal")
   })
 }
+
+test "an export files each case by its verdict, and leaves earlier exports alone" with scenarios {
+  scenarios.run(main, autostart: false, () => {
+    sketcher = start()
+    press(sketcher, " l l w", "Wrote export-001: 6 valid tests, 0 invalid")
+    write_file("fence/export-001/valid/01-original.out", "YES")
+
+    // This promises that no three are in line.
+    press(sketcher, "p\x1b[B\x1b[B\x1b[B \x1b", "Pen (2, 0)")
+    scenarios.wait(1s)
+    press(sketcher, "w", "Wrote export-002: 0 valid tests, 1 invalid")
+
+    contents = "0\n3\n0 0\n1 0\n2 0\n"
+    expect read_file("fence/export-001/valid/01-original.in") == contents
+    expect read_file("fence/export-001/valid/01-original.out") == "YES"
+    expect read_file("fence/export-002/valid/01-original.in") is none
+    expect read_file("fence/export-002/invalid/01.in") == contents
+  })
+}
+
+test "an export that fails is whole or missing, and can be tried again" with scenarios {
+  scenarios.run(main, autostart: false, () => {
+    sketcher = start()
+    press(sketcher, " ", "at p1")
+    scenarios.wait(1s)
+    scenarios.set_disk_fault(:error_after(each(0..=9)))
+    press(sketcher, "w", "The export failed")
+    scenarios.set_disk_fault(:ok)
+
+    // If only the last sync failed, the folder is already in place.
+    is_in_place = read_file("fence/export-001/report.txt") is not none
+    for word in ["original", "shifted-high", "shifted-low"] {
+      expect (read_file("fence/export-001/valid/01-{word}.in") is not none) == is_in_place
+    }
+
+    press(sketcher, "w", if is_in_place { "Wrote export-002" } else { "Wrote export-001" })
+  })
+}

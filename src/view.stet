@@ -32,7 +32,7 @@ pub fn show(edit app: App) {
   pen_lines(app)
   notice_line(app)
   match app.mode {
-    :drawing | :browsing(_) => {}
+    :drawing | :browsing(_) | :exporting => {}
     :going_to => if prompt(edit app, "Go to", "x y, such as 1e9 -25") { app.go_to_entry() }
     :editing_rules(row) => rules_dialog(edit app, row)
     :typing_limits => if prompt(edit app, "Coordinate limits", "lowest highest, such as 0 1e9") {
@@ -121,6 +121,7 @@ fn notice_line(app: App) {
   if app.save_failure is some(reason) { ui.text("Not saved: {reason}", style: bad) }
   match app.notice {
     :silent => ui.label(hint(app.mode, app.gesture), style: muted)
+    :news(message) => ui.text(message, style: Style { bold: true })
     :refusal(reason) => ui.text(reason, style: bad)
   }
 }
@@ -130,7 +131,7 @@ table hint(mode: Mode, gesture: Gesture) -> Str {
   :editing_rules(_)           | _             => "Up and Down choose a rule  Space change it  Esc back"
   :going_to or :typing_limits | _             => "Enter accept  Esc back"
   :helping                    | _             => "Esc back"
-  _                           | :idle         => "? help  Space point  v corner  n [ ] jump  +/- zoom  p promises  q quit"
+  _                           | :idle         => "? help  Space point  v corner  n [ ] jump  p promises  w export  q quit"
   _                           | :outlining(_) => "v next corner  Enter close the polygon  Esc cancel"
   _                           | :carrying(_)  => "Enter put it down here  Esc leave it where it was"
 }

@@ -151,3 +151,15 @@ test "undo goes to the case that it changes" {
 test "? shows the keys" {
   expect screen_after("?").contains("barely missing it on the right")
 }
+
+test "no keys make the view panic, at any size" (choices: List<u8>, columns: u8, rows: u8) {
+  keys = commands.Command.all
+      .filter(command => command is not :quit | :export)
+      .map(command => "{command.letter}")
+    + ["\r", "\x1b", "\x1b[A", "\x1b[B", "\t", "g-1e18 1e18\r", "1e18 1e18\r", "--------", triangle]
+  var app = App.new(Problem {}), session = ui.Session.new((columns % 100, rows % 30))
+  for choice in choices.first_items(40) {
+    session.send_keys(keys[choice % keys.size], uses_alt: false)
+    _ = session.render((edit provider) => with ui.View = edit provider { show(edit app) })
+  }
+}
