@@ -69,9 +69,15 @@ pub fn Camera.fit(edit self, places: [Point]) {
   @fitted = box
   @focus = Point { x: (box.low.x + box.high.x) / 2, y: (box.low.y + box.high.y) / 2 }
   @zoom = 0
-  while [box.low, box.high].any(corner => @cell_of(corner.x, corner.y) is none) {
+  while [box.low, box.high].any(corner => not @has_room_to_label(corner)) {
     @zoom = Zoom.of(@zoom + 1) else return
   }
+}
+
+const label_columns = 4
+
+fn Camera.has_room_to_label(self, place: Point) -> Bool {
+  @cell_of(place.x, place.y) is some((column, _)) and column + label_columns < @area.columns
 }
 
 // Takes on the area's size, and centers the pen again if it has left the area.

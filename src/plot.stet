@@ -132,6 +132,10 @@ fn paint_marks(edit frame: Frame, camera: Camera, limits: Limits) {
     for j in -up..=up {
       mark = Point.at(middle_x + i * step, middle_y + j * step) else continue
       if not limits.has(mark) { continue }
+
+      // Marks on every row would drown the lines, so then only every other one is shown.
+      is_odd = mark.x % (2 * step) != 0 or mark.y % (2 * step) != 0
+      if is_odd and camera.rows_per_mark() == 1 { continue }
       paint_glyph(edit frame, camera, mark, mark_glyph(mark.x == 0, mark.y == 0), Style {
         dim: true,
       })

@@ -163,3 +163,7 @@ test "no keys make the view panic, at any size" (choices: List<u8>, columns: u8,
     _ = session.render((edit provider) => with ui.View = edit provider { show(edit app) })
   }
 }
+
+test "f leaves room for the labels" {
+  expect screen_after(" g12 0\r f").contains(each("p1", "●p2"))
+}
