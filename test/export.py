@@ -1,0 +1,133 @@
+#!/usr/bin/env python3
+"""Has the built program, $PROGRAM, export large and awkward problems, and checks the files that it
+writes with Python's unlimited integers."""
+import fcntl
+import itertools
+import json
+import os
+import pathlib
+import pty
+import random
+import select
+import struct
+import subprocess
+import termios
+import time
+
+EDGE = 10**18
+
+
+def export(name, promises, cases):
+    """Each case is a list of polygons and a list of points. Returns the export's folder."""
+    def places(pairs):
+        return [{"x": x, "y": y} for x, y in pairs]
+
+    folder = pathlib.Path(name)
+    folder.mkdir()
+    (folder / "problem.json").write_text(json.dumps({
+        "rules": {"limits": {"low": -EDGE, "high": EDGE}, "promises": promises},
+        "cases": [
+            {"polygons": [{"corners": places(each)} for each in polygons], "points": places(points)}
+            for polygons, points in cases
+        ],
+    }))
+
+    started = time.monotonic()
+    keyboard, terminal = pty.openpty()
+    fcntl.ioctl(terminal, termios.TIOCSWINSZ, struct.pack("4H", 50, 160, 0, 0))
+    program = subprocess.Popen([os.environ["PROGRAM"], name], stdin=terminal, stdout=terminal)
+    try:
+        for expected, keys in [(b"Pen", b"w"), (b"Wrote", b"q")]:
+            output = b""
+            while expected not in output:
+                assert select.select([keyboard], [], [], 120)[0], output
+                output += os.read(keyboard, 1 << 16)
+            os.write(keyboard, keys)
+        while program.poll() is None:
+            if select.select([keyboard], [], [], 0.05)[0]:
+                os.read(keyboard, 1 << 16)
+        assert program.returncode == 0
+    finally:
+        program.kill()
+
+    print(f"{name}: {time.monotonic() - started:.1f} s")
+    return folder / "export-001"
+
+
+def read_test(path):
+    """Returns the polygons and the points, with a reflection's corners in their original order."""
+    numbers = map(int, path.read_text().split())
+
+    def places():
+        return [(next(numbers), next(numbers)) for _ in range(next(numbers))]
+
+    polygons, points = [places() for _ in range(next(numbers))], places()
+    assert next(numbers, None) is None
+    if "reflected" in path.name:
+        polygons = [each[:1] + each[:0:-1] for each in polygons]
+    return polygons, points
+
+
+def turn(a, b, c):
+    cross = (b[0] - a[0]) * (c[1] - a[1]) - (b[1] - a[1]) * (c[0] - a[0])
+    return (cross > 0) - (cross < 0)
+
+
+def arrangement(case, flip=1):
+    """How each three vertices turn, and which is between the others if they line up."""
+    places = sum(case[0], []) + case[1]
+    return [
+        (a == b, flip * turn(a, b, c), turn(a, b, c) == 0 and min(a, b) < c < max(a, b))
+        for a, b, c in itertools.permutations(places, 3)
+    ]
+
+
+def is_strictly_convex(corners):
+    """Counterclockwise, with every other corner strictly left of each edge."""
+    count = len(corners)
+    return all(
+        turn(corners[i - 1], corners[i], corners[(i + j) % count]) == 1
+        for i in range(count)
+        for j in range(1, count - 1)
+    )
+
+
+def check_slivers():
+    """Small crowded drawings are sheared into huge slivers, where floats would see only a line."""
+    rng = random.Random(1)
+
+    def scatter(count, shear):
+        small = [(rng.randint(-2, 2), rng.randint(-2, 2)) for _ in range(count)]
+        return [(shear * x + (shear - 1) * y, (shear + 1) * x + shear * y) for x, y in small]
+
+    shears = [rng.randrange(2, EDGE // 4) for _ in range(300)]
+    cases = [([scatter(rng.randint(3, 4), shear)], scatter(3, shear)) for shear in shears]
+    folder = export("slivers", ["strictly_convex", "counterclockwise"], cases)
+    kinds = set()
+    for number, case in enumerate(cases, 1):
+        valid = list(folder.glob(f"valid/{number:03}-*"))
+        if not is_strictly_convex(case[0][0]):
+            assert not valid and read_test(folder / f"invalid/{number:03}.in") == case
+            continue
+
+        assert read_test(folder / f"valid/{number:03}-original.in") == case
+        for path in valid:
+            kinds.add(path.name[4:])
+            polygons, points = variant = read_test(path)
+            assert all(abs(n) <= EDGE for place in polygons[0] + points for n in place)
+            assert arrangement(variant, -1 if "reflected" in path.name else 1) == arrangement(case)
+    assert len(kinds) == 7, kinds
+
+
+def check_large():
+    """A thousand corners with the slowest promise, and a star with as many that crosses itself."""
+    parabola = [(i * 10**14, i * i * 10**11) for i in range(-500, 501)]
+    star = [parabola[i * 500 % 1001] for i in range(1001)]
+    cases = [([parabola], []), ([star], [])]
+    folder = export("large", ["no_three_in_line", "strictly_convex"], cases)
+    assert len(list(folder.glob("valid/01-*"))) == 7 and not list(folder.glob("valid/02-*"))
+    assert (folder / "report.txt").read_text().count("  Cross: ") == 1001 * 499
+
+
+check_slivers()
+check_large()
