@@ -13,6 +13,8 @@ pub type Vertex = point(index: Size) | corner(polygon: Size, index: Size)
 pub data Edge { polygon: Size, from: Size, to: Size }
 
 pub fn Polygon.after(self, index: Size) -> Size {
+  claim if index < @corners.size { result == (index + 1) % @corners.size }
+
   if index + 1 < @corners.size { index + 1 } else { 0 }
 }
 

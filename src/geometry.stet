@@ -1,4 +1,5 @@
 // The grid of whole numbers, and every decision about touching, crossing or lining up.
+part proofs/geometry
 
 // The usual largest bound in contests, since a difference of two such numbers fits in 64 bits.
 pub const grid_edge = 1_000_000_000_000_000_000
@@ -156,4 +157,36 @@ pub proof fn no_touch_is_invented(segment: Segment, point: Point) {
   claim exact_cross(segment.from, segment.to, point) == 0
   claim min(segment.from.x, segment.to.x) <= point.x <= max(segment.from.x, segment.to.x)
   claim min(segment.from.y, segment.to.y) <= point.y <= max(segment.from.y, segment.to.y)
+}
+
+// No meeting is missed: segments that share a spot are found to meet, even between grid points.
+pub proof fn no_meeting_is_missed(
+  a: Segment,
+  b: Segment,
+  along_a: Int,
+  along_b: Int,
+  whole: Int,
+  x: Int,
+  y: Int,
+) {
+  require is_spot_along(a, along_a, whole, x, y), is_spot_along(b, along_b, whole, x, y)
+  claim a.meets(b)
+
+  ends_straddle(a, b, along_a, along_b, whole, x, y)
+  ends_straddle(b, a, along_b, along_a, whole, x, y)
+  prove exact_cross(a.from, a.to, b.from) - exact_cross(a.from, a.to, b.to)
+    == exact_cross(b.from, b.to, a.to) - exact_cross(b.from, b.to, a.from)
+  if along_a == 0 {
+    no_touch_is_missed(b, a.from, along_b, whole)
+  } else if along_a == whole {
+    no_touch_is_missed(b, a.to, along_b, whole)
+  } else if along_b == 0 {
+    no_touch_is_missed(a, b.from, along_a, whole)
+  } else if along_b == whole {
+    no_touch_is_missed(a, b.to, along_a, whole)
+  } else if exact_cross(a.from, a.to, b.from) == 0 {
+    ranges_overlap(a.from.x, a.to.x, b.from.x, b.to.x, along_a, along_b, whole, x)
+    ranges_overlap(a.from.y, a.to.y, b.from.y, b.to.y, along_a, along_b, whole, y)
+    meet_on_one_line(a, b)
+  }
 }
