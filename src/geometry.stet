@@ -185,6 +185,7 @@ pub proof fn no_meeting_is_missed(
   } else if along_b == whole {
     no_touch_is_missed(a, b.to, along_a, whole)
   } else if exact_cross(a.from, a.to, b.from) == 0 {
+    // They share a line, and their extents overlap on both axes.
     ranges_overlap(a.from.x, a.to.x, b.from.x, b.to.x, along_a, along_b, whole, x)
     ranges_overlap(a.from.y, a.to.y, b.from.y, b.to.y, along_a, along_b, whole, y)
     meet_on_one_line(a, b)

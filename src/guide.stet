@@ -155,10 +155,7 @@ fn Guide.jump_forward(self, pen: Point, track: Int, limits: Limits) -> Point? {
     spec n = strides_to(self, point)
     is_whole_strides_away(self, track, point)
     passes_pen(self, start_x, start_y, n, point, pen, stride_squared, to_pen)
-    prove n * stride_squared > to_pen
     prove past_pen <= n
-    no_later_than(past_pen, past_side, n, start_x, @stride.x, limits)
-    no_later_than(past_side, count, n, start_y, @stride.y, limits)
     stays_inside(past_side, count, n, start_x, @stride.x, limits)
     stays_inside(count, count, n, start_y, @stride.y, limits)
   }
@@ -167,7 +164,6 @@ fn Guide.jump_forward(self, pen: Point, track: Int, limits: Limits) -> Point? {
   proof passes_pen(self, start_x, start_y, count, found, pen, stride_squared, to_pen)
   prove past_pen * stride_squared > to_pen
   proof mul_monotonic(past_pen, count, stride_squared)
-  prove progress(self, found) > progress(self, pen)
   prove every point: Point {
     if is_on_track(self, track, point) and count <= strides_to(self, point) {
       progress(self, found) <= progress(self, point)

@@ -135,8 +135,6 @@ pub fn encloses(polygon: Polygon, point: Point) -> Bool {
 
   var hits = 0
   for i in 0..polygon.corners.size {
-    invariant hits == range_list(0, i).count(j => is_hit_by_ray(polygon.side(j), point))
-
     side = polygon.side(i)
     (low, high) = if side.from.y < side.to.y { (side.from, side.to) } else { (side.to, side.from) }
     if low.y <= point.y < high.y and cross(low, high, point) > 0 { hits += 1 }

@@ -78,6 +78,7 @@ pub proof fn keeps_coincidences(
   claim a.overlaps(b) == new_a.overlaps(new_b)
   claim a.crosses(b) == new_a.crosses(new_b)
 
+  // Each of these depends only on how the four ends lie against the two segments.
   keeps_contact(transform, a, a.from, new_a, new_a.from)
   keeps_contact(transform, a, a.to, new_a, new_a.to)
   keeps_contact(transform, a, b.from, new_a, new_b.from)

@@ -19,20 +19,6 @@ proof fn ends_straddle(
   prove (whole - along_b) * exact_cross(a.from, a.to, b.from)
       + along_b * exact_cross(a.from, a.to, b.to)
     == 0
-
-  if 0 < along_b < whole {
-    cancel_out(
-      whole - along_b,
-      exact_cross(a.from, a.to, b.from),
-      along_b,
-      exact_cross(a.from, a.to, b.to),
-    )
-  }
-}
-
-proof fn cancel_out(first_weight: Int, first: Int, second_weight: Int, second: Int) {
-  require first_weight > 0, second_weight > 0, first_weight * first + second_weight * second == 0
-  claim first.sign() == -second.sign()
 }
 
 proof fn ranges_overlap(
@@ -48,9 +34,6 @@ proof fn ranges_overlap(
   require whole > 0, 0 <= first <= whole, 0 <= second <= whole
   require at == whole * a + first * (b - a), at == whole * c + second * (d - c)
   claim min(a, b) <= max(c, d) and min(c, d) <= max(a, b)
-
-  prove whole * min(a, b) <= at <= whole * max(a, b)
-  prove whole * min(c, d) <= at <= whole * max(c, d)
 }
 
 spec fn is_between(a: Int, b: Int, number: Int) -> Bool { min(a, b) <= number <= max(a, b) }
@@ -74,6 +57,7 @@ proof fn one_axis_decides(segment: Segment, point: Point) {
       (segment.to.x - segment.from.x).abs(),
     )
   } else if segment.from.y != segment.to.y and is_between(segment.from.y, segment.to.y, point.y) {
+    // The same, for an upright segment.
     no_touch_is_missed(
       segment,
       point,
@@ -92,6 +76,7 @@ proof fn meet_on_one_line(a: Segment, b: Segment) {
     min(b.from.y, b.to.y) <= max(a.from.y, a.to.y)
   claim a.meets(b)
 
+  // One of the four ends is within the other segment's extent.
   one_axis_decides(a, b.from)
   one_axis_decides(a, b.to)
   one_axis_decides(b, a.from)

@@ -12,11 +12,6 @@ proof fn is_whole_strides_away(guide: Guide, track: Int, point: Point) {
     == guide.from.x + track * guide.sidestep.x + strides_to(guide, point) * guide.stride.x
   claim point.y
     == guide.from.y + track * guide.sidestep.y + strides_to(guide, point) * guide.stride.y
-
-  spec x = point.x - guide.from.x
-  spec y = point.y - guide.from.y
-  prove (guide.stride.x * y - guide.stride.y * x) * guide.strides == track * guide.strides
-  prove guide.stride.x * y - guide.stride.y * x == track
 }
 
 spec fn is_strides_from(guide: Guide, x: Int, y: Int, count: Int, point: Point) -> Bool {
@@ -37,15 +32,6 @@ proof fn passes_pen(
   require squared == guide.stride.x * guide.stride.x + guide.stride.y * guide.stride.y
   require to_pen == (pen.x - x) * guide.stride.x + (pen.y - y) * guide.stride.y
   claim (progress(guide, point) > progress(guide, pen)) == (count * squared > to_pen)
-
-  prove progress(guide, point) - progress(guide, pen) == guide.strides * (count * squared - to_pen)
-
-  keeps_sign(guide.strides, count * squared - to_pen, progress(guide, point) - progress(guide, pen))
-}
-
-proof fn keeps_sign(factor: Int, number: Int, product: Int) {
-  require factor > 0, product == factor * number
-  claim (product > 0) == (number > 0)
 }
 
 proof fn more_strides_go_further(
@@ -61,24 +47,6 @@ proof fn more_strides_go_further(
     is_strides_from(guide, x, y, many, far),
     few <= many
   claim progress(guide, near) <= progress(guide, far)
-
-  spec squared = guide.stride.x * guide.stride.x + guide.stride.y * guide.stride.y
-  passes_pen(guide, x, y, few, near, far, squared, many * squared)
-  mul_monotonic(few, many, squared)
-}
-
-// A coordinate has entered the limits by the time that it's within them.
-proof fn no_later_than(
-  count: Int,
-  entered: Int,
-  within: Int,
-  start: Int,
-  stride: Int,
-  limits: Limits,
-) {
-  require count <= within, limits.low <= start + within * stride <= limits.high
-  require entered == count or is_short_of(start + (entered - 1) * stride, stride, limits)
-  claim entered <= within
 }
 
 proof fn stays_inside(

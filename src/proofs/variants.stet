@@ -2,11 +2,6 @@
 // apart from the sign that a reflection gives to all cross products.
 part of variants
 
-proof fn keeps_sign(scale: Int, number: Int, product: Int) {
-  require scale >= 1, product == scale * scale * number
-  claim product.sign() == number.sign()
-}
-
 proof fn keeps_products(
   transform: Transform,
   a: Point,
@@ -32,22 +27,9 @@ proof fn keeps_products(
     -exact_cross(a, b, c)
   }
 
-  prove exact_cross(new_a, new_b, new_c) == transform.scale * transform.scale * turned by {
-    cases transform.mirror
-  }
+  prove exact_cross(new_a, new_b, new_c) == transform.scale * transform.scale * turned
 
-  prove exact_dot(new_c, new_a, new_b)
-      == transform.scale * transform.scale * exact_dot(c, a, b) by {
-    cases transform.mirror
-  }
-
-  keeps_sign(transform.scale, turned, exact_cross(new_a, new_b, new_c))
-  keeps_sign(transform.scale, exact_dot(c, a, b), exact_dot(new_c, new_a, new_b))
-}
-
-proof fn keeps_places(transform: Transform, a: Point, b: Point, new_a: Point, new_b: Point) {
-  require transform.takes(a, new_a), transform.takes(b, new_b)
-  claim (a == b) == (new_a == new_b)
+  prove exact_dot(new_c, new_a, new_b) == transform.scale * transform.scale * exact_dot(c, a, b)
 }
 
 proof fn keeps_contact(
@@ -70,8 +52,6 @@ proof fn keeps_contact(
       -exact_cross(segment.from, segment.to, point).sign()
     }
 
-  keeps_places(transform, point, segment.from, new_point, new_segment.from)
-  keeps_places(transform, point, segment.to, new_point, new_segment.to)
   keeps_products(
     transform, segment.from, segment.to, point, new_segment.from, new_segment.to, new_point,
   )
