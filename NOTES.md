@@ -16,3 +16,19 @@
 5. A valid test file never has a coordinate outside the limits.
 6. A case that breaks a declared promise is never exported as valid.
 7. I never lose a drawing or an earlier export.
+
+## Other rules that a user would notice
+
+- A new problem's limits are ±10⁹, and one range covers both axes. The pen can leave the limits, though a jump can't, and a case with a vertex outside them isn't valid.
+- "Vertices" in a promise means polygons' corners and loose points alike. A promise about polygons or points holds if there are none.
+- A simple polygon may have a flat corner, but no repeated one. Inside means strictly inside, by the even-odd rule.
+- Vertices are in line only if they're in three or more different places. Edges are parallel only if they aren't all on one line.
+- Left and right are as seen from the line's start, looking toward its end. A jump goes on from the spot on the line that's nearest to the pen.
+- A reflected polygon keeps its first corner and lists the rest in reverse, so that it still runs the same way round. The report names coincidences as they are in the original.
+- A variant is left out if it would be the same as an earlier file of its case, and an enlargement if it can't at least double.
+- An empty case, or one that the layout can't hold, gets no file. An invalid case gets no variants.
+- A new case goes last, and deleting one renumbers those after it. A problem always has a case.
+- Undo covers drawings, cases and rules, and lasts until the program ends. Moving the pen, the line or to another case isn't a step.
+- An unfinished polygon or move isn't saved. `q` refuses until it's finished or canceled, but Ctrl-C drops it.
+- A change is saved within about 200 ms, and on the way out. If that last save fails, the problem is printed and the exit code is 1.
+- Only one copy of the program can have a folder open. It reads problem.json once, so an edit by hand while it's open is saved over. A damaged problem.json is refused and left as it is.
