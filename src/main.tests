@@ -1,4 +1,7 @@
 // These tests run the real main on a simulated machine, where waiting takes no time.
+import sockets { FakeSignals }
+import system { FakeDisk, FakeEnv, FakeLog, FakeStdin, FakeStdout }
+import unix { FakeTerminal }
 import extra/tui
 import server/scenarios {
   HostProcess, becomes_true, read_file, run_command, start_command, write_file,
@@ -143,4 +146,20 @@ test "an export that fails is whole or missing, and can be tried again" with sce
 
     press(sketcher, "w", if is_in_place { "Wrote export-002" } else { "Wrote export-001" })
   })
+}
+
+test "the terminal is put back after q, Ctrl-C and SIGTERM"
+    with Env = FakeEnv { vars: Map(), arguments: ["fence"] },
+      Fs, Disk, FileInfo, FileControl = FakeDisk.new(),
+      Log = FakeLog.new(),
+      Signals = FakeSignals.new(),
+      Stdin = FakeStdin { input: [], stays_open: true },
+      Stdout, Console = FakeStdout.new(),
+      Terminal = FakeTerminal.new() {
+  // If the key or the signal were lost, the program would rightly keep running.
+  run_as_written()
+  (key, code) = each(("q", 0), ("\x03", 130), ("", 130))
+  if key.is_empty() { Signals.after(1s, :term) } else { Stdin.after(1s, key) }
+  expect main() == code and Terminal.mode is :normal
+  expect (Signals.exit_signal == :term) == key.is_empty()
 }
