@@ -21,6 +21,7 @@ pub fn Polygon.after(self, index: Size) -> Size {
 // The edge that starts at this corner.
 pub fn Polygon.side(self, index: Size) -> Segment {
   require index < @corners.size
+  claim result.from == @corners[index] and result.to == @corners[(index + 1) % @corners.size]
 
   Segment { from: @corners[index], to: @corners[@after(index)] }
 }

@@ -96,8 +96,67 @@ pub fn Segment.has(self, point: Point) -> Bool {
 // Whether the point is on the segment, and isn't at either end.
 pub fn Segment.has_between_ends(self, point: Point) -> Bool {
   claim never panics
+  claim result == (exact_cross(@from, @to, point) == 0 and exact_dot(point, @from, @to) < 0)
 
   @has(point) and point != @from and point != @to
+}
+
+// What it means for segments to meet, overlap or cross. These definitions only walk along the
+// segments, so they share nothing with the code that decides them.
+
+// A spot that's `along_a / whole` of the way along one segment, and `along_b / whole` of the way
+// along another. It may be between grid points.
+pub spec data Contact { along_a: Int, along_b: Int, whole: Int }
+
+// The coordinates of the spot that's `part / whole` of the way along, multiplied by `whole`.
+pub spec fn Segment.x_at(self, part: Int, whole: Int) -> Int {
+  whole * @from.x + part * (@to.x - @from.x)
+}
+
+pub spec fn Segment.y_at(self, part: Int, whole: Int) -> Int {
+  whole * @from.y + part * (@to.y - @from.y)
+}
+
+pub spec fn is_contact(a: Segment, b: Segment, at: Contact) -> Bool {
+  at.whole > 0
+    and 0 <= at.along_a <= at.whole
+    and 0 <= at.along_b <= at.whole
+    and a.x_at(at.along_a, at.whole) == b.x_at(at.along_b, at.whole)
+    and a.y_at(at.along_a, at.whole) == b.y_at(at.along_b, at.whole)
+}
+
+// A contact that isn't at an end of either segment.
+pub spec fn is_inner_contact(a: Segment, b: Segment, at: Contact) -> Bool {
+  is_contact(a, b, at)
+    and a.from != a.to
+    and b.from != b.to
+    and 0 < at.along_a < at.whole
+    and 0 < at.along_b < at.whole
+}
+
+// Two contacts that are in different spots.
+pub spec fn are_separate_contacts(a: Segment, b: Segment, one: Contact, other: Contact) -> Bool {
+  is_contact(a, b, one)
+    and is_contact(a, b, other)
+    and a.from != a.to
+    and one.along_a * other.whole != other.along_a * one.whole
+}
+
+pub spec fn share_a_spot(a: Segment, b: Segment) -> Bool {
+  opaque
+  any at: Contact { is_contact(a, b, at) }
+}
+
+pub spec fn share_a_stretch(a: Segment, b: Segment) -> Bool {
+  opaque
+  any one: Contact {
+    any other: Contact { are_separate_contacts(a, b, one, other) }
+  }
+}
+
+pub spec fn pass_through_each_other(a: Segment, b: Segment) -> Bool {
+  opaque
+  not share_a_stretch(a, b) and any at: Contact { is_inner_contact(a, b, at) }
 }
 
 // Whether the other segment's ends are on opposite sides of this one's line.
@@ -109,6 +168,7 @@ fn Segment.separates(self, other: Segment) -> Bool {
 // Whether each passes through the other, at one spot that isn't an end of either.
 pub fn Segment.crosses(self, other: Segment) -> Bool {
   claim never panics
+  claim result == pass_through_each_other(self, other) by { crossing_is_exact(self, other) }
 
   @separates(other) and other.separates(self)
 }
@@ -116,6 +176,7 @@ pub fn Segment.crosses(self, other: Segment) -> Bool {
 // Whether they have any spot in common, on the grid or between its points.
 pub fn Segment.meets(self, other: Segment) -> Bool {
   claim never panics
+  claim result == share_a_spot(self, other) by { meeting_is_exact(self, other) }
 
   @crosses(other) or @has(other.from) or @has(other.to) or other.has(@from) or other.has(@to)
 }
@@ -123,6 +184,7 @@ pub fn Segment.meets(self, other: Segment) -> Bool {
 // Whether they have a stretch in common, and not just one spot.
 pub fn Segment.overlaps(self, other: Segment) -> Bool {
   claim never panics
+  claim result == share_a_stretch(self, other) by { overlap_is_exact(self, other) }
 
   // Such a stretch would run between two of the four ends.
   @shares(other, @from, @to)
@@ -141,14 +203,19 @@ fn Segment.shares(self, other: Segment, a: Point, b: Point) -> Bool {
 spec fn is_spot_along(segment: Segment, part: Int, whole: Int, x: Int, y: Int) -> Bool {
   0 <= part <= whole
     and whole > 0
-    and x == whole * segment.from.x + part * (segment.to.x - segment.from.x)
-    and y == whole * segment.from.y + part * (segment.to.y - segment.from.y)
+    and x == segment.x_at(part, whole)
+    and y == segment.y_at(part, whole)
 }
 
 // No touch is missed: a grid point that's any fraction of the way along a segment is found on it.
 pub proof fn no_touch_is_missed(segment: Segment, point: Point, part: Int, whole: Int) {
   require is_spot_along(segment, part, whole, whole * point.x, whole * point.y)
   claim segment.has(point)
+
+  prove whole * exact_cross(segment.from, segment.to, point) == 0
+
+  lies_between(segment.from.x, segment.to.x, point.x, part, whole)
+  lies_between(segment.from.y, segment.to.y, point.y, part, whole)
 }
 
 // No touch is invented: a point that's found on a segment is on its line, and within its extent.
@@ -157,37 +224,4 @@ pub proof fn no_touch_is_invented(segment: Segment, point: Point) {
   claim exact_cross(segment.from, segment.to, point) == 0
   claim min(segment.from.x, segment.to.x) <= point.x <= max(segment.from.x, segment.to.x)
   claim min(segment.from.y, segment.to.y) <= point.y <= max(segment.from.y, segment.to.y)
-}
-
-// No meeting is missed: segments that share a spot are found to meet, even between grid points.
-pub proof fn no_meeting_is_missed(
-  a: Segment,
-  b: Segment,
-  along_a: Int,
-  along_b: Int,
-  whole: Int,
-  x: Int,
-  y: Int,
-) {
-  require is_spot_along(a, along_a, whole, x, y), is_spot_along(b, along_b, whole, x, y)
-  claim a.meets(b)
-
-  ends_straddle(a, b, along_a, along_b, whole, x, y)
-  ends_straddle(b, a, along_b, along_a, whole, x, y)
-  prove exact_cross(a.from, a.to, b.from) - exact_cross(a.from, a.to, b.to)
-    == exact_cross(b.from, b.to, a.to) - exact_cross(b.from, b.to, a.from)
-  if along_a == 0 {
-    no_touch_is_missed(b, a.from, along_b, whole)
-  } else if along_a == whole {
-    no_touch_is_missed(b, a.to, along_b, whole)
-  } else if along_b == 0 {
-    no_touch_is_missed(a, b.from, along_a, whole)
-  } else if along_b == whole {
-    no_touch_is_missed(a, b.to, along_a, whole)
-  } else if exact_cross(a.from, a.to, b.from) == 0 {
-    // They share a line, and their extents overlap on both axes.
-    ranges_overlap(a.from.x, a.to.x, b.from.x, b.to.x, along_a, along_b, whole, x)
-    ranges_overlap(a.from.y, a.to.y, b.from.y, b.to.y, along_a, along_b, whole, y)
-    meet_on_one_line(a, b)
-  }
 }

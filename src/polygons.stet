@@ -2,14 +2,14 @@
 // it is proved to decide just that.
 import big
 import ./drawing { Polygon }
-import ./geometry { Point, Segment, cross, exact_cross, origin }
+import ./geometry { Point, Segment, cross, exact_cross, origin, share_a_spot, share_a_stretch }
 
 // Edges that share a corner mustn't double back along each other, and others mustn't meet at all.
 spec fn is_tangle(polygon: Polygon, i: Size, j: Size) -> Bool {
   if polygon.after(i) == j or polygon.after(j) == i {
-    polygon.side(i).overlaps(polygon.side(j))
+    share_a_stretch(polygon.side(i), polygon.side(j))
   } else {
-    polygon.side(i).meets(polygon.side(j))
+    share_a_spot(polygon.side(i), polygon.side(j))
   }
 }
 
@@ -148,7 +148,7 @@ pub spec fn are_disjoint(a: Polygon, b: Polygon) -> Bool {
   not is_inside(a, b.corners[0])
     and not is_inside(b, a.corners[0])
     and every i in 0..a.corners.size {
-      every j in 0..b.corners.size { not a.side(i).meets(b.side(j)) }
+      every j in 0..b.corners.size { not share_a_spot(a.side(i), b.side(j)) }
     }
 }
 
