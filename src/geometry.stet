@@ -159,6 +159,35 @@ pub spec fn pass_through_each_other(a: Segment, b: Segment) -> Bool {
   not share_a_stretch(a, b) and any at: Contact { is_inner_contact(a, b, at) }
 }
 
+// The spot (x / whole, y / whole), which may be between grid points.
+pub spec data Spot { x: Int, y: Int, whole: Int }
+pub spec data Fraction { part: Int, whole: Int }
+
+// Whether the spot is that far along the segment, and isn't at either end.
+pub spec fn Segment.is_at(self, along: Fraction, spot: Spot) -> Bool {
+  @from != @to
+    and 0 < along.part < along.whole
+    and spot.whole > 0
+    and @x_at(along.part, along.whole) * spot.whole == spot.x * along.whole
+    and @y_at(along.part, along.whole) * spot.whole == spot.y * along.whole
+}
+
+pub spec fn Segment.passes_through(self, spot: Spot) -> Bool {
+  opaque
+  any along: Fraction { @is_at(along, spot) }
+}
+
+// Whether they're parallel, or on one line. A segment with no length has no slope.
+pub spec fn have_one_slope(a: Segment, b: Segment) -> Bool {
+  a.from != a.to
+    and b.from != b.to
+    and (a.to.x - a.from.x) * (b.to.y - b.from.y) == (a.to.y - a.from.y) * (b.to.x - b.from.x)
+}
+
+pub spec fn are_parallel(a: Segment, b: Segment) -> Bool {
+  have_one_slope(a, b) and exact_cross(a.from, a.to, b.from) != 0
+}
+
 // Whether the other segment's ends are on opposite sides of this one's line.
 fn Segment.separates(self, other: Segment) -> Bool {
   first = turn(@from, @to, other.from)

@@ -1,6 +1,9 @@
 // Enlarged, shifted and reflected copies of a drawing.
 import ./drawing { Drawing, Polygon }
-import ./geometry { Extent, Limits, Point, Segment, exact_cross, exact_dot }
+import ./geometry {
+  Extent, Limits, Point, Fraction, Segment, Spot, are_parallel, exact_cross, exact_dot,
+  have_one_slope,
+}
 
 part proofs/variants
 
@@ -42,6 +45,10 @@ pub spec fn Transform.takes(self, point: Point, image: Point) -> Bool {
   image.x == @image_x(point) and image.y == @image_y(point)
 }
 
+pub spec fn Transform.takes_segment(self, segment: Segment, image: Segment) -> Bool {
+  @takes(segment.from, image.from) and @takes(segment.to, image.to)
+}
+
 // A reflection would turn a polygon the other way round, so its corners after the first are
 // reversed.
 pub spec fn Transform.takes_polygon(self, polygon: Polygon, image: Polygon) -> Bool {
@@ -61,7 +68,8 @@ pub spec fn Transform.takes_drawing(self, drawing: Drawing, image: Drawing) -> B
     and every i, polygon in drawing.polygons { @takes_polygon(polygon, image.polygons[i]) }
 }
 
-// A transform changes nothing about what's in one place, lines up, touches, overlaps or crosses.
+// A transform changes nothing about what's in one place, lines up, touches, overlaps, crosses or
+// is parallel.
 pub proof fn keeps_coincidences(
   transform: Transform,
   a: Segment,
@@ -77,6 +85,8 @@ pub proof fn keeps_coincidences(
   claim a.has_between_ends(b.from) == new_a.has_between_ends(new_b.from)
   claim a.overlaps(b) == new_a.overlaps(new_b)
   claim a.crosses(b) == new_a.crosses(new_b)
+  claim have_one_slope(a, b) == have_one_slope(new_a, new_b)
+  claim are_parallel(a, b) == are_parallel(new_a, new_b)
 
   // Each of these depends only on how the four ends lie against the two segments.
   keeps_contact(transform, a, a.from, new_a, new_a.from)
@@ -87,6 +97,47 @@ pub proof fn keeps_coincidences(
   keeps_contact(transform, b, a.to, new_b, new_a.to)
   keeps_contact(transform, b, b.from, new_b, new_b.from)
   keeps_contact(transform, b, b.to, new_b, new_b.to)
+  keeps_slopes(transform, a, b, new_a, new_b)
+}
+
+// Nor does it change which edges pass through one spot, however many they are.
+pub proof fn keeps_shared_spots(transform: Transform, segments: [Segment], images: [Segment]) {
+  require images.size == segments.size
+  require every i, segment in segments { transform.takes_segment(segment, images[i]) }
+  claim share_one_spot(segments) == share_one_spot(images)
+
+  prove every spot: Spot {
+    if every segment in segments { segment.passes_through(spot) } { share_one_spot(images) }
+  } by {
+    prove every i, image in images { image.passes_through(transform.image_of(spot)) } by {
+      keeps_spot(transform, segments[i], image, spot)
+    }
+  }
+
+  prove every spot: Spot {
+    if every image in images { image.passes_through(spot) } { share_one_spot(segments) }
+  } by {
+    prove every i, segment in segments { segment.passes_through(transform.source_of(spot)) } by {
+      invents_no_spot(transform, segment, images[i], spot)
+    }
+  }
+}
+
+spec fn share_one_spot(segments: [Segment]) -> Bool {
+  any spot: Spot {
+    every segment in segments { segment.passes_through(spot) }
+  }
+}
+
+// Each edge becomes an edge of the image. In a reflection, they're in reverse and run backward.
+pub proof fn keeps_edges(transform: Transform, polygon: Polygon, image: Polygon, i: Size) {
+  require transform.takes_polygon(polygon, image), i < polygon.corners.size
+  claim if transform.mirror is :unreflected {
+    transform.takes_segment(polygon.side(i), image.side(i))
+  } else {
+    side = image.side(polygon.corners.size - 1 - i)
+    transform.takes_segment(polygon.side(i), Segment { from: side.to, to: side.from })
+  }
 }
 
 // Nor does it matter that a reflected polygon's edges run backward.
@@ -95,6 +146,14 @@ pub proof fn direction_is_ignored(a: Segment, backward: Segment, b: Segment) {
   claim a.has_between_ends(b.from) == backward.has_between_ends(b.from)
   claim a.overlaps(b) == backward.overlaps(b), b.overlaps(a) == b.overlaps(backward)
   claim a.crosses(b) == backward.crosses(b), b.crosses(a) == b.crosses(backward)
+  claim have_one_slope(a, b) == have_one_slope(backward, b)
+  claim have_one_slope(b, a) == have_one_slope(b, backward)
+  claim are_parallel(a, b) == are_parallel(backward, b)
+  claim are_parallel(b, a) == are_parallel(b, backward)
+  claim every spot: Spot { a.passes_through(spot) == backward.passes_through(spot) } by {
+    passes_either_way(a, backward, spot)
+    passes_either_way(backward, a, spot)
+  }
 }
 
 pub data Variant { transform: Transform, drawing: Drawing }

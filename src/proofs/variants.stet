@@ -56,3 +56,81 @@ proof fn keeps_contact(
     transform, segment.from, segment.to, point, new_segment.from, new_segment.to, new_point,
   )
 }
+
+proof fn keeps_slopes(
+  transform: Transform,
+  a: Segment,
+  b: Segment,
+  new_a: Segment,
+  new_b: Segment,
+) {
+  require transform.takes_segment(a, new_a), transform.takes_segment(b, new_b)
+  claim (slant(a, b) == 0) == (slant(new_a, new_b) == 0)
+
+  spec turned = if transform.mirror is :unreflected { slant(a, b) } else { -slant(a, b) }
+  prove slant(new_a, new_b) == transform.scale * transform.scale * turned
+}
+
+spec fn slant(a: Segment, b: Segment) -> Int {
+  (a.to.x - a.from.x) * (b.to.y - b.from.y) - (a.to.y - a.from.y) * (b.to.x - b.from.x)
+}
+
+// A spot that's some way along a segment goes to the one that's as far along its image.
+
+spec fn Mirror.reflect(self, x: Int, y: Int) -> (Int, Int) {
+  match self {
+    :unreflected => (x, y)
+    :negate_x => (-x, y)
+    :negate_y => (x, -y)
+    :swap_axes => (y, x)
+  }
+}
+
+spec fn Transform.image_of(self, spot: Spot) -> Spot {
+  (x, y) = @mirror.reflect(spot.x - spot.whole * @anchor.x, spot.y - spot.whole * @anchor.y)
+  Spot {
+    x: spot.whole * @target.x + @scale * x,
+    y: spot.whole * @target.y + @scale * y,
+    whole: spot.whole,
+  }
+}
+
+spec fn Transform.source_of(self, spot: Spot) -> Spot {
+  (x, y) = @mirror.reflect(spot.x - spot.whole * @target.x, spot.y - spot.whole * @target.y)
+  whole = spot.whole * @scale
+  Spot { x: whole * @anchor.x + x, y: whole * @anchor.y + y, whole }
+}
+
+proof fn keeps_spot(transform: Transform, segment: Segment, image: Segment, spot: Spot) {
+  require transform.takes_segment(segment, image), segment.passes_through(spot)
+  claim image.passes_through(transform.image_of(spot))
+
+  keeps_contact(transform, segment, segment.to, image, image.to)
+  prove every along: Fraction {
+    if segment.is_at(along, spot) { image.is_at(along, transform.image_of(spot)) }
+  } by {
+    cases transform.mirror
+  }
+}
+
+proof fn invents_no_spot(transform: Transform, segment: Segment, image: Segment, spot: Spot) {
+  require transform.takes_segment(segment, image), image.passes_through(spot)
+  claim segment.passes_through(transform.source_of(spot))
+
+  prove every along: Fraction {
+    if image.is_at(along, spot) { segment.is_at(along, transform.source_of(spot)) }
+  } by {
+    cases transform.mirror
+  }
+}
+
+proof fn passes_either_way(segment: Segment, backward: Segment, spot: Spot) {
+  require backward.from == segment.to, backward.to == segment.from
+  claim if segment.passes_through(spot) { backward.passes_through(spot) }
+
+  prove every along: Fraction {
+    if segment.is_at(along, spot) {
+      backward.is_at(Fraction { part: along.whole - along.part, whole: along.whole }, spot)
+    }
+  }
+}
