@@ -158,15 +158,83 @@ pub proof fn direction_is_ignored(a: Segment, backward: Segment, b: Segment) {
 
 pub data Variant { transform: Transform, drawing: Drawing }
 
-// Returns none if the drawing is empty, or if it can't be enlarged and that's the variation.
+// Whether this is the variant that the variation asks for.
+pub spec fn Variant.is_of(self, original: Drawing, variation: Variation, limits: Limits) -> Bool {
+  @transform.takes_drawing(original, @drawing)
+    and @drawing.is_within(limits)
+    and @transform.carries_out(variation, original.all_places(), limits)
+}
+
+// What each variation does to a drawing's vertices.
+spec fn Transform.carries_out(self, variation: Variation, places: [Point], limits: Limits) -> Bool {
+  opaque
+  match variation {
+    :enlarged => @mirror is :unreflected
+      and @scale >= 2
+      and not can_enlarge(places, @scale + 1, limits)
+      and is_centered(places, place => @image_x(place), limits)
+      and is_centered(places, place => @image_y(place), limits)
+    :shifted_high => @shifts_against(limits.high, places)
+    :shifted_low => @shifts_against(limits.low, places)
+    :reflected_x => @mirror is :negate_x and every place in places {
+      @image_x(place) == limits.low + limits.high - place.x and @image_y(place) == place.y
+    }
+    :reflected_y => @mirror is :negate_y and every place in places {
+      @image_x(place) == place.x and @image_y(place) == limits.low + limits.high - place.y
+    }
+    :reflected_diagonal => @mirror is :swap_axes
+      and every place in places { @image_x(place) == place.y and @image_y(place) == place.x }
+  }
+}
+
+spec fn Transform.shifts_against(self, limit: Int, places: [Point]) -> Bool {
+  @mirror is :unreflected
+    and @scale == 1
+    and (any place in places { @image_x(place) == limit })
+    and any place in places { @image_y(place) == limit }
+}
+
+// The two margins differ by at most one.
+spec fn is_centered(places: [Point], coordinate: fn(Point) -> Int, limits: Limits) -> Bool {
+  any first in places {
+    any last in places {
+      (every place in places { coordinate(first) <= coordinate(place) <= coordinate(last) })
+        and ((coordinate(first) - limits.low) - (limits.high - coordinate(last))).abs() <= 1
+    }
+  }
+}
+
+spec fn can_enlarge(places: [Point], scale: Int, limits: Limits) -> Bool {
+  every a in places {
+    every b in places {
+      scale * (a.x - b.x) <= limits.high - limits.low
+        and scale * (a.y - b.y) <= limits.high - limits.low
+    }
+  }
+}
+
+// An empty drawing has no variants, and one is only enlarged if it has a size and that can double.
+pub spec fn has_variant(original: Drawing, variation: Variation, limits: Limits) -> Bool {
+  places = original.all_places()
+  if variation is not :enlarged { return not places.is_empty() }
+  (any place in places { place != places[0] }) and can_enlarge(places, 2, limits)
+}
+
 pub fn variant_of(drawing: Drawing, variation: Variation, limits: Limits) -> Variant? {
   proved require drawing.is_within(limits)
-  claim if result is some(variant) { variant.transform.takes_drawing(drawing, variant.drawing) }
-  claim if result is some(variant) { variant.drawing.is_within(limits) }
-  claim if variation is not :enlarged { (result is none) == drawing.all_places().is_empty() }
+  claim (result is not none) == has_variant(drawing, variation, limits)
+  claim if result is some(variant) { variant.is_of(drawing, variation, limits) }
 
   box = try Extent.around(drawing.places())
   transform = try plan(variation, box, limits)
+  prove transform.carries_out(variation, drawing.all_places(), limits) by {
+    if variation is :enlarged {
+      enlarges_places(transform, drawing.all_places(), box, limits)
+    }
+
+    cases variation
+  }
+
   Variant { transform, drawing: transform.apply_to_drawing(drawing) }
 }
 
@@ -206,6 +274,8 @@ fn plan(variation: Variation, box: Extent, limits: Limits) -> Transform? {
 
 // Enlarges by the largest whole factor that fits, and centers the result in the limits.
 fn enlargement(box: Extent, limits: Limits) -> Transform? {
+  claim if result is some(transform) { transform.enlarges(box, limits) }
+
   (width, height) = (box.high.x - box.low.x, box.high.y - box.low.y)
   if width == 0 and height == 0 { return none }
   room = limits.high - limits.low

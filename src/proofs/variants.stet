@@ -134,3 +134,31 @@ proof fn passes_either_way(segment: Segment, backward: Segment, spot: Spot) {
     }
   }
 }
+
+// An enlargement is planned from the drawing's extent, and each side of that has a vertex on it.
+
+spec fn Transform.enlarges(self, box: Extent, limits: Limits) -> Bool {
+  middle = limits.low + limits.high
+  @mirror is :unreflected
+    and @scale >= 2
+    and ((@scale + 1) * (box.high.x - box.low.x) > limits.high - limits.low
+      or (@scale + 1) * (box.high.y - box.low.y) > limits.high - limits.low)
+    and (@image_x(box.low) + @image_x(box.high) - middle).abs() <= 1
+    and (@image_y(box.low) + @image_y(box.high) - middle).abs() <= 1
+}
+
+proof fn enlarges_places(transform: Transform, places: [Point], box: Extent, limits: Limits) {
+  require transform.enlarges(box, limits), every place in places { box.has(place) }
+  require places.any(place => place.x == box.low.x), places.any(place => place.x == box.high.x)
+  require places.any(place => place.y == box.low.y), places.any(place => place.y == box.high.y)
+  claim transform.carries_out(:enlarged, places, limits)
+
+  prove every place in places {
+    transform.image_x(box.low) <= transform.image_x(place) <= transform.image_x(box.high)
+      and transform.image_y(box.low) <= transform.image_y(place) <= transform.image_y(box.high)
+  }
+
+  prove is_centered(places, place => transform.image_x(place), limits)
+  prove is_centered(places, place => transform.image_y(place), limits)
+  prove not can_enlarge(places, transform.scale + 1, limits)
+}
