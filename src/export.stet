@@ -3,12 +3,13 @@ import ./coincidences
 import ./drawing { Drawing }
 import ./problem { Problem }
 import ./rules { Rules }
-import ./variants { Variant, Variation }
+import ./variants { Transform, Variant, Variation }
 
-pub data TestFile { name: Text, drawing: Drawing }
+// A case's own file, or a variant's. `case` is its position in the problem.
+pub data TestFile { case: Size, variation: Variation? = none, drawing: Drawing }
 
 pub type Export {
-  pub readonly rules: Rules,
+  pub readonly problem: Problem,
   pub readonly valid: List<TestFile> = [],
   // Cases that break a promise or the limits, which a validator should reject.
   pub readonly invalid: List<TestFile> = [],
@@ -17,49 +18,108 @@ pub type Export {
   pub readonly report: Text = "",
 }
   // A case that breaks a declared promise, or leaves the limits, is never exported as valid.
-  claim every file in @valid { @rules.allow(file.drawing) }
+  claim every file in @valid { @problem.rules.allow(file.drawing) }
   // Nor is a good case passed off as one that a validator should reject.
-  claim every file in @invalid { not @rules.allow(file.drawing) }
+  claim every file in @invalid { not @problem.rules.allow(file.drawing) }
+  // Each test is the case that it's named for, or the variant of a valid case that it's named for.
+  claim every file in @valid { file.is_from(@problem) }
+  claim every file in @invalid { file.is_from(@problem) and file.variation is none }
+
+spec fn TestFile.is_from(self, problem: Problem) -> Bool {
+  if @case >= problem.cases.size { return false }
+  original = problem.cases[@case].value
+  can_be_written(problem.rules, original) and match @variation {
+    none => @drawing == original
+    some(variation) =>
+      problem.rules.allow(original) and is_variant(@drawing, original, variation, problem.rules)
+  }
+}
+
+spec fn can_be_written(declared: Rules, drawing: Drawing) -> Bool {
+  not drawing.all_places().is_empty() and declared.layout.mismatch(drawing) is none
+}
+
+spec fn is_variant(
+  drawing: Drawing,
+  original: Drawing,
+  variation: Variation,
+  declared: Rules,
+) -> Bool {
+  opaque
+  any transform: Transform {
+    Variant { transform, drawing }.is_of(original, variation, declared.limits)
+  }
+}
 
 pub fn Export.of(problem: Problem) -> Export {
-  claim result.rules == problem.rules
-  claim every case in problem.cases { result.has_if_valid(case.value) }
+  claim result.problem == problem
+  claim every case in 0..problem.cases.size { result.covers(case) }
 
-  var export = Export { rules: problem.rules }
+  var export = Export { problem }
+  for case in 0..problem.cases.size {
+    invariant export.problem == problem
+    invariant every done in 0..case { export.covers(done) }
 
-  // Names are padded, so that they sort in the order of the cases.
-  digits = max("{problem.cases.size}".size, 2)
-  for index, case in problem.cases { export.add_case((index + 1).zero_pad(digits), case.value) }
+    export.add_case(case)
+  }
+
   export
 }
 
-spec fn Export.has_if_valid(self, drawing: Drawing) -> Bool {
-  drawing.all_places().is_empty()
-    or not @rules.allow(drawing)
-    or any file in @valid { file.drawing == drawing }
+// A case that can be written has its file, and if it's valid, so has each variant that it can have.
+spec fn Export.covers(self, case: Int) -> Bool {
+  if not (0 <= case < @problem.cases.size) { return false }
+  drawing = @problem.cases[case].value
+  if not can_be_written(@problem.rules, drawing) { return true }
+  if not @problem.rules.allow(drawing) { return has_original(@invalid, case) }
+  has_original(@valid, case) and every variation: Variation {
+    has_variant(@valid, case, drawing, variation, @problem.rules)
+  }
 }
 
-fn Export.add_case(edit self, number: Str, drawing: Drawing) {
-  claim @rules == old @rules and (old @valid).is_prefix_of(@valid)
-  claim @has_if_valid(drawing)
+spec fn has_original(files: [TestFile], case: Int) -> Bool {
+  any file in files { file.case == case and file.variation is none }
+}
 
+// Variants that come out the same share a file.
+spec fn has_variant(
+  files: [TestFile],
+  case: Int,
+  original: Drawing,
+  variation: Variation,
+  declared: Rules,
+) -> Bool {
+  not variants.has_variant(original, variation, declared.limits) or any file in files {
+    file.case == case and is_variant(file.drawing, original, variation, declared)
+  }
+}
+
+fn Export.add_case(edit self, case: Size) {
+  require case < @problem.cases.size
+  claim @problem == old @problem
+  claim (old @valid).is_prefix_of(@valid) and (old @invalid).is_prefix_of(@invalid)
+  claim @covers(case)
+
+  (declared, drawing) = (@problem.rules, @problem.cases[case].value)
+  number = case_number(@problem, case)
   if drawing.places().is_empty() { return @leave_out(number, "it's empty") }
-  if @rules.layout.mismatch(drawing) is some(reason) {
+  if declared.layout.mismatch(drawing) is some(reason) {
     return @leave_out(number, "the layout {reason}")
   }
 
-  verdicts = @rules.judge(drawing)
+  verdicts = declared.judge(drawing)
   if rules.are_all_kept(verdicts) {
-    (files, notes) = family(@rules, number, drawing)
+    (files, notes) = family(@problem, case)
     @report.add("Case {number}: valid\n{notes}")
     @valid.append(files)
   } else {
-    @report.add("Case {number}: NOT VALID\n  invalid/{number}.in\n")
+    file = TestFile { case, drawing }
+    @report.add("Case {number}: NOT VALID\n  {file.invalid_path(@problem)}\n")
     for verdict in verdicts {
       if verdict.breach is not none { @report.add("  Breaks {verdict.label()}\n") }
     }
 
-    @invalid.push(TestFile { name: "{number}.in", drawing })
+    @invalid.push(file)
   }
 
   for found in coincidences.find_all(drawing) { @report.add("  {found.label()}\n") }
@@ -72,20 +132,40 @@ fn Export.leave_out(edit self, number: Str, reason: Str) {
 
 // Returns a valid case's own file, and then one for each variant that's different. The text is
 // their lines of the report.
-fn family(declared: Rules, number: Str, original: Drawing) -> (List<TestFile>, Text) {
-  proved require declared.allow(original)
-  claim result.0.size > 0 and result.0[0].drawing == original
-  claim every file in result.0 { declared.allow(file.drawing) }
+fn family(problem: Problem, case: Size) -> (List<TestFile>, Text) {
+  require case < problem.cases.size
+  proved require problem.rules.allow(problem.cases[case].value)
+  proved require can_be_written(problem.rules, problem.cases[case].value)
+  claim has_original(result.0, case)
+  claim every file in result.0 { problem.rules.allow(file.drawing) and file.is_from(problem) }
+  claim every variation: Variation {
+    has_variant(result.0, case, problem.cases[case].value, variation, problem.rules)
+  }
 
-  var files: List<TestFile> = [TestFile { name: "{number}-original.in", drawing: original }]
-  var report = "  valid/{files[0].name}\n"
-  for variation in Variation.all {
-    match vary(declared, original, variation, files) {
-      :skipped(reason) => report.add("  no {variation.word} variant: {reason}\n")
+  original = problem.cases[case].value
+  var files: List<TestFile> = [TestFile { case, drawing: original }]
+  var report = "  {files[0].valid_path(problem)}\n"
+  for at, variation in Variation.all {
+    invariant has_original(files, case)
+    invariant every file in files {
+      file.case == case and problem.rules.allow(file.drawing) and file.is_from(problem)
+    }
+
+    invariant every done in Variation.all[..at] {
+      has_variant(files, case, original, done, problem.rules)
+    }
+
+    match vary(problem.rules, original, variation, files) {
+      :impossible => report.add(
+        "  no {variation.word} variant: it's in one place, or over half as large as the limits\n"
+      )
+      :same_as(twin) => report.add(
+        "  no {variation.word} variant: it would be the same as {files[twin].name(problem)}\n"
+      )
       :made(variant) => {
-        name = "{number}-{variation.word}.in"
-        report.add("  valid/{name}{scale_note(variant.transform.scale)}\n")
-        files.push(TestFile { name, drawing: variant.drawing })
+        file = TestFile { case, variation, drawing: variant.drawing }
+        report.add("  {file.valid_path(problem)}{scale_note(variant.transform.scale)}\n")
+        files.push(file)
       }
     }
   }
@@ -93,16 +173,21 @@ fn family(declared: Rules, number: Str, original: Drawing) -> (List<TestFile>, T
   (files, report)
 }
 
-type Attempt = made(Variant) | skipped(reason: Text)
+type Attempt = made(Variant) | same_as(earlier: Size) | impossible
 
 fn vary(declared: Rules, original: Drawing, variation: Variation, earlier: [TestFile]) -> Attempt {
   proved require declared.allow(original)
-  claim if result is :made(variant) { declared.allow(variant.drawing) }
+  claim match result {
+    :made(variant) =>
+      declared.allow(variant.drawing) and is_variant(variant.drawing, original, variation, declared)
+    :same_as(twin) =>
+      twin < earlier.size and is_variant(earlier[twin].drawing, original, variation, declared)
+    :impossible => not variants.has_variant(original, variation, declared.limits)
+  }
 
-  variant = variants.variant_of(original, variation, declared.limits)
-    else return :skipped("it's in one place, or over half as large as the limits")
-  if earlier.first_where(file => file.drawing == variant.drawing) is some(twin) {
-    return :skipped("it would be the same as {twin.name}")
+  variant = variants.variant_of(original, variation, declared.limits) else return :impossible
+  if earlier.find_where(file => file.drawing == variant.drawing) is some(twin) {
+    return :same_as(twin)
   }
 
   // Every promise so far survives a transform. This stops a later one that doesn't.
@@ -114,15 +199,31 @@ fn scale_note(scale: Int) -> Text {
   if scale > 1 { ", {scale} times as large" } else { "" }
 }
 
+// Numbers are padded, so that the files sort in the order of the cases.
+fn case_number(problem: Problem, case: Size) -> Text {
+  (case + 1).zero_pad(max("{problem.cases.size}".size, 2))
+}
+
+fn TestFile.name(self, problem: Problem) -> Text {
+  "{case_number(problem, @case)}-{@variation?.word else "original"}.in"
+}
+
+fn TestFile.valid_path(self, problem: Problem) -> Text { "valid/{@name(problem)}" }
+
+fn TestFile.invalid_path(self, problem: Problem) -> Text {
+  "invalid/{case_number(problem, @case)}.in"
+}
+
 // Each file's path within the export's folder, and its contents.
 pub fn Export.files(self) -> List<(Text, Text)> {
+  layout = @problem.rules.layout
   var files: List<(Text, Text)> = [("report.txt", @report)]
   for file in @valid {
-    files.push(("valid/{file.name}", @rules.layout.file_text(file.drawing)))
+    files.push((file.valid_path(@problem), layout.file_text(file.drawing)))
   }
 
   for file in @invalid {
-    files.push(("invalid/{file.name}", @rules.layout.file_text(file.drawing)))
+    files.push((file.invalid_path(@problem), layout.file_text(file.drawing)))
   }
 
   files
