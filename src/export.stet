@@ -36,7 +36,7 @@ spec fn TestFile.is_from(self, problem: Problem) -> Bool {
 }
 
 spec fn can_be_written(declared: Rules, drawing: Drawing) -> Bool {
-  not drawing.all_places().is_empty() and declared.layout.mismatch(drawing) is none
+  not drawing.all_places().is_empty() and declared.layout.fits(drawing)
 }
 
 spec fn is_variant(
@@ -201,6 +201,8 @@ fn scale_note(scale: Int) -> Text {
 
 // Numbers are padded, so that the files sort in the order of the cases.
 fn case_number(problem: Problem, case: Size) -> Text {
+  claim parsed_int(result) == case + 1
+
   (case + 1).zero_pad(max("{problem.cases.size}".size, 2))
 }
 
@@ -216,6 +218,28 @@ fn TestFile.invalid_path(self, problem: Problem) -> Text {
 
 // Each file's path within the export's folder, and its contents.
 pub fn Export.files(self) -> List<(Text, Text)> {
+  claim result.size == 1 + @valid.size + @invalid.size
+  claim result[0].0 == "report.txt" and result[0].1 == @report
+  claim every i, file in @valid {
+    (path, text) = result[1 + i]
+    path == "valid/{file.name(@problem)}" and text == @problem.rules.layout.spelling(file.drawing)
+  }
+
+  claim every i, file in @invalid {
+    (path, text) = result[1 + @valid.size + i]
+    path == "invalid/{case_number(@problem, file.case)}.in"
+      and text == @problem.rules.layout.spelling(file.drawing)
+  }
+
+  // Whatever is in valid/ is the text of a drawing that keeps all of the rules.
+  claim every (path, text) in result {
+    if path.starts_with("valid/") {
+      any drawing: Drawing {
+        @problem.rules.allow(drawing) and text == @problem.rules.layout.spelling(drawing)
+      }
+    }
+  }
+
   layout = @problem.rules.layout
   var files: List<(Text, Text)> = [("report.txt", @report)]
   for file in @valid {

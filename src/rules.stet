@@ -12,7 +12,7 @@ pub data Rules {
 
 pub spec fn Rules.allow(self, drawing: Drawing) -> Bool {
   drawing.is_within(@limits)
-    and @layout.mismatch(drawing) is none
+    and @layout.fits(drawing)
     and every promise in @promises { promises.is_kept(promise, drawing) }
 }
 
