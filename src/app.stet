@@ -42,31 +42,37 @@ pub data Findings { coincidences: List<Coincidence>, verdicts: List<Verdict> }
 // A problem, and the case that's on the screen.
 pub data Page { problem: Problem, case: Size } where case < problem.cases.size
 
-pub data App {
+spec fn Page.is_valid(self) -> Bool { @problem.rules.allow(@problem.cases[@case].value) }
+
+pub type App {
   history: History<Page>,
-  findings: Frozen<Findings>,
-  pen: Point = geometry.origin,
-  gesture: Gesture = :idle,
+  pub readonly findings: Frozen<Findings>,
+  pub pen: Point = geometry.origin,
+  pub gesture: Gesture = :idle,
   // The two pins that the chosen line runs through.
-  line_start: Point? = none,
-  line_end: Point? = none,
+  pub line_start: Point? = none,
+  pub line_end: Point? = none,
   // What Tab and e last went to. They may be out of date, so use `vertex_at_pen` and `chosen_edge`.
   last_vertex: Vertex? = none,
   last_edge: Edge? = none,
-  camera: Camera = Camera.new(),
-  mode: Mode = :drawing,
+  pub camera: Camera = Camera.new(),
+  pub mode: Mode = :drawing,
   // What has been typed at the open prompt.
-  entry: Text = "",
-  notice: Notice = :silent,
+  pub entry: Text = "",
+  pub notice: Notice = :silent,
   // Why the latest save failed. It's shown until one succeeds.
-  save_failure: Text? = none,
+  pub save_failure: Text? = none,
 }
+  // The findings are never out of date: they're those of the case that's on the screen.
+  claim @findings == examine(@history.present.value)
+  // So they say that it's valid just when it keeps all of the rules.
+  claim rules.are_all_kept(@findings.verdicts) == @history.present.is_valid()
 
 const far = 10
 
 pub fn App.new(take problem: Problem) -> App {
-  findings = Frozen.of(findings_for(problem.rules, problem.cases[0].value))
-  var app = App { history: History.new(Page { problem, case: 0 }), findings }
+  page = Page { problem, case: 0 }
+  var app = App { findings: examine(page), history: History.new(page) }
   app.show_case()
   app
 }
@@ -84,13 +90,15 @@ fn App.revise(edit self, change: fn(edit Page)) {
   var page = copy @history.present.value
   change(edit page)
   @history.record(page)
-  @examine()
+  @findings = examine(@history.present.value)
 }
 
-fn App.examine(edit self) { @findings = Frozen.of(findings_for(@rules(), @drawing())) }
-
-fn findings_for(rules: Rules, drawing: Drawing) -> Findings {
-  Findings { coincidences: coincidences.find_all(drawing), verdicts: rules.judge(drawing) }
+fn examine(page: Page) -> Frozen<Findings> {
+  drawing = page.problem.cases[page.case].value
+  Frozen.of(Findings {
+    coincidences: coincidences.find_all(drawing),
+    verdicts: page.problem.rules.judge(drawing),
+  })
 }
 
 pub fn App.perform(edit self, command: Command) {

@@ -13,7 +13,7 @@ fn App.show_case(edit self) {
 fn App.turn_page(edit self, by: Int) {
   page = Page { problem: @problem(), case: (@case() + by).floor_mod(@problem().cases.size) }
   @history.amend(page)
-  @examine()
+  @findings = examine(@history.present.value)
   @show_case()
 }
 

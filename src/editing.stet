@@ -105,13 +105,13 @@ fn App.undo(edit self) {
   @check_idle()
   position = @position()
   if not @history.undo() { fail Refusal { reason: "There's nothing to undo." } }
-  @examine()
+  @findings = examine(@history.present.value)
   if @position() != position { @show_case() }
 }
 
 fn App.redo(edit self) {
   position = @position()
   if not @history.redo() { fail Refusal { reason: "There's nothing to redo." } }
-  @examine()
+  @findings = examine(@history.present.value)
   if @position() != position { @show_case() }
 }

@@ -1,4 +1,6 @@
 // These tests type into the view, with no terminal.
+import random
+import ./coincidences
 import ./problem { Problem }
 
 // Returns the state and the screen after these keys are typed.
@@ -161,6 +163,48 @@ test "no keys make the view panic, at any size" (choices: List<u8>, columns: u8,
   for choice in choices.first_items(40) {
     session.send_keys(keys[choice % keys.size], uses_alt: false)
     _ = session.render((edit provider) => with ui.View = edit provider { show(edit app) })
+  }
+}
+
+// Keys that change the drawing, the case or the rules, in each way that there is.
+fn edits() -> List<Text> {
+  [
+    "l ",
+    "k ",
+    triangle,
+    "\tmk\r",
+    "eni",
+    "\tx",
+    "\tX",
+    "\tr",
+    "u",
+    "u",
+    "U",
+    ".",
+    ",",
+    "c",
+    "C",
+    "D",
+  ] + [change_rule(1), change_rule(2), change_rule(3), change_rule(6), "p\r0 7\r\x1b", "o\r"]
+}
+
+test "the panels describe the case that's on the screen, after every kind of change" (seed: u64) {
+  var app = App.new(Problem {}), session = ui.Session.new((80, 60)), rng = random.new(seed)
+  keys = edits()
+  for _ in 0..30 {
+    session.send_keys("{keys[rng.below(keys.size)]}", uses_alt: false)
+    screen =
+      session.render((edit provider) => with ui.View = edit provider { show(edit app) }).text()
+
+    breaches = app.rules().judge(app.drawing()).filter(verdict => verdict.breach is not none)
+    verdict = if breaches.is_empty() { "Valid" } else { "NOT VALID" }
+    expect screen.contains("Case {app.case() + 1} of {app.problem().cases.size}: {verdict}")
+    expect screen.count("✗") == breaches.size
+    expect breaches.all(breach => screen.contains("✗ {breach.rule}:"))
+
+    found = coincidences.find_all(app.drawing())
+    expect screen.contains(" {found.size.with_noun("coincidence", "coincidences")} ")
+    expect found.first_items(5).all(each => screen.contains(each.label().first_bytes(16)))
   }
 }
 
