@@ -1,5 +1,6 @@
+import big { Integer }
 import ./geometry { grid_edge }
-import ./samples { Crowded, points, polygon, square }
+import ./samples { Crowded, Sliver, Stretch, points, polygon, square }
 
 fn labels(drawing: Drawing) -> List<Text> { find_all(drawing).map(found => found.label()) }
 
@@ -36,29 +37,53 @@ test "three huge edges cross between grid points, unless one is nudged" {
   expect labels(drawing).has("Cross at one spot: A1-A2 A3-A4 B1-B2") == (nudge == 0)
 }
 
-// What follows is a slow model, for small coordinates. It shares no geometry with the program.
+// What follows is a slow model, whose numbers have no limit. It shares no geometry with the
+// program.
 
 // The spot (x / whole, y / whole).
-data Spot { x: Int, y: Int, whole: Int = 1 }
+data Spot { x: Integer, y: Integer, whole: Integer }
 
-fn spot(point: Point) -> Spot { Spot { x: point.x, y: point.y } }
+fn spot(point: Point) -> Spot { halfway(point, point) }
+
+fn halfway(a: Point, b: Point) -> Spot {
+  Spot {
+    x: Integer.from_int(a.x + b.x),
+    y: Integer.from_int(a.y + b.y),
+    whole: Integer.from_int(2),
+  }
+}
+
+// From the point to the spot, multiplied by the spot's `whole`.
+fn offset(point: Point, at: Spot) -> (Integer, Integer) {
+  (at.x.sub(at.whole.mul_int(point.x)), at.y.sub(at.whole.mul_int(point.y)))
+}
 
 fn is_on_line(a: Point, b: Point, at: Spot) -> Bool {
-  (b.x - a.x) * (at.y - a.y * at.whole) == (b.y - a.y) * (at.x - a.x * at.whole)
+  (across, up) = offset(a, at)
+  up.mul_int(b.x - a.x) == across.mul_int(b.y - a.y)
 }
 
 fn is_between(segment: Segment, at: Spot) -> Bool {
-  ends = [segment.from, segment.to].map(end => (end.x * at.whole, end.y * at.whole)).sorted()
-  is_on_line(segment.from, segment.to, at) and ends[0] < (at.x, at.y) and ends[1] > (at.x, at.y)
+  (from, to) = (offset(segment.from, at), offset(segment.to, at))
+  is_on_line(segment.from, segment.to, at)
+    and (from.0.sign() * to.0.sign() < 0 or from.1.sign() * to.1.sign() < 0)
+}
+
+fn determinant(a: Int, b: Int, c: Int, d: Int) -> Integer {
+  Integer.from_int(a).mul_int(d).sub(Integer.from_int(b).mul_int(c))
 }
 
 // Where the segments' lines meet, by Cramer's rule.
 fn meeting(a: Segment, b: Segment) -> Spot? {
   (ax, ay, bx, by) = (a.to.x - a.from.x, a.to.y - a.from.y, b.to.x - b.from.x, b.to.y - b.from.y)
-  whole = ax * by - ay * bx
-  part = (b.from.x - a.from.x) * by - (b.from.y - a.from.y) * bx
-  if whole == 0 { return none }
-  Spot { x: a.from.x * whole + part * ax, y: a.from.y * whole + part * ay, whole }
+  whole = determinant(ax, ay, bx, by)
+  part = determinant(b.from.x - a.from.x, b.from.y - a.from.y, bx, by)
+  if whole.is_zero() { return none }
+  Spot {
+    x: whole.mul_int(a.from.x).add(part.mul_int(ax)),
+    y: whole.mul_int(a.from.y).add(part.mul_int(ay)),
+    whole,
+  }
 }
 
 fn modeled_vertices(drawing: Drawing) -> List<Coincidence> {
@@ -102,7 +127,7 @@ fn modeled_edges(drawing: Drawing) -> List<Coincidence> {
       } else {
         // If they share a stretch, it has the spot that's halfway between the middle two ends.
         ends = [a.from, a.to, b.from, b.to].sorted_by(end => (end.x, end.y))
-        middle = Spot { x: ends[1].x + ends[2].x, y: ends[1].y + ends[2].y, whole: 2 }
+        middle = halfway(ends[1], ends[2])
         if is_between(a, middle) and is_between(b, middle) { found.push(:overlap(first, second)) }
       }
     }
@@ -111,10 +136,34 @@ fn modeled_edges(drawing: Drawing) -> List<Coincidence> {
   found
 }
 
+fn modeled_labels(drawing: Drawing) -> List<Text> {
+  (modeled_vertices(drawing) + modeled_edges(drawing)).map(found => found.label()).sorted()
+}
+
 test "the list is the same as the model's" (crowded: Crowded) {
   drawing = crowded.drawing()
-  modeled = modeled_vertices(drawing) + modeled_edges(drawing)
-  expect labels(drawing).sorted() == modeled.map(found => found.label()).sorted()
+  expect labels(drawing).sorted() == modeled_labels(drawing)
+}
+
+test "it's the same for huge slivers and near misses" (sliver: Sliver) {
+  drawing = sliver.drawing()
+  expect labels(drawing).sorted() == modeled_labels(drawing)
+}
+
+test "slivers have each kind of coincidence, and a nudge can make or break each kind" {
+  stretch = each(Stretch.all)
+  var kept = Set<Text>(), changed = Set<Text>()
+  for seed in 0..40 {
+    crowded = Crowded { seed: u64(seed), point_count: 3, polygon_count: 3 }
+    before = Set.of(labels(Sliver { crowded, stretch, nudges: 0 }.drawing()))
+    after = Set.of(labels(Sliver { crowded, stretch, nudges: 3 }.drawing()))
+    for label in before.union(after) {
+      edit kinds = if before.has(label) and after.has(label) { kept } else { changed }
+      kinds.add(label.cut(':').0)
+    }
+  }
+
+  expect kept.size == 7 and changed.size == 7
 }
 
 test "nothing overflows" (drawing: Drawing) { _ = find_all(drawing) }

@@ -1,7 +1,8 @@
 // Drawings for the tests.
+import arrays
 import random
 import ./drawing { Drawing, Polygon }
-import ./geometry { Coordinate, Point }
+import ./geometry { Coordinate, Point, grid_edge }
 
 pub fn points(places: [(Coordinate, Coordinate)]) -> List<Point> {
   places.map(((x, y)) => Point { x, y })
@@ -33,4 +34,39 @@ pub fn Crowded.drawing(self) -> Drawing {
 
 fn scatter(edit rng: random.Rng, count: Size) -> List<Point> {
   List.filled_by(count, _ => Point { x: rng.below(5) - 2, y: rng.below(5) - 2 })
+}
+
+// A crowded drawing that's stretched across the whole grid, which keeps its coincidences. Then some
+// of its vertices are nudged by one, which turns theirs into misses that no float could see.
+pub data Sliver { crowded: Crowded, stretch: Stretch, nudges: Few }
+
+// A sheared drawing keeps its tiny area, so it's far thinner than the space between grid points.
+pub type Stretch = sheared | askew
+
+pub fn Sliver.drawing(self) -> Drawing {
+  var rng = random.new(~@crowded.seed), drawing = @crowded.drawing()
+  reach = grid_edge / 5
+  shear = rng.below(reach)
+  factors = match @stretch {
+    :sheared => [shear, shear - 1, shear + 1, shear]
+    :askew => arrays.map([0; 4], _ => rng.below(2 * reach) - reach)
+  }
+
+  (x, y) = (rng.below(reach) - reach / 2, rng.below(reach) - reach / 2)
+  vertices = drawing.vertices()
+  for vertex in vertices {
+    small = drawing.place_of(vertex)
+    drawing.move(vertex, Point {
+      x: x + factors[0] * small.x + factors[1] * small.y,
+      y: y + factors[2] * small.x + factors[3] * small.y,
+    })
+  }
+
+  for _ in 0..@nudges {
+    vertex = rng.choice(vertices) else break
+    place = drawing.place_of(vertex)
+    drawing.move(vertex, Point { x: place.x + rng.below(3) - 1, y: place.y + rng.below(3) - 1 })
+  }
+
+  drawing
 }
