@@ -1,6 +1,6 @@
 // Finds every exact coincidence in a drawing, in time that grows with the square of its size.
-import ./drawing { Drawing, Edge, Vertex }
-import ./geometry { Point, Segment, cross }
+import ./drawing { Drawing, Edge, Vertex, has_no_repeats }
+import ./geometry { Point, Segment, cross, pass_through_each_other, share_a_stretch }
 
 // Vertices and edges are listed in the drawing's order, and each list is as long as it can be.
 pub type Coincidence =
@@ -17,40 +17,201 @@ pub type Coincidence =
   // Edges that run the same way, on two or more lines.
   | parallel(List<Edge>)
 
+// What each kind of coincidence means.
+pub spec fn Coincidence.holds_in(self, drawing: Drawing) -> Bool {
+  match self {
+    :on_edge(vertex, edge) => is_touch(drawing, vertex, edge)
+    :overlap(a, b) => is_overlap(drawing, a, b)
+    :crossing(a, b) => is_crossing(drawing, a, b)
+    :same_place(_) | :in_line(_) | :shared_crossing(_) | :parallel(_) => true
+  }
+}
+
+spec fn is_touch(drawing: Drawing, vertex: Vertex, edge: Edge) -> Bool {
+  drawing.has_vertex(vertex)
+    and drawing.has_edge(edge)
+    and drawing.segment_of(edge).has_between_ends(drawing.place_of(vertex))
+}
+
+spec fn are_two_edges(drawing: Drawing, a: Edge, b: Edge) -> Bool {
+  drawing.has_edge(a) and drawing.has_edge(b) and a != b
+}
+
+spec fn is_overlap(drawing: Drawing, a: Edge, b: Edge) -> Bool {
+  are_two_edges(drawing, a, b) and share_a_stretch(drawing.segment_of(a), drawing.segment_of(b))
+}
+
+spec fn is_crossing(drawing: Drawing, a: Edge, b: Edge) -> Bool {
+  are_two_edges(drawing, a, b)
+    and pass_through_each_other(drawing.segment_of(a), drawing.segment_of(b))
+}
+
+// What it means for a list to miss none of a kind.
+
+spec fn has_every_touch(found: [Coincidence], drawing: Drawing) -> Bool {
+  every vertex: Vertex {
+    every edge: Edge {
+      if is_touch(drawing, vertex, edge) { found.has(:on_edge(vertex, edge)) }
+    }
+  }
+}
+
+spec fn has_every_overlap(found: [Coincidence], drawing: Drawing) -> Bool {
+  every a: Edge {
+    every b: Edge {
+      if is_overlap(drawing, a, b) { found.has(:overlap(a, b)) or found.has(:overlap(b, a)) }
+    }
+  }
+}
+
+spec fn has_every_crossing(found: [Coincidence], drawing: Drawing) -> Bool {
+  every a: Edge {
+    every b: Edge {
+      if is_crossing(drawing, a, b) { found.has(:crossing(a, b)) or found.has(:crossing(b, a)) }
+    }
+  }
+}
+
 // The rarer kinds come first.
 pub fn find_all(drawing: Drawing) -> List<Coincidence> {
-  vertices = drawing.vertices()
-  places = drawing.places()
-  edges = drawing.edges()
-  segments = edges.map(edge => drawing.segment_of(edge))
+  claim every found in result { found.holds_in(drawing) }
+  claim has_every_touch(result, drawing)
+  claim has_every_overlap(result, drawing)
+  claim has_every_crossing(result, drawing)
 
-  var found = List<Coincidence>()
-  stacks = group_by_place(places)
-  for stack in stacks {
-    if stack.size > 1 { found.push(:same_place(stack.map(i => vertices[i]))) }
+  var found = find_stacks(drawing)
+  found.append(find_touches(drawing))
+  found.append(find_overlaps(drawing))
+  found.append(find_lines(drawing))
+  found.append(find_shared_crossings(drawing))
+  found.append(find_crossings(drawing))
+  found.append(find_parallels(drawing))
+  found
+}
+
+fn vertices_and_places(drawing: Drawing) -> (List<Vertex>, List<Point>) {
+  claim every vertex: Vertex { result.0.has(vertex) == drawing.has_vertex(vertex) }
+  claim has_no_repeats(result.0) and result.1.size == result.0.size
+  claim every i, vertex in result.0 {
+    drawing.has_vertex(vertex) and result.1[i] == drawing.place_of(vertex)
   }
 
+  vertices = drawing.vertices()
+  places = vertices.map(vertex => drawing.place_of(vertex))
+  (vertices, places)
+}
+
+fn edges_and_segments(drawing: Drawing) -> (List<Edge>, List<Segment>) {
+  claim every edge: Edge { result.0.has(edge) == drawing.has_edge(edge) }
+  claim has_no_repeats(result.0) and result.1.size == result.0.size
+  claim every i, edge in result.0 {
+    drawing.has_edge(edge) and result.1[i] == drawing.segment_of(edge)
+  }
+
+  edges = drawing.edges()
+  segments = edges.map(edge => drawing.segment_of(edge))
+  (edges, segments)
+}
+
+fn find_stacks(drawing: Drawing) -> List<Coincidence> {
+  claim every found in result { found.holds_in(drawing) }
+
+  (vertices, places) = vertices_and_places(drawing)
+  group_by_place(places)
+    .filter(stack => stack.size > 1)
+    .map(stack => Coincidence.same_place(stack.map(i => vertices[i])))
+}
+
+fn find_touches(drawing: Drawing) -> List<Coincidence> {
+  claim every found in result { found.holds_in(drawing) }
+  claim has_every_touch(result, drawing)
+
+  (vertices, places) = vertices_and_places(drawing)
+  (edges, segments) = edges_and_segments(drawing)
+  var found = List<Coincidence>()
   for i, place in places {
+    invariant every done in 0..i {
+      every j, segment in segments {
+        if segment.has_between_ends(places[done]) { found.has(:on_edge(vertices[done], edges[j])) }
+      }
+    }
+
+    spec earlier = found
     for j, segment in segments {
+      invariant earlier.is_prefix_of(found)
+      invariant every done in 0..j {
+        if segments[done].has_between_ends(place) { found.has(:on_edge(vertices[i], edges[done])) }
+      }
+
       if segment.has_between_ends(place) { found.push(:on_edge(vertices[i], edges[j])) }
     }
   }
 
-  for (i, j) in pairs_where(segments, (a, b) => a.overlaps(b)) {
-    found.push(:overlap(edges[i], edges[j]))
-  }
-
-  for line in lines_through(stacks.map(stack => places[stack[0]])) {
-    found.push(:in_line(line.flat_map(stack => stacks[stack]).sorted().map(i => vertices[i])))
-  }
-
-  for group in shared_crossings(segments) { found.push(:shared_crossing(group.map(i => edges[i]))) }
-  for (i, j) in pairs_where(segments, (a, b) => a.crosses(b)) {
-    found.push(:crossing(edges[i], edges[j]))
-  }
-
-  for group in parallel_groups(segments) { found.push(:parallel(group.map(i => edges[i]))) }
   found
+}
+
+fn find_overlaps(drawing: Drawing) -> List<Coincidence> {
+  claim every found in result { found.holds_in(drawing) }
+  claim has_every_overlap(result, drawing)
+
+  (edges, segments) = edges_and_segments(drawing)
+  found = pairs_where(segments, (a, b) => a.overlaps(b))
+    .map(((i, j)) => Coincidence.overlap(edges[i], edges[j]))
+  prove every i, a in edges {
+    every j, b in edges {
+      if is_overlap(drawing, a, b) { found.has(:overlap(a, b)) or found.has(:overlap(b, a)) }
+    }
+  } by {
+    geometry.order_is_ignored(segments[i], segments[j])
+    cases i < j
+  }
+
+  found
+}
+
+fn find_lines(drawing: Drawing) -> List<Coincidence> {
+  claim every found in result { found.holds_in(drawing) }
+
+  (vertices, places) = vertices_and_places(drawing)
+  stacks = group_by_place(places)
+  lines_through(stacks.map(stack => places[stack[0]])).map(
+    line => Coincidence.in_line(
+      line.flat_map(stack => stacks[stack]).sorted().map(i => vertices[i])
+    )
+  )
+}
+
+fn find_shared_crossings(drawing: Drawing) -> List<Coincidence> {
+  claim every found in result { found.holds_in(drawing) }
+
+  (edges, segments) = edges_and_segments(drawing)
+  shared_crossings(segments).map(group => Coincidence.shared_crossing(group.map(i => edges[i])))
+}
+
+fn find_crossings(drawing: Drawing) -> List<Coincidence> {
+  claim every found in result { found.holds_in(drawing) }
+  claim has_every_crossing(result, drawing)
+
+  (edges, segments) = edges_and_segments(drawing)
+  found = pairs_where(segments, (a, b) => a.crosses(b))
+    .map(((i, j)) => Coincidence.crossing(edges[i], edges[j]))
+  prove every i, a in edges {
+    every j, b in edges {
+      if is_crossing(drawing, a, b) { found.has(:crossing(a, b)) or found.has(:crossing(b, a)) }
+    }
+  } by {
+    geometry.order_is_ignored(segments[i], segments[j])
+    cases i < j
+  }
+
+  found
+}
+
+fn find_parallels(drawing: Drawing) -> List<Coincidence> {
+  claim every found in result { found.holds_in(drawing) }
+
+  (edges, segments) = edges_and_segments(drawing)
+  parallel_groups(segments).map(group => Coincidence.parallel(group.map(i => edges[i])))
 }
 
 // The helpers below answer with positions in the list that they're given.
@@ -65,9 +226,31 @@ fn pairs_where(
   segments: [Segment],
   is_related: fn(Segment, Segment) -> Bool,
 ) -> List<(Size, Size)> {
+  claim every (i, j) in result {
+    i < j < segments.size and is_related(segments[i], segments[j])
+  }
+
+  claim every j in 0..segments.size {
+    every i in 0..j {
+      if is_related(segments[i], segments[j]) { result.has((i, j)) }
+    }
+  }
+
   var pairs = List<(Size, Size)>()
   for i in 0..segments.size {
+    invariant every done in 0..i {
+      every j in done + 1..segments.size {
+        if is_related(segments[done], segments[j]) { pairs.has((done, j)) }
+      }
+    }
+
+    spec earlier = pairs
     for j in i + 1..segments.size {
+      invariant earlier.is_prefix_of(pairs)
+      invariant every done in i + 1..j {
+        if is_related(segments[i], segments[done]) { pairs.has((i, done)) }
+      }
+
       if is_related(segments[i], segments[j]) { pairs.push((i, j)) }
     }
   }

@@ -31,14 +31,59 @@ pub fn Polygon.reversed(self) -> Polygon {
   Polygon { corners: @corners[..1] + @corners[1..].reversed() }
 }
 
+pub spec fn Drawing.has_vertex(self, vertex: Vertex) -> Bool {
+  match vertex {
+    :point(index) => index < @points.size
+    :corner(polygon, index) => polygon < @polygons.size and index < @polygons[polygon].corners.size
+  }
+}
+
+pub spec fn Drawing.has_edge(self, edge: Edge) -> Bool {
+  @has_vertex(:corner(edge.polygon, edge.from))
+    and edge.to == (edge.from + 1) % @polygons[edge.polygon].corners.size
+}
+
+pub spec fn has_no_repeats<T: Exact + Equal>(items: [T]) -> Bool {
+  every i in 0..items.size {
+    every j in 0..i { items[i] != items[j] }
+  }
+}
+
 // Every vertex, with the polygons' corners first.
 pub fn Drawing.vertices(self) -> List<Vertex> {
+  claim every vertex: Vertex { result.has(vertex) == @has_vertex(vertex) }
+  claim has_no_repeats(result)
+
   var vertices = List<Vertex>()
   for number, polygon in @polygons {
-    for index in 0..polygon.corners.size { vertices.push(:corner(number, index)) }
+    invariant has_no_repeats(vertices)
+    invariant every vertex: Vertex {
+      vertices.has(vertex)
+        == (@has_vertex(vertex) and vertex is :corner(shape, _) and shape < number)
+    }
+
+    for index in 0..polygon.corners.size {
+      invariant has_no_repeats(vertices)
+      invariant every vertex: Vertex {
+        vertices.has(vertex)
+          == (@has_vertex(vertex)
+            and vertex is :corner(shape, at)
+            and (shape < number or (shape == number and at < index)))
+      }
+
+      vertices.push(:corner(number, index))
+    }
   }
 
-  for index in 0..@points.size { vertices.push(:point(index)) }
+  for index in 0..@points.size {
+    invariant has_no_repeats(vertices)
+    invariant every vertex: Vertex {
+      vertices.has(vertex) == (@has_vertex(vertex) and not (vertex is :point(at) and at >= index))
+    }
+
+    vertices.push(:point(index))
+  }
+
   vertices
 }
 
@@ -60,9 +105,24 @@ pub spec fn Drawing.is_within(self, limits: Limits) -> Bool {
 }
 
 pub fn Drawing.edges(self) -> List<Edge> {
+  claim every edge: Edge { result.has(edge) == @has_edge(edge) }
+  claim has_no_repeats(result)
+
   var edges = List<Edge>()
   for number, polygon in @polygons {
+    invariant has_no_repeats(edges)
+    invariant every edge: Edge {
+      edges.has(edge) == (@has_edge(edge) and edge.polygon < number)
+    }
+
     for from in 0..polygon.corners.size {
+      invariant has_no_repeats(edges)
+      invariant every edge: Edge {
+        edges.has(edge)
+          == (@has_edge(edge)
+            and (edge.polygon < number or (edge.polygon == number and edge.from < from)))
+      }
+
       edges.push(Edge { polygon: number, from, to: polygon.after(from) })
     }
   }

@@ -254,3 +254,7 @@ pub proof fn no_touch_is_invented(segment: Segment, point: Point) {
   claim min(segment.from.x, segment.to.x) <= point.x <= max(segment.from.x, segment.to.x)
   claim min(segment.from.y, segment.to.y) <= point.y <= max(segment.from.y, segment.to.y)
 }
+
+pub proof fn order_is_ignored(a: Segment, b: Segment) {
+  claim a.overlaps(b) == b.overlaps(a) and a.crosses(b) == b.crosses(a)
+}
