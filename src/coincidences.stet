@@ -1,6 +1,7 @@
 // Finds every exact coincidence in a drawing, in time that grows with the square of its size.
 import ./drawing { Drawing, Edge, Vertex, has_no_repeats }
 import ./geometry { Point, Segment, cross, pass_through_each_other, share_a_stretch }
+import ./grouping
 
 // Vertices and edges are listed in the drawing's order, and each list is as long as it can be.
 pub type Coincidence =
@@ -20,11 +21,26 @@ pub type Coincidence =
 // What each kind of coincidence means.
 pub spec fn Coincidence.holds_in(self, drawing: Drawing) -> Bool {
   match self {
+    :same_place(vertices) => is_stack(drawing, vertices)
     :on_edge(vertex, edge) => is_touch(drawing, vertex, edge)
     :overlap(a, b) => is_overlap(drawing, a, b)
     :crossing(a, b) => is_crossing(drawing, a, b)
-    :same_place(_) | :in_line(_) | :shared_crossing(_) | :parallel(_) => true
+    :in_line(_) | :shared_crossing(_) | :parallel(_) => true
   }
+}
+
+// Two or more vertices, which are all of those in their place.
+spec fn is_stack(drawing: Drawing, members: [Vertex]) -> Bool {
+  members.size >= 2
+    and has_no_repeats(members)
+    and drawing.has_vertex(members[0])
+    and every vertex: Vertex {
+      members.has(vertex) == are_together(drawing, vertex, members[0])
+    }
+}
+
+spec fn are_together(drawing: Drawing, a: Vertex, b: Vertex) -> Bool {
+  drawing.has_vertex(a) and drawing.has_vertex(b) and drawing.place_of(a) == drawing.place_of(b)
 }
 
 spec fn is_touch(drawing: Drawing, vertex: Vertex, edge: Edge) -> Bool {
@@ -47,6 +63,18 @@ spec fn is_crossing(drawing: Drawing, a: Edge, b: Edge) -> Bool {
 }
 
 // What it means for a list to miss none of a kind.
+
+spec fn has_every_stack(found: [Coincidence], drawing: Drawing) -> Bool {
+  every a: Vertex {
+    every b: Vertex {
+      if a != b and are_together(drawing, a, b) {
+        any each in found {
+          each is :same_place(members) and members.has(a) and members.has(b)
+        }
+      }
+    }
+  }
+}
 
 spec fn has_every_touch(found: [Coincidence], drawing: Drawing) -> Bool {
   every vertex: Vertex {
@@ -75,6 +103,7 @@ spec fn has_every_crossing(found: [Coincidence], drawing: Drawing) -> Bool {
 // The rarer kinds come first.
 pub fn find_all(drawing: Drawing) -> List<Coincidence> {
   claim every found in result { found.holds_in(drawing) }
+  claim has_every_stack(result, drawing)
   claim has_every_touch(result, drawing)
   claim has_every_overlap(result, drawing)
   claim has_every_crossing(result, drawing)
@@ -115,11 +144,28 @@ fn edges_and_segments(drawing: Drawing) -> (List<Edge>, List<Segment>) {
 
 fn find_stacks(drawing: Drawing) -> List<Coincidence> {
   claim every found in result { found.holds_in(drawing) }
+  claim has_every_stack(result, drawing)
 
   (vertices, places) = vertices_and_places(drawing)
-  group_by_place(places)
-    .filter(stack => stack.size > 1)
-    .map(stack => Coincidence.same_place(stack.map(i => vertices[i])))
+  stacks = group_by_place(places).filter(stack => stack.size > 1)
+  found = stacks.map(stack => Coincidence.same_place(pick(vertices, stack)))
+  prove every k in 0..stacks.size {
+    found[k] is :same_place(members) and is_stack(drawing, members)
+  }
+
+  prove every i, a in vertices {
+    every j, b in vertices {
+      if i != j and places[i] == places[j] {
+        any each in found {
+          each is :same_place(members) and members.has(a) and members.has(b)
+        }
+      }
+    }
+  } by {
+    prove any stack in stacks { stack.has(i) and stack.has(j) }
+  }
+
+  found
 }
 
 fn find_touches(drawing: Drawing) -> List<Coincidence> {
@@ -216,10 +262,33 @@ fn find_parallels(drawing: Drawing) -> List<Coincidence> {
 
 // The helpers below answer with positions in the list that they're given.
 
+fn pick<T: Copy + Equal + Owned>(items: [T], positions: [Size]) -> List<T> {
+  claim result.size == positions.size
+  claim every k, i in positions { i < items.size and result[k] == items[i] }
+  claim if has_no_repeats(items) {
+    (every i, item in items { result.has(item) == positions.has(i) })
+      and if grouping.is_rising(positions) { has_no_repeats(result) }
+  }
+
+  positions.map(i => items[i])
+}
+
 fn group_by_place(places: [Point]) -> List<List<Size>> {
-  var groups = Map<Point, List<Size>>()
-  for i, place in places { groups.get_or_insert(place, []).push(i) }
-  groups.values()
+  claim every stack in result {
+    stack.size > 0 and grouping.is_rising(stack) and stack[0] < places.size and every i: Size {
+      stack.has(i) == (i < places.size and places[i] == places[stack[0]])
+    }
+  }
+
+  claim every i in 0..places.size {
+    any stack in result { stack.has(i) }
+  }
+
+  claim every i, stack in result {
+    every j in 0..i { places[result[j][0]] != places[stack[0]] }
+  }
+
+  grouping.by_key(places.map(place => some(place)))
 }
 
 fn pairs_where(
