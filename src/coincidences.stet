@@ -1,7 +1,11 @@
 // Finds every exact coincidence in a drawing, in time that grows with the square of its size.
 import ./drawing { Drawing, Edge, Vertex, has_no_repeats }
-import ./geometry { Point, Segment, cross, pass_through_each_other, share_a_stretch }
+import ./geometry {
+  Point, Segment, are_parallel, cross, have_one_slope, pass_through_each_other, share_a_stretch,
+}
 import ./grouping
+
+part proofs/coincidences
 
 // Vertices and edges are listed in the drawing's order, and each list is as long as it can be.
 pub type Coincidence =
@@ -25,7 +29,8 @@ pub spec fn Coincidence.holds_in(self, drawing: Drawing) -> Bool {
     :on_edge(vertex, edge) => is_touch(drawing, vertex, edge)
     :overlap(a, b) => is_overlap(drawing, a, b)
     :crossing(a, b) => is_crossing(drawing, a, b)
-    :in_line(_) | :shared_crossing(_) | :parallel(_) => true
+    :parallel(edges) => is_parallel_group(drawing, edges)
+    :in_line(_) | :shared_crossing(_) => true
   }
 }
 
@@ -60,6 +65,26 @@ spec fn is_overlap(drawing: Drawing, a: Edge, b: Edge) -> Bool {
 spec fn is_crossing(drawing: Drawing, a: Edge, b: Edge) -> Bool {
   are_two_edges(drawing, a, b)
     and pass_through_each_other(drawing.segment_of(a), drawing.segment_of(b))
+}
+
+// All of the edges that have some one slope, if they aren't all on one line.
+spec fn is_parallel_group(drawing: Drawing, members: [Edge]) -> Bool {
+  members.size > 0
+    and has_no_repeats(members)
+    and (any other in members { is_parallel_pair(drawing, members[0], other) })
+    and every edge: Edge {
+      members.has(edge) == run_the_same_way(drawing, members[0], edge)
+    }
+}
+
+spec fn run_the_same_way(drawing: Drawing, a: Edge, b: Edge) -> Bool {
+  drawing.has_edge(a)
+    and drawing.has_edge(b)
+    and have_one_slope(drawing.segment_of(a), drawing.segment_of(b))
+}
+
+spec fn is_parallel_pair(drawing: Drawing, a: Edge, b: Edge) -> Bool {
+  are_two_edges(drawing, a, b) and are_parallel(drawing.segment_of(a), drawing.segment_of(b))
 }
 
 // What it means for a list to miss none of a kind.
@@ -100,6 +125,18 @@ spec fn has_every_crossing(found: [Coincidence], drawing: Drawing) -> Bool {
   }
 }
 
+spec fn has_every_parallel(found: [Coincidence], drawing: Drawing) -> Bool {
+  every a: Edge {
+    every b: Edge {
+      if is_parallel_pair(drawing, a, b) {
+        any each in found {
+          each is :parallel(members) and members.has(a) and members.has(b)
+        }
+      }
+    }
+  }
+}
+
 // The rarer kinds come first.
 pub fn find_all(drawing: Drawing) -> List<Coincidence> {
   claim every found in result { found.holds_in(drawing) }
@@ -107,6 +144,7 @@ pub fn find_all(drawing: Drawing) -> List<Coincidence> {
   claim has_every_touch(result, drawing)
   claim has_every_overlap(result, drawing)
   claim has_every_crossing(result, drawing)
+  claim has_every_parallel(result, drawing)
 
   var found = find_stacks(drawing)
   found.append(find_touches(drawing))
@@ -255,9 +293,28 @@ fn find_crossings(drawing: Drawing) -> List<Coincidence> {
 
 fn find_parallels(drawing: Drawing) -> List<Coincidence> {
   claim every found in result { found.holds_in(drawing) }
+  claim has_every_parallel(result, drawing)
 
   (edges, segments) = edges_and_segments(drawing)
-  parallel_groups(segments).map(group => Coincidence.parallel(group.map(i => edges[i])))
+  groups = parallel_groups(segments)
+  found = groups.map(group => Coincidence.parallel(pick(edges, group)))
+  prove every k in 0..groups.size {
+    found[k] is :parallel(members) and is_parallel_group(drawing, members)
+  }
+
+  prove every i, a in edges {
+    every j, b in edges {
+      if are_parallel(segments[i], segments[j]) {
+        any each in found {
+          each is :parallel(members) and members.has(a) and members.has(b)
+        }
+      }
+    }
+  } by {
+    prove any group in groups { group.has(i) and group.has(j) }
+  }
+
+  found
 }
 
 // The helpers below answer with positions in the list that they're given.
@@ -330,10 +387,43 @@ fn pairs_where(
 // A key that's equal for two lines just when they're parallel.
 fn slope(from: Point, to: Point) -> (Int, Int) {
   require from != to
+  claim is_slope_of(result, Segment { from, to })
 
   (x, y) = (to.x - from.x, to.y - from.y)
   divisor = if (x, y) < (0, 0) { -x.gcd(y) } else { x.gcd(y) }
+  proof gcd_is_common_factor(x, y)
+  proof dividing_gives_lowest_form(x, y, divisor)
   (x / divisor, y / divisor)
+}
+
+spec fn is_slope_group(group: [Size], segments: [Segment]) -> Bool {
+  group.size > 0 and grouping.is_rising(group) and group[0] < segments.size and every i: Size {
+    group.has(i) == (i < segments.size and have_one_slope(segments[group[0]], segments[i]))
+  }
+}
+
+// Leaves out the segments that have no length.
+fn group_by_slope(segments: [Segment]) -> List<List<Size>> {
+  claim every group in result { is_slope_group(group, segments) }
+  claim every j in 0..segments.size {
+    every i in 0..segments.size {
+      if have_one_slope(segments[i], segments[j]) {
+        any group in result { group.has(i) and group.has(j) }
+      }
+    }
+  }
+
+  keys =
+    segments.map(each => if each.from != each.to { some(slope(each.from, each.to)) } else { none })
+  prove every i, a in segments {
+    every j, b in segments {
+      (keys[i] is not none and keys[i] == keys[j]) == have_one_slope(a, b)
+    }
+  } by {
+    if keys[i] is some(a_key) and keys[j] is some(b_key) { slopes_match(a, b, a_key, b_key) }
+  }
+
+  grouping.by_key(keys)
 }
 
 // The lines through three or more of the places, which have to be distinct.
@@ -355,17 +445,56 @@ fn lines_through(places: [Point]) -> List<List<Size>> {
 }
 
 fn parallel_groups(segments: [Segment]) -> List<List<Size>> {
-  var by_slope = Map<(Int, Int), List<Size>>()
-  for i, segment in segments {
-    if segment.from != segment.to {
-      by_slope.get_or_insert(slope(segment.from, segment.to), []).push(i)
+  claim every group in result {
+    is_slope_group(group, segments)
+      and any i in group { are_parallel(segments[group[0]], segments[i]) }
+  }
+
+  claim every i, a in segments {
+    every j, b in segments {
+      if are_parallel(a, b) {
+        any group in result { group.has(i) and group.has(j) }
+      }
     }
   }
 
-  by_slope.values().filter(group => {
+  groups = group_by_slope(segments)
+  prove every group in groups {
+    every i in group {
+      every j in group {
+        if are_parallel(segments[i], segments[j]) {
+          are_parallel(segments[group[0]], segments[i])
+            or are_parallel(segments[group[0]], segments[j])
+        }
+      }
+    }
+  } by {
+    one_is_parallel(segments[group[0]], segments[i], segments[j])
+  }
+
+  parallel = groups.filter(group => {
     first = segments[group[0]]
     group.any(i => cross(first.from, first.to, segments[i].from) != 0)
   })
+
+  prove every group in groups {
+    if any i in group { are_parallel(segments[group[0]], segments[i]) } { parallel.has(group) }
+  }
+
+  prove every i, a in segments {
+    every j, b in segments {
+      if are_parallel(a, b) {
+        any group in parallel { group.has(i) and group.has(j) }
+      }
+    }
+  } by {
+    prove any group in groups { group.has(i) and group.has(j) }
+    prove every group in groups {
+      if group.has(i) and group.has(j) { parallel.has(group) }
+    }
+  }
+
+  parallel
 }
 
 fn shared_crossings(segments: [Segment]) -> List<List<Size>> {
