@@ -1,7 +1,8 @@
 // Finds every exact coincidence in a drawing, in time that grows with the square of its size.
 import ./drawing { Drawing, Edge, Vertex, has_no_repeats }
 import ./geometry {
-  Point, Segment, are_parallel, cross, have_one_slope, pass_through_each_other, share_a_stretch,
+  Point, Segment, are_parallel, cross, exact_cross, have_one_slope, pass_through_each_other,
+  share_a_stretch,
 }
 import ./grouping
 
@@ -28,9 +29,10 @@ pub spec fn Coincidence.holds_in(self, drawing: Drawing) -> Bool {
     :same_place(vertices) => is_stack(drawing, vertices)
     :on_edge(vertex, edge) => is_touch(drawing, vertex, edge)
     :overlap(a, b) => is_overlap(drawing, a, b)
+    :in_line(vertices) => is_line(drawing, vertices)
     :crossing(a, b) => is_crossing(drawing, a, b)
     :parallel(edges) => is_parallel_group(drawing, edges)
-    :in_line(_) | :shared_crossing(_) => true
+    :shared_crossing(_) => true
   }
 }
 
@@ -60,6 +62,34 @@ spec fn are_two_edges(drawing: Drawing, a: Edge, b: Edge) -> Bool {
 
 spec fn is_overlap(drawing: Drawing, a: Edge, b: Edge) -> Bool {
   are_two_edges(drawing, a, b) and share_a_stretch(drawing.segment_of(a), drawing.segment_of(b))
+}
+
+// All of the vertices on a line that has them in three or more places.
+spec fn is_line(drawing: Drawing, members: [Vertex]) -> Bool {
+  has_no_repeats(members) and any a in members {
+    any b in members {
+      (any c in members { line_up(drawing, a, b, c) })
+        and every vertex: Vertex { members.has(vertex) == is_on_line(drawing, vertex, a, b) }
+    }
+  }
+}
+
+spec fn is_on_line(drawing: Drawing, vertex: Vertex, a: Vertex, b: Vertex) -> Bool {
+  drawing.has_vertex(vertex)
+    and drawing.has_vertex(a)
+    and drawing.has_vertex(b)
+    and exact_cross(drawing.place_of(a), drawing.place_of(b), drawing.place_of(vertex)) == 0
+}
+
+spec fn line_up(drawing: Drawing, a: Vertex, b: Vertex, c: Vertex) -> Bool {
+  drawing.has_vertex(a)
+    and drawing.has_vertex(b)
+    and drawing.has_vertex(c)
+    and are_in_line(drawing.place_of(a), drawing.place_of(b), drawing.place_of(c))
+}
+
+spec fn are_in_line(a: Point, b: Point, c: Point) -> Bool {
+  a != b and b != c and c != a and exact_cross(a, b, c) == 0
 }
 
 spec fn is_crossing(drawing: Drawing, a: Edge, b: Edge) -> Bool {
@@ -117,6 +147,20 @@ spec fn has_every_overlap(found: [Coincidence], drawing: Drawing) -> Bool {
   }
 }
 
+spec fn has_every_line(found: [Coincidence], drawing: Drawing) -> Bool {
+  every a: Vertex {
+    every b: Vertex {
+      every c: Vertex {
+        if line_up(drawing, a, b, c) {
+          any each in found {
+            each is :in_line(members) and members.has(a) and members.has(b) and members.has(c)
+          }
+        }
+      }
+    }
+  }
+}
+
 spec fn has_every_crossing(found: [Coincidence], drawing: Drawing) -> Bool {
   every a: Edge {
     every b: Edge {
@@ -143,6 +187,7 @@ pub fn find_all(drawing: Drawing) -> List<Coincidence> {
   claim has_every_stack(result, drawing)
   claim has_every_touch(result, drawing)
   claim has_every_overlap(result, drawing)
+  claim has_every_line(result, drawing)
   claim has_every_crossing(result, drawing)
   claim has_every_parallel(result, drawing)
 
@@ -255,14 +300,30 @@ fn find_overlaps(drawing: Drawing) -> List<Coincidence> {
 
 fn find_lines(drawing: Drawing) -> List<Coincidence> {
   claim every found in result { found.holds_in(drawing) }
+  claim has_every_line(result, drawing)
 
   (vertices, places) = vertices_and_places(drawing)
-  stacks = group_by_place(places)
-  lines_through(stacks.map(stack => places[stack[0]])).map(
-    line => Coincidence.in_line(
-      line.flat_map(stack => stacks[stack]).sorted().map(i => vertices[i])
-    )
-  )
+  lines = lines_with_repeats(places)
+  found = lines.map(line => Coincidence.in_line(pick(vertices, line)))
+  prove every k, line in lines { found[k] is :in_line(members) and is_line(drawing, members) } by {
+    if found[k] is :in_line(members) { names_line(drawing, members, line, vertices, places) }
+  }
+
+  prove every i, a in vertices {
+    every j, b in vertices {
+      every k, c in vertices {
+        if are_in_line(places[i], places[j], places[k]) {
+          any each in found {
+            each is :in_line(members) and members.has(a) and members.has(b) and members.has(c)
+          }
+        }
+      }
+    }
+  } by {
+    prove any line in lines { line.has(i) and line.has(j) and line.has(k) }
+  }
+
+  found
 }
 
 fn find_shared_crossings(drawing: Drawing) -> List<Coincidence> {
@@ -426,18 +487,134 @@ fn group_by_slope(segments: [Segment]) -> List<List<Size>> {
   grouping.by_key(keys)
 }
 
-// The lines through three or more of the places, which have to be distinct.
-fn lines_through(places: [Point]) -> List<List<Size>> {
-  var lines = List<List<Size>>()
-  for i, place in places {
-    var by_slope = Map<(Int, Int), List<Size>>()
-    for j, other in places {
-      if j != i { by_slope.get_or_insert(slope(place, other), []).push(j) }
-    }
+// Whether these are the positions of all the places that are on the line through a and b.
+spec fn lists_line(line: [Size], places: [Point], a: Point, b: Point) -> Bool {
+  every i: Size {
+    line.has(i) == (i < places.size and exact_cross(a, b, places[i]) == 0)
+  }
+}
 
-    // Each line is seen from all of its places, and is reported from the first.
-    for _, others in by_slope {
-      if others.size >= 2 and others[0] > i { lines.push([i] + others) }
+spec fn is_full_line(line: [Size], places: [Point]) -> Bool {
+  grouping.is_rising(line) and any a in 0..places.size {
+    any b in 0..places.size {
+      lists_line(line, places, places[a], places[b])
+        and any c in 0..places.size { are_in_line(places[a], places[b], places[c]) }
+    }
+  }
+}
+
+spec fn has_every_trio(lines: [List<Size>], places: [Point]) -> Bool {
+  every a in 0..places.size {
+    every b in 0..places.size {
+      every c in 0..places.size {
+        if are_in_line(places[a], places[b], places[c]) {
+          any line in lines { line.has(a) and line.has(b) and line.has(c) }
+        }
+      }
+    }
+  }
+}
+
+// The lines through three or more different places, with every repeat of those.
+fn lines_with_repeats(places: [Point]) -> List<List<Size>> {
+  claim every line in result { is_full_line(line, places) }
+  claim has_every_trio(result, places)
+
+  stacks = group_by_place(places)
+  distinct = stacks.map(stack => places[stack[0]])
+  prove has_no_repeats(distinct)
+  prove every k, stack in stacks {
+    every i: Size {
+      stack.has(i) == (i < places.size and places[i] == distinct[k])
+    }
+  }
+
+  prove every place in places { distinct.has(place) }
+  prove grouping.are_separate(stacks)
+  sparse = lines_through(distinct)
+  lines = sparse.map(line => grouping.merge(stacks, line))
+  prove every k, line in lines { adds_repeats(line, places, sparse[k], distinct) }
+  prove every k, line in lines { is_full_line(line, places) } by {
+    repeats_fill_line(line, places, sparse[k], distinct)
+  }
+
+  proof repeats_are_found(lines, places, sparse, distinct)
+  lines
+}
+
+fn lines_through(places: [Point]) -> List<List<Size>> {
+  proved require has_no_repeats(places)
+  claim every line in result { is_full_line(line, places) }
+  claim has_every_trio(result, places)
+
+  var lines = List<List<Size>>()
+  for first in 0..places.size {
+    invariant every line in lines { is_full_line(line, places) }
+    invariant every done in 0..first { has_lines_from(lines, places, done) }
+
+    lines.append(lines_from(places, first))
+  }
+
+  prove every a in 0..places.size {
+    every b in 0..places.size {
+      every c in 0..places.size {
+        if are_in_line(places[a], places[b], places[c]) {
+          any line in lines { line.has(a) and line.has(b) and line.has(c) }
+        }
+      }
+    }
+  } by {
+    line_is_found(lines, places, a, b, c)
+  }
+
+  lines
+}
+
+// Each line is seen from all of its places, and is reported from the first.
+fn lines_from(places: [Point], first: Size) -> List<List<Size>> {
+  require first < places.size
+  proved require has_no_repeats(places)
+  claim every line in result { is_full_line(line, places) }
+  claim has_lines_from(result, places, first)
+
+  rays = places.map(place => Segment { from: places[first], to: place })
+  groups = group_by_slope(rays)
+  prove every j in 0..places.size {
+    every k in 0..places.size {
+      have_one_slope(rays[j], rays[k])
+        == (j != first and k != first and exact_cross(places[first], places[j], places[k]) == 0)
+    }
+  }
+
+  kept = groups.filter(others => others.size >= 2 and others[0] > first)
+  lines = kept.map(others => [first] + others)
+  prove every k, others in kept { is_full_line(lines[k], places) } by {
+    prove is_slope_group(others, rays)
+    prove lists_line(lines[k], places, places[first], places[others[0]])
+    prove others.has(others[1])
+    prove are_in_line(places[first], places[others[0]], places[others[1]])
+  }
+
+  prove every j in first + 1..places.size {
+    every k in first + 1..places.size {
+      if j != k
+          and exact_cross(places[first], places[j], places[k]) == 0
+          and (every earlier in 0..first {
+            exact_cross(places[first], places[j], places[earlier]) != 0
+          }) {
+        any line in lines { lists_line(line, places, places[first], places[j]) }
+      }
+    }
+  } by {
+    prove any others in groups { others.has(j) and others.has(k) }
+    prove every others in groups {
+      if others.has(j) and others.has(k) {
+        kept.has(others) and lists_line([first] + others, places, places[first], places[j])
+      }
+    } by {
+      prove is_slope_group(others, rays)
+      is_same_line(places[first], places[others[0]], places[first], places[j])
+      prove others.has(others[0])
     }
   }
 

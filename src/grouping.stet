@@ -1,4 +1,5 @@
 // Groups the positions in a list by their keys.
+import ./drawing { has_no_repeats }
 
 pub spec fn is_rising(positions: [Size]) -> Bool {
   every i in 0..positions.size {
@@ -46,4 +47,38 @@ pub fn by_key<K: Key + Copy + Owned>(keys: [K?]) -> List<List<Size>> {
   groups.values()
 }
 
+// The members of the chosen groups, in order.
+pub fn merge(groups: [List<Size>], chosen: [Size]) -> List<Size> {
+  claim every k in chosen { k < groups.size }
+  claim every i: Size {
+    result.has(i) == any k in chosen { groups[k].has(i) }
+  }
+
+  claim if is_rising(chosen) and are_separate(groups) { is_rising(result) }
+
+  var members = List<Size>()
+  for at, next in chosen {
+    invariant every k in chosen[..at] { k < groups.size }
+    invariant every i: Size {
+      members.has(i) == any k in chosen[..at] { groups[k].has(i) }
+    }
+
+    invariant if is_rising(chosen) and are_separate(groups) { has_no_repeats(members) }
+
+    members.extend(groups[next])
+  }
+
+  members.sort()
+  members
+}
+
+pub spec fn are_separate(groups: [List<Size>]) -> Bool {
+  every k, group in groups {
+    is_rising(group) and every other in 0..k {
+      every i in group { not groups[other].has(i) }
+    }
+  }
+}
+
 expect by_key<Int>([7, none, 8, 7]) == [[0, 3], [2]]
+expect merge([[0, 3], [1], [2]], [0, 2]) == [0, 2, 3]

@@ -150,3 +150,135 @@ proof fn one_is_parallel(first: Segment, a: Segment, b: Segment) {
     )
   }
 }
+
+// Any two different places on a line give the same line.
+proof fn is_same_line(a: Point, b: Point, p: Point, q: Point) {
+  require a != b, p != q, exact_cross(a, b, p) == 0, exact_cross(a, b, q) == 0
+  claim every r: Point { (exact_cross(a, b, r) == 0) == (exact_cross(p, q, r) == 0) } by {
+    spec (x, y) = (b.x - a.x, b.y - a.y)
+    if exact_cross(a, b, r) == 0 {
+      ratios_chain(q.x - p.x, q.y - p.y, x, y, r.x - p.x, r.y - p.y)
+    }
+
+    if exact_cross(p, q, r) == 0 {
+      ratios_chain(x, y, q.x - p.x, q.y - p.y, r.x - p.x, r.y - p.y)
+    }
+  }
+}
+
+// Whether the lines include one that starts at `first`, if no earlier place is on it.
+spec fn has_lines_from(lines: [List<Size>], places: [Point], first: Int) -> Bool {
+  0 <= first < places.size and every j in first + 1..places.size {
+    every k in first + 1..places.size {
+      if j != k
+          and exact_cross(places[first], places[j], places[k]) == 0
+          and (every earlier in 0..first {
+            exact_cross(places[first], places[j], places[earlier]) != 0
+          }) {
+        any line in lines { lists_line(line, places, places[first], places[j]) }
+      }
+    }
+  }
+}
+
+// Every line has a first place.
+proof fn line_is_found(lines: [List<Size>], places: [Point], a: Size, b: Size, c: Size) {
+  require has_no_repeats(places),
+    every first in 0..places.size { has_lines_from(lines, places, first) }
+  require a < places.size, b < places.size, c < places.size
+  require are_in_line(places[a], places[b], places[c])
+  claim any line in lines { line.has(a) and line.has(b) and line.has(c) }
+
+  spec first = places.find_where(place => exact_cross(places[a], places[b], place) == 0) else 0
+  prove first <= a and first <= b and first <= c
+  spec j = if first == a { b } else { a }
+  spec k = if first == c { b } else { c }
+  is_same_line(places[a], places[b], places[first], places[j])
+  prove has_lines_from(lines, places, first)
+  prove exact_cross(places[first], places[j], places[k]) == 0
+  prove every earlier in 0..first { exact_cross(places[first], places[j], places[earlier]) != 0 }
+  prove any line in lines { lists_line(line, places, places[first], places[j]) }
+}
+
+spec fn adds_repeats(line: [Size], places: [Point], sparse: [Size], distinct: [Point]) -> Bool {
+  (every at in sparse { at < distinct.size }) and every i: Size {
+    line.has(i) == (i < places.size and any at in sparse { distinct[at] == places[i] })
+  }
+}
+
+proof fn repeats_fill_line(line: [Size], places: [Point], sparse: [Size], distinct: [Point]) {
+  require every place in places { distinct.has(place) },
+    every place in distinct { places.has(place) }
+  require is_full_line(sparse, distinct), grouping.is_rising(line)
+  require adds_repeats(line, places, sparse, distinct)
+  claim is_full_line(line, places)
+
+  prove every a in distinct {
+    every b in distinct {
+      if lists_line(sparse, distinct, a, b) { lists_line(line, places, a, b) }
+    }
+  }
+}
+
+proof fn repeats_are_found(
+  lines: [List<Size>],
+  places: [Point],
+  sparse: [List<Size>],
+  distinct: [Point],
+) {
+  require every place in places { distinct.has(place) }, has_every_trio(sparse, distinct)
+  require lines.size == sparse.size
+  require every k, line in lines { adds_repeats(line, places, sparse[k], distinct) }
+  claim has_every_trio(lines, places)
+
+  prove every a in 0..places.size {
+    every b in 0..places.size {
+      every c in 0..places.size {
+        if are_in_line(places[a], places[b], places[c]) {
+          any line in lines { line.has(a) and line.has(b) and line.has(c) }
+        }
+      }
+    }
+  } by {
+    if distinct.find(places[a]) is some(i)
+        and distinct.find(places[b]) is some(j)
+        and distinct.find(places[c]) is some(k) {
+      prove any line in sparse { line.has(i) and line.has(j) and line.has(k) }
+    }
+  }
+}
+
+proof fn names_line(
+  drawing: Drawing,
+  members: [Vertex],
+  line: [Size],
+  vertices: [Vertex],
+  places: [Point],
+) {
+  require is_full_line(line, places), has_no_repeats(members), places.size == vertices.size
+  require every vertex: Vertex { vertices.has(vertex) == drawing.has_vertex(vertex) }
+  require every i, vertex in vertices {
+    drawing.has_vertex(vertex) and places[i] == drawing.place_of(vertex)
+  }
+
+  require every vertex in members { vertices.has(vertex) }
+  require every i, vertex in vertices { members.has(vertex) == line.has(i) }
+  claim is_line(drawing, members)
+
+  prove every a in 0..places.size {
+    every b in 0..places.size {
+      every c in 0..places.size {
+        if lists_line(line, places, places[a], places[b])
+            and are_in_line(places[a], places[b], places[c]) {
+          is_line(drawing, members)
+        }
+      }
+    }
+  } by {
+    prove members.has(vertices[a]) and members.has(vertices[b]) and members.has(vertices[c])
+    prove line_up(drawing, vertices[a], vertices[b], vertices[c])
+    prove every vertex: Vertex {
+      members.has(vertex) == is_on_line(drawing, vertex, vertices[a], vertices[b])
+    }
+  }
+}
