@@ -1,8 +1,8 @@
 // Finds every exact coincidence in a drawing, in time that grows with the square of its size.
 import ./drawing { Drawing, Edge, Vertex, has_no_repeats }
 import ./geometry {
-  Point, Segment, are_parallel, cross, exact_cross, have_one_slope, pass_through_each_other,
-  share_a_stretch,
+  Point, Segment, Spot, are_parallel, cross, cross_at, exact_cross, have_one_slope,
+  pass_through_each_other, share_a_stretch,
 }
 import ./grouping
 
@@ -30,9 +30,9 @@ pub spec fn Coincidence.holds_in(self, drawing: Drawing) -> Bool {
     :on_edge(vertex, edge) => is_touch(drawing, vertex, edge)
     :overlap(a, b) => is_overlap(drawing, a, b)
     :in_line(vertices) => is_line(drawing, vertices)
+    :shared_crossing(edges) => is_shared_crossing(drawing, edges)
     :crossing(a, b) => is_crossing(drawing, a, b)
     :parallel(edges) => is_parallel_group(drawing, edges)
-    :shared_crossing(_) => true
   }
 }
 
@@ -90,6 +90,30 @@ spec fn line_up(drawing: Drawing, a: Vertex, b: Vertex, c: Vertex) -> Bool {
 
 spec fn are_in_line(a: Point, b: Point, c: Point) -> Bool {
   a != b and b != c and c != a and exact_cross(a, b, c) == 0
+}
+
+// Three or more edges, which are all of those that pass through a spot where two of them cross.
+spec fn is_shared_crossing(drawing: Drawing, members: [Edge]) -> Bool {
+  members.size >= 3
+    and has_no_repeats(members)
+    and (any a in members {
+      any b in members { is_crossing(drawing, a, b) }
+    })
+    and any spot: Spot {
+      every edge: Edge { members.has(edge) == passes_through(drawing, edge, spot) }
+    }
+}
+
+spec fn passes_through(drawing: Drawing, edge: Edge, spot: Spot) -> Bool {
+  drawing.has_edge(edge) and drawing.segment_of(edge).passes_through(spot)
+}
+
+spec fn cross_together(drawing: Drawing, a: Edge, b: Edge, c: Edge) -> Bool {
+  is_crossing(drawing, a, b) and c != a and c != b and any spot: Spot {
+    passes_through(drawing, a, spot)
+      and passes_through(drawing, b, spot)
+      and passes_through(drawing, c, spot)
+  }
 }
 
 spec fn is_crossing(drawing: Drawing, a: Edge, b: Edge) -> Bool {
@@ -161,6 +185,23 @@ spec fn has_every_line(found: [Coincidence], drawing: Drawing) -> Bool {
   }
 }
 
+spec fn has_every_shared_crossing(found: [Coincidence], drawing: Drawing) -> Bool {
+  every a: Edge {
+    every b: Edge {
+      every c: Edge {
+        if cross_together(drawing, a, b, c) {
+          any each in found {
+            each is :shared_crossing(members)
+              and members.has(a)
+              and members.has(b)
+              and members.has(c)
+          }
+        }
+      }
+    }
+  }
+}
+
 spec fn has_every_crossing(found: [Coincidence], drawing: Drawing) -> Bool {
   every a: Edge {
     every b: Edge {
@@ -188,6 +229,7 @@ pub fn find_all(drawing: Drawing) -> List<Coincidence> {
   claim has_every_touch(result, drawing)
   claim has_every_overlap(result, drawing)
   claim has_every_line(result, drawing)
+  claim has_every_shared_crossing(result, drawing)
   claim has_every_crossing(result, drawing)
   claim has_every_parallel(result, drawing)
 
@@ -328,9 +370,41 @@ fn find_lines(drawing: Drawing) -> List<Coincidence> {
 
 fn find_shared_crossings(drawing: Drawing) -> List<Coincidence> {
   claim every found in result { found.holds_in(drawing) }
+  claim has_every_shared_crossing(result, drawing)
 
   (edges, segments) = edges_and_segments(drawing)
-  shared_crossings(segments).map(group => Coincidence.shared_crossing(group.map(i => edges[i])))
+  groups = shared_crossings(segments)
+  found = groups.map(group => Coincidence.shared_crossing(pick(edges, group)))
+  prove every k, group in groups {
+    found[k] is :shared_crossing(members) and is_shared_crossing(drawing, members)
+  } by {
+    if found[k] is :shared_crossing(members) {
+      names_junction(drawing, members, group, edges, segments)
+    }
+  }
+
+  prove every i, a in edges {
+    every j, b in edges {
+      every k, c in edges {
+        if cross_together(drawing, a, b, c) {
+          any each in found {
+            each is :shared_crossing(members)
+              and members.has(a)
+              and members.has(b)
+              and members.has(c)
+          }
+        }
+      }
+    }
+  } by {
+    prove any spot: Spot {
+      cross_at(segments[i], segments[j], spot) and segments[k].passes_through(spot)
+    }
+
+    prove any group in groups { group.has(i) and group.has(j) and group.has(k) }
+  }
+
+  found
 }
 
 fn find_crossings(drawing: Drawing) -> List<Coincidence> {
@@ -613,7 +687,7 @@ fn lines_from(places: [Point], first: Size) -> List<List<Size>> {
       }
     } by {
       prove is_slope_group(others, rays)
-      is_same_line(places[first], places[others[0]], places[first], places[j])
+      geometry.is_same_line(places[first], places[others[0]], places[first], places[j])
       prove others.has(others[0])
     }
   }
@@ -674,34 +748,202 @@ fn parallel_groups(segments: [Segment]) -> List<List<Size>> {
   parallel
 }
 
+// Whether these are the positions of all the segments that pass through the spot.
+spec fn lists_spot(group: [Size], segments: [Segment], spot: Spot) -> Bool {
+  every i: Size {
+    group.has(i) == (i < segments.size and segments[i].passes_through(spot))
+  }
+}
+
+// A junction is all of the segments that pass through a spot where two of them cross.
+spec fn is_junction(group: [Size], segments: [Segment]) -> Bool {
+  grouping.is_rising(group) and any a in segments {
+    any b in segments {
+      any spot: Spot { cross_at(a, b, spot) and lists_spot(group, segments, spot) }
+    }
+  }
+}
+
 fn shared_crossings(segments: [Segment]) -> List<List<Size>> {
-  var groups = List<List<Size>>()
-  for i, segment in segments {
-    var by_spot = Map<(i128, i128), List<Size>>(), alongside = List<Size>()
-    for j, other in segments {
-      if segment.crosses(other) {
-        by_spot.get_or_insert(split_ratio(segment, other), []).push(j)
-      } else if j == i or segment.overlaps(other) {
-        alongside.push(j)
+  claim every group in result { group.size >= 3 and is_junction(group, segments) }
+  claim every a in 0..segments.size {
+    every b in 0..segments.size {
+      every c in 0..segments.size {
+        every spot: Spot {
+          if a != b
+              and b != c
+              and c != a
+              and cross_at(segments[a], segments[b], spot)
+              and segments[c].passes_through(spot) {
+            any group in result { group.has(a) and group.has(b) and group.has(c) }
+          }
+        }
       }
     }
+  } by {
+    shared_crossing_is_found(result, segments, a, b, c, spot)
+  }
 
-    // A segment on the same line as this one can cross another only where this one does.
-    for _, across in by_spot {
-      group = (across + alongside.filter(j => segments[j].crosses(segments[across[0]]))).sorted()
-      if group.size >= 3 and group[0] == i { groups.push(group) }
-    }
+  var groups = List<List<Size>>()
+  for first in 0..segments.size {
+    invariant every group in groups { group.size >= 3 and is_junction(group, segments) }
+    invariant every done in 0..first { has_shared_from(groups, segments, done) }
+
+    groups.append(shared_from(segments, first))
   }
 
   groups
 }
 
+// Each junction is seen from all of its segments, and is reported from the first.
+fn shared_from(segments: [Segment], first: Size) -> List<List<Size>> {
+  require first < segments.size
+  claim every group in result { group.size >= 3 and is_junction(group, segments) }
+  claim has_shared_from(result, segments, first)
+
+  junctions = junctions_on(segments, first)
+  prove every group in junctions {
+    every spot: Spot {
+      if is_first_through(segments, first, spot) and lists_spot(group, segments, spot) {
+        group.size >= 3 and group[0] == first
+      }
+    }
+  } by {
+    first_reports_it(group, segments, first, spot)
+  }
+
+  junctions.filter(group => group.size >= 3 and group[0] == first)
+}
+
+fn junctions_on(segments: [Segment], first: Size) -> List<List<Size>> {
+  require first < segments.size
+  claim every group in result { is_junction(group, segments) }
+  claim has_junctions_on(result, segments, first)
+
+  segment = segments[first]
+  cutters = group_by_cut(segments, segment)
+  alongside = overlapping(segments, segment)
+  junctions = cutters.map(across => junction(segments, segment, across, alongside))
+  prove every k, across in cutters { is_junction(junctions[k], segments) } by {
+    geometry.crossing_has_a_spot(segment, segments[across[0]])
+  }
+
+  prove every j, other in segments {
+    every spot: Spot {
+      if cross_at(segment, other, spot) {
+        any group in junctions { lists_spot(group, segments, spot) }
+      }
+    }
+  } by {
+    prove any across in cutters { across.has(j) }
+    prove every k, across in cutters {
+      if across.has(j) { lists_spot(junctions[k], segments, spot) }
+    } by {
+      geometry.who_passes_through(segment, other, segments[across[0]], spot)
+      prove cross_at(segment, segments[across[0]], spot)
+    }
+  }
+
+  junctions
+}
+
+// A segment on the same line as this one can cross another only where this one does.
+fn junction(
+  segments: [Segment],
+  _segment: Segment,
+  across: [Size],
+  alongside: [Size],
+) -> List<Size> {
+  proved require is_cut_group(across, segments, _segment)
+  proved require lists_overlaps(alongside, segments, _segment)
+  claim grouping.is_rising(result)
+  claim every spot: Spot {
+    if cross_at(_segment, segments[across[0]], spot) { lists_spot(result, segments, spot) }
+  } by {
+    prove every i, other in segments { result.has(i) == other.passes_through(spot) } by {
+      geometry.who_passes_through(_segment, segments[across[0]], other, spot)
+    }
+  }
+
+  through = alongside.filter(j => segments[j].crosses(segments[across[0]]))
+  prove has_no_repeats(across + through)
+  (across + through).sorted()
+}
+
+spec fn lists_overlaps(positions: [Size], segments: [Segment], segment: Segment) -> Bool {
+  grouping.is_rising(positions) and every i: Size {
+    positions.has(i) == (i < segments.size and share_a_stretch(segment, segments[i]))
+  }
+}
+
+fn overlapping(segments: [Segment], segment: Segment) -> List<Size> {
+  claim lists_overlaps(result, segments, segment)
+
+  var positions = List<Size>()
+  for at, other in segments {
+    invariant lists_overlaps(positions, segments[..at], segment)
+
+    if segment.overlaps(other) { positions.push(at) }
+  }
+
+  positions
+}
+
+// Whether these are all of the segments that cross this one at some one spot.
+spec fn is_cut_group(group: [Size], segments: [Segment], segment: Segment) -> Bool {
+  group.size > 0 and grouping.is_rising(group) and group[0] < segments.size and every i: Size {
+    group.has(i)
+      == (i < segments.size
+        and pass_through_each_other(segment, segments[i])
+        and geometry.cut_alike(segment, segments[group[0]], segments[i]))
+  }
+}
+
+fn group_by_cut(segments: [Segment], segment: Segment) -> List<List<Size>> {
+  claim every group in result { is_cut_group(group, segments, segment) }
+  claim every i, other in segments {
+    if pass_through_each_other(segment, other) {
+      any group in result { group.has(i) }
+    }
+  }
+
+  keys = segments.map(other => if segment.crosses(other) {
+    some(split_ratio(segment, other))
+  } else {
+    none
+  })
+
+  prove every i, a in segments {
+    every j, b in segments {
+      if keys[i] is not none and keys[j] is not none {
+        (keys[i] == keys[j]) == geometry.cut_alike(segment, a, b)
+      }
+    }
+  } by {
+    if keys[i] is some(a_key) and keys[j] is some(b_key) {
+      ratios_match(segment, a, b, a_key, b_key)
+    }
+  }
+
+  grouping.by_key(keys)
+}
+
 // The ratio, in its lowest terms, of the two parts that a crossing cuts the segment into.
 fn split_ratio(segment: Segment, cutter: Segment) -> (i128, i128) {
+  claim is_ratio_of(result, segment, cutter)
+
   before = cross(cutter.from, cutter.to, segment.from).abs()
   after = cross(cutter.from, cutter.to, segment.to).abs()
   var divisor = before, rest = after
-  while rest != 0 { (divisor, rest) = (rest, divisor % rest) }
+  while rest != 0 {
+    invariant divisor >= 0
+      and rest >= 0
+      and common_factor(divisor, rest) == common_factor(before, after)
+
+    (divisor, rest) = (rest, divisor % rest)
+  }
+
+  proof if before != 0 or after != 0 { dividing_gives_lowest_form(before, after, divisor) }
   (before / divisor, after / divisor)
 }
 

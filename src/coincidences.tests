@@ -41,12 +41,12 @@ test "three huge edges cross between grid points, unless one is nudged" {
 // program.
 
 // The spot (x / whole, y / whole).
-data Spot { x: Integer, y: Integer, whole: Integer }
+data BigSpot { x: Integer, y: Integer, whole: Integer }
 
-fn spot(point: Point) -> Spot { halfway(point, point) }
+fn spot(point: Point) -> BigSpot { halfway(point, point) }
 
-fn halfway(a: Point, b: Point) -> Spot {
-  Spot {
+fn halfway(a: Point, b: Point) -> BigSpot {
+  BigSpot {
     x: Integer.from_int(a.x + b.x),
     y: Integer.from_int(a.y + b.y),
     whole: Integer.from_int(2),
@@ -54,16 +54,16 @@ fn halfway(a: Point, b: Point) -> Spot {
 }
 
 // From the point to the spot, multiplied by the spot's `whole`.
-fn offset(point: Point, at: Spot) -> (Integer, Integer) {
+fn offset(point: Point, at: BigSpot) -> (Integer, Integer) {
   (at.x.sub(at.whole.mul_int(point.x)), at.y.sub(at.whole.mul_int(point.y)))
 }
 
-fn is_on_line(a: Point, b: Point, at: Spot) -> Bool {
+fn is_on_line(a: Point, b: Point, at: BigSpot) -> Bool {
   (across, up) = offset(a, at)
   up.mul_int(b.x - a.x) == across.mul_int(b.y - a.y)
 }
 
-fn is_between(segment: Segment, at: Spot) -> Bool {
+fn is_between(segment: Segment, at: BigSpot) -> Bool {
   (from, to) = (offset(segment.from, at), offset(segment.to, at))
   is_on_line(segment.from, segment.to, at)
     and (from.0.sign() * to.0.sign() < 0 or from.1.sign() * to.1.sign() < 0)
@@ -74,12 +74,12 @@ fn determinant(a: Int, b: Int, c: Int, d: Int) -> Integer {
 }
 
 // Where the segments' lines meet, by Cramer's rule.
-fn meeting(a: Segment, b: Segment) -> Spot? {
+fn meeting(a: Segment, b: Segment) -> BigSpot? {
   (ax, ay, bx, by) = (a.to.x - a.from.x, a.to.y - a.from.y, b.to.x - b.from.x, b.to.y - b.from.y)
   whole = determinant(ax, ay, bx, by)
   part = determinant(b.from.x - a.from.x, b.from.y - a.from.y, bx, by)
   if whole.is_zero() { return none }
-  Spot {
+  BigSpot {
     x: whole.mul_int(a.from.x).add(part.mul_int(ax)),
     y: whole.mul_int(a.from.y).add(part.mul_int(ay)),
     whole,

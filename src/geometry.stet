@@ -1,5 +1,5 @@
 // The grid of whole numbers, and every decision about touching, crossing or lining up.
-part proofs/geometry
+part proofs/crossings, proofs/geometry
 
 // The usual largest bound in contests, since a difference of two such numbers fits in 64 bits.
 pub const grid_edge = 1_000_000_000_000_000_000
@@ -175,6 +175,10 @@ pub spec fn Segment.is_at(self, along: Fraction, spot: Spot) -> Bool {
 pub spec fn Segment.passes_through(self, spot: Spot) -> Bool {
   opaque
   any along: Fraction { @is_at(along, spot) }
+}
+
+pub spec fn cross_at(a: Segment, b: Segment, spot: Spot) -> Bool {
+  pass_through_each_other(a, b) and a.passes_through(spot) and b.passes_through(spot)
 }
 
 // Whether they're parallel, or on one line. A segment with no length has no slope.

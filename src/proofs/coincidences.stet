@@ -85,10 +85,10 @@ proof fn lowest_form_is_unique(p: Int, q: Int, x: Int, y: Int, r: Int, s: Int, z
   require is_lowest_form(p, q, x, y), is_lowest_form(r, s, z, w)
   claim (p == r and q == s) == (x * w == y * z)
 
-  if p == r and q == s { ratios_chain(x, y, p, q, z, w) }
+  if p == r and q == s { geometry.ratios_chain(x, y, p, q, z, w) }
   if x * w == y * z {
-    ratios_chain(p, q, x, y, z, w)
-    ratios_chain(p, q, z, w, r, s)
+    geometry.ratios_chain(p, q, x, y, z, w)
+    geometry.ratios_chain(p, q, z, w, r, s)
     prove every one: Factors {
       every other: Factors {
         if one.first * p + one.second * q == 1 and other.first * r + other.second * s == 1 {
@@ -104,14 +104,6 @@ proof fn lowest_form_is_unique(p: Int, q: Int, x: Int, y: Int, r: Int, s: Int, z
       prove up == 1 or up == -1
     }
   }
-}
-
-// Two ratios that equal a third are equal.
-proof fn ratios_chain(a: Int, b: Int, p: Int, q: Int, c: Int, d: Int) {
-  require p != 0 or q != 0, a * q == b * p, c * q == d * p
-  claim a * d == b * c
-
-  prove p * (a * d - b * c) == 0 and q * (a * d - b * c) == 0
 }
 
 spec fn is_slope_of(key: (Int, Int), segment: Segment) -> Bool {
@@ -140,7 +132,7 @@ proof fn one_is_parallel(first: Segment, a: Segment, b: Segment) {
   claim are_parallel(first, a) or are_parallel(first, b)
 
   if not are_parallel(first, a) and not are_parallel(first, b) {
-    ratios_chain(
+    geometry.ratios_chain(
       a.to.x - a.from.x,
       a.to.y - a.from.y,
       first.to.x - first.from.x,
@@ -148,21 +140,6 @@ proof fn one_is_parallel(first: Segment, a: Segment, b: Segment) {
       b.from.x - a.from.x,
       b.from.y - a.from.y,
     )
-  }
-}
-
-// Any two different places on a line give the same line.
-proof fn is_same_line(a: Point, b: Point, p: Point, q: Point) {
-  require a != b, p != q, exact_cross(a, b, p) == 0, exact_cross(a, b, q) == 0
-  claim every r: Point { (exact_cross(a, b, r) == 0) == (exact_cross(p, q, r) == 0) } by {
-    spec (x, y) = (b.x - a.x, b.y - a.y)
-    if exact_cross(a, b, r) == 0 {
-      ratios_chain(q.x - p.x, q.y - p.y, x, y, r.x - p.x, r.y - p.y)
-    }
-
-    if exact_cross(p, q, r) == 0 {
-      ratios_chain(x, y, q.x - p.x, q.y - p.y, r.x - p.x, r.y - p.y)
-    }
   }
 }
 
@@ -193,7 +170,7 @@ proof fn line_is_found(lines: [List<Size>], places: [Point], a: Size, b: Size, c
   prove first <= a and first <= b and first <= c
   spec j = if first == a { b } else { a }
   spec k = if first == c { b } else { c }
-  is_same_line(places[a], places[b], places[first], places[j])
+  geometry.is_same_line(places[a], places[b], places[first], places[j])
   prove has_lines_from(lines, places, first)
   prove exact_cross(places[first], places[j], places[k]) == 0
   prove every earlier in 0..first { exact_cross(places[first], places[j], places[earlier]) != 0 }
@@ -280,5 +257,142 @@ proof fn names_line(
     prove every vertex: Vertex {
       members.has(vertex) == is_on_line(drawing, vertex, vertices[a], vertices[b])
     }
+  }
+}
+
+// Segments that cross this one have equal keys just when they cut it in one ratio.
+proof fn ratios_match(
+  segment: Segment,
+  a: Segment,
+  b: Segment,
+  a_key: (i128, i128),
+  b_key: (i128, i128),
+) {
+  require is_ratio_of(a_key, segment, a), is_ratio_of(b_key, segment, b)
+  claim (a_key == b_key) == geometry.cut_alike(segment, a, b)
+
+  lowest_form_is_unique(
+    a_key.0,
+    a_key.1,
+    exact_cross(a.from, a.to, segment.from).abs(),
+    exact_cross(a.from, a.to, segment.to).abs(),
+    b_key.0,
+    b_key.1,
+    exact_cross(b.from, b.to, segment.from).abs(),
+    exact_cross(b.from, b.to, segment.to).abs(),
+  )
+}
+
+spec fn is_ratio_of(key: (i128, i128), segment: Segment, cutter: Segment) -> Bool {
+  is_lowest_form(
+    key.0,
+    key.1,
+    exact_cross(cutter.from, cutter.to, segment.from).abs(),
+    exact_cross(cutter.from, cutter.to, segment.to).abs(),
+  )
+}
+
+// Whether there's a group for each spot where another segment crosses the one at `first`.
+spec fn has_junctions_on(groups: [List<Size>], segments: [Segment], first: Int) -> Bool {
+  0 <= first < segments.size and every other in segments {
+    every spot: Spot {
+      if cross_at(segments[first], other, spot) {
+        any group in groups { lists_spot(group, segments, spot) }
+      }
+    }
+  }
+}
+
+// The same, for the spots that three or more segments pass through, if none comes before `first`.
+spec fn has_shared_from(groups: [List<Size>], segments: [Segment], first: Int) -> Bool {
+  every spot: Spot {
+    if is_first_through(segments, first, spot) {
+      any group in groups { lists_spot(group, segments, spot) }
+    }
+  }
+}
+
+spec fn is_first_through(segments: [Segment], first: Int, spot: Spot) -> Bool {
+  0 <= first < segments.size
+    and (any other in segments { cross_at(segments[first], other, spot) })
+    and (every earlier in 0..first { not segments[earlier].passes_through(spot) })
+    and any j in first + 1..segments.size {
+      any k in j + 1..segments.size {
+        segments[j].passes_through(spot) and segments[k].passes_through(spot)
+      }
+    }
+}
+
+proof fn first_reports_it(group: [Size], segments: [Segment], first: Int, spot: Spot) {
+  require is_first_through(segments, first, spot), lists_spot(group, segments, spot)
+  require grouping.is_rising(group)
+  claim group.size >= 3 and group[0] == first
+
+  prove group.has(first)
+  prove group.has(group[0])
+  prove any j in group {
+    any k in group { first < j < k }
+  }
+}
+
+// Of the segments through a crossing, the first crosses one of the others.
+proof fn shared_crossing_is_found(
+  groups: [List<Size>],
+  segments: [Segment],
+  a: Size,
+  b: Size,
+  c: Size,
+  spot: Spot,
+) {
+  require every first in 0..segments.size { has_shared_from(groups, segments, first) }
+  require a < segments.size, b < segments.size, c < segments.size, a != b, b != c, c != a
+  require cross_at(segments[a], segments[b], spot), segments[c].passes_through(spot)
+  claim any group in groups { group.has(a) and group.has(b) and group.has(c) }
+
+  spec first = segments.find_where(segment => segment.passes_through(spot)) else 0
+  prove first <= a and first <= b and first <= c
+  geometry.who_passes_through(segments[a], segments[b], segments[first], spot)
+  prove cross_at(segments[first], segments[a], spot) or cross_at(segments[first], segments[b], spot)
+  spec last = max(a, max(b, c))
+  spec middle = a + b + c - last - min(a, min(b, c))
+  prove first < middle < last
+    and segments[middle].passes_through(spot)
+    and segments[last].passes_through(spot)
+  prove is_first_through(segments, first, spot)
+  prove has_shared_from(groups, segments, first)
+}
+
+proof fn names_junction(
+  drawing: Drawing,
+  members: [Edge],
+  group: [Size],
+  edges: [Edge],
+  segments: [Segment],
+) {
+  require is_junction(group, segments), members.size >= 3, has_no_repeats(members)
+  require segments.size == edges.size
+  require every edge: Edge { edges.has(edge) == drawing.has_edge(edge) }
+  require every i, edge in edges {
+    drawing.has_edge(edge) and segments[i] == drawing.segment_of(edge)
+  }
+
+  require every edge in members { edges.has(edge) }
+  require every i, edge in edges { members.has(edge) == group.has(i) }
+  claim is_shared_crossing(drawing, members)
+
+  prove every i, a in segments {
+    every j, b in segments {
+      every spot: Spot {
+        if cross_at(a, b, spot) and lists_spot(group, segments, spot) {
+          is_shared_crossing(drawing, members)
+        }
+      }
+    }
+  } by {
+    prove a.crosses(b) and a != b
+    prove members.has(edges[i])
+      and members.has(edges[j])
+      and is_crossing(drawing, edges[i], edges[j])
+    prove every edge: Edge { members.has(edge) == passes_through(drawing, edge, spot) }
   }
 }
