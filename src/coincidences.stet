@@ -224,6 +224,7 @@ spec fn has_every_parallel(found: [Coincidence], drawing: Drawing) -> Bool {
 
 // The rarer kinds come first.
 pub fn find_all(drawing: Drawing) -> List<Coincidence> {
+  claim never panics
   claim every found in result { found.holds_in(drawing) }
   claim has_every_stack(result, drawing)
   claim has_every_touch(result, drawing)

@@ -52,10 +52,11 @@ pub spec fn has_no_repeats<T: Exact + Equal>(items: [T]) -> Bool {
 // Every vertex, with the polygons' corners first.
 pub fn Drawing.vertices(self) -> List<Vertex> {
   claim every vertex: Vertex { result.has(vertex) == @has_vertex(vertex) }
-  claim has_no_repeats(result)
+  claim has_no_repeats(result) and result.size == @all_places().size
 
   var vertices = List<Vertex>()
   for number, polygon in @polygons {
+    invariant vertices.size == @polygons[..number].flat_map(each => each.corners).size
     invariant has_no_repeats(vertices)
     invariant every vertex: Vertex {
       vertices.has(vertex)

@@ -21,6 +21,7 @@ pub data Verdict { rule: Text, breach: Text? }
 
 // Returns a verdict for the limits, one for the layout, and one for each promise.
 pub fn Rules.judge(self, drawing: Drawing) -> List<Verdict> {
+  claim never panics except ["deep recursion"]
   claim are_all_kept(result) == @allow(drawing)
 
   var verdicts: List<Verdict> = [

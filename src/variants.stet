@@ -222,6 +222,7 @@ pub spec fn has_variant(original: Drawing, variation: Variation, limits: Limits)
 
 pub fn variant_of(drawing: Drawing, variation: Variation, limits: Limits) -> Variant? {
   proved require drawing.is_within(limits)
+  claim never panics
   claim (result is not none) == has_variant(drawing, variation, limits)
   claim if result is some(variant) { variant.is_of(drawing, variation, limits) }
 
@@ -289,7 +290,13 @@ fn enlargement(box: Extent, limits: Limits) -> Transform? {
   Transform { anchor: box.low, target, scale }
 }
 
+spec fn Transform.keeps_on_grid(self, point: Point) -> Bool {
+  @image_x(point).abs() <= geometry.grid_edge and @image_y(point).abs() <= geometry.grid_edge
+}
+
 fn Transform.apply(self, point: Point) -> Point {
+  proved require @keeps_on_grid(point)
+  claim never panics
   claim @takes(point, result)
 
   (x, y) = (point.x - @anchor.x, point.y - @anchor.y)
@@ -304,6 +311,8 @@ fn Transform.apply(self, point: Point) -> Point {
 }
 
 fn Transform.apply_to_polygon(self, polygon: Polygon) -> Polygon {
+  proved require every corner in polygon.corners { @keeps_on_grid(corner) }
+  claim never panics
   claim @takes_polygon(polygon, result)
 
   image = Polygon { corners: polygon.corners.map(corner => @apply(corner)) }
@@ -311,6 +320,8 @@ fn Transform.apply_to_polygon(self, polygon: Polygon) -> Polygon {
 }
 
 fn Transform.apply_to_drawing(self, drawing: Drawing) -> Drawing {
+  proved require every place in drawing.all_places() { @keeps_on_grid(place) }
+  claim never panics
   claim @takes_drawing(drawing, result)
 
   Drawing {
