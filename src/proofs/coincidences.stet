@@ -1,5 +1,7 @@
-// Why equal keys mean equal slopes: a ratio has only one lowest form.
+// Why grouping by keys finds every line, parallel and shared crossing.
 part of coincidences
+
+// Equal keys mean equal ratios, since a ratio has only one lowest form.
 
 spec data Factors { first: Int, second: Int }
 
