@@ -25,6 +25,12 @@ const save_interval = 200ms
 // No command uses Alt, so Esc and a quick second key are two keys.
 const screen_options = ui.Options { uses_mouse: false, uses_alt: false }
 
+// The problem is only saved while its folder is locked, and never over one that couldn't be read.
+claim before storage.save(_, _) { storage.reserve returned _ and storage.load returned _ }
+
+// Nothing else writes, so nothing removes or changes an earlier export.
+claim never uses files except [storage.reserve, storage.load, storage.save, storage.write_export]
+
 type Failure { message: LogLine }
 
 // `saved` is the problem that the folder holds. After a failed save, that isn't known.
@@ -47,6 +53,8 @@ fn State.autosave(edit self, folder: Path) {
 }
 
 fn export_tests(edit app: App, folder: Path) {
+  claim before storage.write_export(_, export) { export.problem == (old app).problem() }
+
   app.open(:drawing)
   export = Export.of(app.problem())
   name = storage.write_export(folder, export) catch e {

@@ -6,6 +6,8 @@ import extra/tui
 import server/scenarios {
   HostProcess, becomes_true, read_file, run_command, start_command, write_file,
 }
+import ./drawing { Drawing }
+import ./geometry { Point }
 
 fn screen(sketcher: HostProcess) -> Text {
   var pane = tui.Pane.new(80, 24, 0)
@@ -146,6 +148,38 @@ test "an export that fails is whole or missing, and can be tried again" with sce
 
     press(sketcher, "w", if is_in_place { "Wrote export-002" } else { "Wrote export-001" })
   })
+}
+
+// How many of the export's files are in this folder, with just the right contents.
+fn count_intact(folder: Str, export: Export) -> Size {
+  export.files().count(((path, text)) => read_file("fence/{folder}/{path}") == text)
+}
+
+test "a kill, a power cut or a bad disk at any write loses nothing that was saved" with scenarios {
+  scenarios.run(main, autostart: false, () => {
+    first = start()
+    first.type_text(" wq")
+    expect first.wait_for_exit(2s) == 0
+    (earlier, later) = (export_of_points(1), export_of_points(2))
+
+    var exit_code: Int? = none
+    second = start()
+    simulate(() => {
+      second.type_text("l wq")
+      exit_code = second.wait_for_exit(10m)
+    })
+
+    expect saved_point_count() == 2 or (exit_code != 0 and saved_point_count() == 1)
+    expect count_intact("export-001", earlier) == earlier.files().size
+
+    is_in_place = later.files().any(((path, _)) => read_file("fence/export-002/{path}") is not none)
+    expect count_intact("export-002", later) == if is_in_place { later.files().size } else { 0 }
+  })
+}
+
+fn export_of_points(count: Size) -> Export {
+  drawing = Drawing { points: List.filled_by(count, x => Point { x, y: 0 }) }
+  Export.of(Problem { cases: [Frozen.of(drawing)] })
 }
 
 test "the terminal is put back after q, Ctrl-C and SIGTERM"

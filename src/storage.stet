@@ -15,6 +15,8 @@ pub fn reserve(folder: Path) -> io.Lock {
 
 // Only a missing file means a new problem. A damaged one fails, so that it's never saved over.
 pub fn load(folder: Path) -> Problem {
+  claim never uses files except [files.read]
+
   saved = io.read("{folder}/problem.json") catch io.Error { reason: :missing, .. } {
     return Problem {}
   }
@@ -28,6 +30,14 @@ pub fn save(folder: Path, problem: Problem) { io.save("{folder}/problem.json", p
 // earlier export is never reused, since it may have gained answer files, or tests that have since
 // been deleted.
 pub fn write_export(folder: Path, export: Export) -> Text {
+  claim never uses files except [
+    files.read,
+    file_trees.save_tree_with,
+    file_trees.TreeWriter.add_folder,
+    file_trees.TreeWriter.add_file,
+  ]
+  claim before file_trees.save_tree_with(_, options, _) { not options.replace_target }
+
   numbers = io.list_names(folder)
     .filter_map(name => u32.of(try (try name.strip_prefix("export-")).parse_digits(10)))
   name = "export-{(Int(numbers.max() else 0) + 1).zero_pad(3)}"
