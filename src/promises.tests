@@ -1,5 +1,6 @@
 import ./coincidences
-import ./samples { Crowded, points, polygon, square }
+import ./geometry { Segment }
+import ./samples { Crowded, Sliver, points, polygon, square }
 
 fn breach_by(promise: Promise, shapes: [Polygon], loose: [Point] = []) -> Text? {
   breach(promise, Drawing { polygons: copy shapes, points: copy loose })
@@ -50,5 +51,68 @@ test "a simple polygon is convex just when it never turns both ways" (crowded: C
       List.filled_by(shape.corners.size, i => geometry.turn(ring[i], ring[i + 1], ring[i + 2]))
     expect (breach_by(:convex, [shape]) is none) == not (turns.has(1) and turns.has(-1))
     expect (breach_by(:strictly_convex, [shape]) is none) == (Set.of(turns).size == 1)
+  }
+}
+
+test "a simple polygon runs the way that it turns at its leftmost corner" (crowded: Crowded) {
+  for shape in crowded.drawing().polygons {
+    if breach_by(:simple, [shape]) is not none { continue }
+    at = shape.corners.find_min_by(corner => (corner.x, corner.y)) else panic("it has corners")
+    ring = shape.corners + shape.corners
+    turn = geometry.turn(ring[at + shape.corners.size - 1], ring[at], ring[at + 1])
+    expect (breach_by(:counterclockwise, [shape]) is none) == (turn == 1)
+    expect (breach_by(:clockwise, [shape]) is none) == (turn == -1)
+  }
+}
+
+// The ray is so nearly upright that it passes through no other grid point in the drawing.
+fn is_inside_by_model(shape: Polygon, point: Point) -> Bool {
+  ray = Segment { from: point, to: Point { x: point.x + 1, y: point.y + 1000 } }
+  sides = List.filled_by(shape.corners.size, i => shape.side(i))
+  not sides.any(side => side.has(point)) and sides.count(side => side.crosses(ray)) % 2 == 1
+}
+
+test "a point is inside just when a ray in another direction says so" (crowded: Crowded) {
+  for shape in crowded.drawing().polygons {
+    for point in List.filled_by(25, i => Point { x: i % 5 - 2, y: i / 5 - 2 }) {
+      expect (breach_by(:points_inside, [shape], [point]) is none)
+        == is_inside_by_model(shape, point)
+    }
+  }
+}
+
+test "polygons are disjoint just when no edges meet and no corner is inside" (crowded: Crowded) {
+  // The first is enlarged and moved about, so that it often holds the second or is clear of it.
+  [small, second, ..] = crowded.drawing().polygons else return
+  for shift in -8..=8 {
+    first = Polygon {
+      corners: small.corners.map(corner => Point { x: 6 * corner.x + shift, y: 6 * corner.y }),
+    }
+
+    drawing = Drawing { polygons: [first, second] }
+    has_contact = coincidences.find_all(drawing).any(found => {
+      (vertices, edges) = found.members()
+      owners = vertices.filter_map(vertex => if vertex is :corner(owner, _) {
+        some(owner)
+      } else {
+        none
+      }) + edges.map(edge => edge.polygon)
+
+      found is :same_place(_) | :on_edge(_, _) | :crossing(_, _) and Set.of(owners).size == 2
+    })
+
+    has_corner_inside = first.corners.any(corner => is_inside_by_model(second, corner))
+      or second.corners.any(corner => is_inside_by_model(first, corner))
+    expect (breach(:disjoint, drawing) is none) == not (has_contact or has_corner_inside)
+    expect (breach_by(:disjoint, [second, first]) is none) == not (has_contact or has_corner_inside)
+  }
+}
+
+test "a huge sliver keeps the same promises as the drawing that it's sheared from" (
+  crowded: Crowded,
+) {
+  sliver = Sliver { crowded, stretch: :sheared, nudges: 0 }.drawing()
+  for promise in Promise.all {
+    expect (breach(promise, sliver) is none) == (breach(promise, crowded.drawing()) is none)
   }
 }
