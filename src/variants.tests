@@ -1,7 +1,7 @@
 import ./coincidences
 import ./geometry { Coordinate, grid_edge }
 import ./promises { Promise }
-import ./samples { Crowded, points, polygon }
+import ./samples { Crowded, Sliver, points, polygon }
 
 fn varied(drawing: Drawing, variation: Variation, limits: Limits) -> Drawing? {
   variant_of(drawing, variation, limits)?.drawing
@@ -72,6 +72,16 @@ test "a variant has its original's coincidences, and keeps and breaks the same p
           == (promises.breach(promise, drawing) is none)
       }
     }
+  }
+}
+
+test "a sliver's variants have its coincidences, and its near misses still miss" (sliver: Sliver) {
+  drawing = sliver.drawing()
+  for variation in Variation.all {
+    variant =
+      variant_of(drawing, variation, Limits { low: -grid_edge, high: grid_edge }) else continue
+    expect summary(variant.drawing, variant.transform.mirror is not :unreflected)
+      == summary(drawing, false)
   }
 }
 

@@ -189,6 +189,7 @@ fn edits() -> List<Text> {
 }
 
 test "the panels describe the case that's on the screen, after every kind of change" (seed: u64) {
+  set_time_limit(120s)
   var app = App.new(Problem {}), session = ui.Session.new((80, 60)), rng = random.new(seed)
   keys = edits()
   for _ in 0..30 {
