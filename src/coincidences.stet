@@ -109,9 +109,7 @@ fn find_touches(drawing: Drawing) -> List<Coincidence> {
       }
     }
 
-    spec earlier = found
     for j, segment in segments {
-      invariant earlier.is_prefix_of(found)
       invariant every done in 0..j {
         if segments[done].has_between_ends(place) { found.has(:on_edge(vertices[i], edges[done])) }
       }
@@ -136,7 +134,6 @@ fn find_overlaps(drawing: Drawing) -> List<Coincidence> {
     }
   } by {
     geometry.order_is_ignored(segments[i], segments[j])
-    cases i < j
   }
 
   found
@@ -222,7 +219,6 @@ fn find_crossings(drawing: Drawing) -> List<Coincidence> {
     }
   } by {
     geometry.order_is_ignored(segments[i], segments[j])
-    cases i < j
   }
 
   found

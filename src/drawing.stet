@@ -58,13 +58,8 @@ pub fn Drawing.vertices(self) -> List<Vertex> {
   for number, polygon in @polygons {
     invariant vertices.size == @polygons[..number].flat_map(each => each.corners).size
     invariant has_no_repeats(vertices)
-    invariant every vertex: Vertex {
-      vertices.has(vertex)
-        == (@has_vertex(vertex) and vertex is :corner(shape, _) and shape < number)
-    }
 
     for index in 0..polygon.corners.size {
-      invariant has_no_repeats(vertices)
       invariant every vertex: Vertex {
         vertices.has(vertex)
           == (@has_vertex(vertex)
@@ -77,7 +72,6 @@ pub fn Drawing.vertices(self) -> List<Vertex> {
   }
 
   for index in 0..@points.size {
-    invariant has_no_repeats(vertices)
     invariant every vertex: Vertex {
       vertices.has(vertex) == (@has_vertex(vertex) and not (vertex is :point(at) and at >= index))
     }
@@ -111,13 +105,7 @@ pub fn Drawing.edges(self) -> List<Edge> {
 
   var edges = List<Edge>()
   for number, polygon in @polygons {
-    invariant has_no_repeats(edges)
-    invariant every edge: Edge {
-      edges.has(edge) == (@has_edge(edge) and edge.polygon < number)
-    }
-
     for from in 0..polygon.corners.size {
-      invariant has_no_repeats(edges)
       invariant every edge: Edge {
         edges.has(edge)
           == (@has_edge(edge)

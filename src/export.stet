@@ -56,12 +56,7 @@ pub fn Export.of(problem: Problem) -> Export {
   claim every case in 0..problem.cases.size { result.covers(case) }
 
   var export = Export { problem }
-  for case in 0..problem.cases.size {
-    invariant export.problem == problem
-    invariant every done in 0..case { export.covers(done) }
-
-    export.add_case(case)
-  }
+  for case in 0..problem.cases.size { export.add_case(case) }
 
   export
 }
@@ -146,7 +141,6 @@ fn family(problem: Problem, case: Size) -> (List<TestFile>, Text) {
   var files: List<TestFile> = [TestFile { case, drawing: original }]
   var report = "  {files[0].valid_path(problem)}\n"
   for at, variation in Variation.all {
-    invariant has_original(files, case)
     invariant every file in files {
       file.case == case and problem.rules.allow(file.drawing) and file.is_from(problem)
     }

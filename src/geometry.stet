@@ -247,6 +247,7 @@ pub proof fn no_touch_is_missed(segment: Segment, point: Point, part: Int, whole
 
   prove whole * exact_cross(segment.from, segment.to, point) == 0
 
+  // It's between the ends on both axes, so the dot product isn't positive.
   lies_between(segment.from.x, segment.to.x, point.x, part, whole)
   lies_between(segment.from.y, segment.to.y, point.y, part, whole)
 }

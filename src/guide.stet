@@ -156,6 +156,8 @@ fn Guide.jump_forward(self, pen: Point, track: Int, limits: Limits) -> Point? {
     is_whole_strides_away(self, track, point)
     passes_pen(self, start_x, start_y, n, point, pen, stride_squared, to_pen)
     prove past_pen <= n
+
+    // A point that's within the limits further on keeps each coordinate of this one within them.
     stays_inside(past_side, count, n, start_x, @stride.x, limits)
     stays_inside(count, count, n, start_y, @stride.y, limits)
   }

@@ -151,6 +151,7 @@ pub proof fn direction_is_ignored(a: Segment, backward: Segment, b: Segment) {
   claim are_parallel(a, b) == are_parallel(backward, b)
   claim are_parallel(b, a) == are_parallel(b, backward)
   claim every spot: Spot { a.passes_through(spot) == backward.passes_through(spot) } by {
+    // Each is the other one, backward.
     passes_either_way(a, backward, spot)
     passes_either_way(backward, a, spot)
   }
@@ -232,8 +233,6 @@ pub fn variant_of(drawing: Drawing, variation: Variation, limits: Limits) -> Var
     if variation is :enlarged {
       enlarges_places(transform, drawing.all_places(), box, limits)
     }
-
-    cases variation
   }
 
   Variant { transform, drawing: transform.apply_to_drawing(drawing) }

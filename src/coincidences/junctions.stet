@@ -39,12 +39,7 @@ fn shared_crossings(segments: [Segment]) -> List<List<Size>> {
   }
 
   var groups = List<List<Size>>()
-  for first in 0..segments.size {
-    invariant every group in groups { group.size >= 3 and is_junction(group, segments) }
-    invariant every done in 0..first { has_shared_from(groups, segments, done) }
-
-    groups.append(shared_from(segments, first))
-  }
+  for first in 0..segments.size { groups.append(shared_from(segments, first)) }
 
   groups
 }
@@ -62,8 +57,6 @@ fn shared_from(segments: [Segment], first: Size) -> List<List<Size>> {
         group.size >= 3 and group[0] == first
       }
     }
-  } by {
-    first_reports_it(group, segments, first, spot)
   }
 
   junctions.filter(group => group.size >= 3 and group[0] == first)
@@ -89,7 +82,6 @@ fn junctions_on(segments: [Segment], first: Size) -> List<List<Size>> {
       }
     }
   } by {
-    prove any across in cutters { across.has(j) }
     prove every k, across in cutters {
       if across.has(j) { lists_spot(junctions[k], segments, spot) }
     } by {
@@ -135,8 +127,6 @@ fn overlapping(segments: [Segment], segment: Segment) -> List<Size> {
 
   var positions = List<Size>()
   for at, other in segments {
-    invariant lists_overlaps(positions, segments[..at], segment)
-
     if segment.overlaps(other) { positions.push(at) }
   }
 

@@ -105,12 +105,7 @@ fn lines_through(places: [Point]) -> List<List<Size>> {
   claim has_every_trio(result, places)
 
   var lines = List<List<Size>>()
-  for first in 0..places.size {
-    invariant every line in lines { is_full_line(line, places) }
-    invariant every done in 0..first { has_lines_from(lines, places, done) }
-
-    lines.append(lines_from(places, first))
-  }
+  for first in 0..places.size { lines.append(lines_from(places, first)) }
 
   prove every a in 0..places.size {
     every b in 0..places.size {
@@ -148,7 +143,6 @@ fn lines_from(places: [Point], first: Size) -> List<List<Size>> {
   prove every k, others in kept { is_full_line(lines[k], places) } by {
     prove is_slope_group(others, rays)
     prove lists_line(lines[k], places, places[first], places[others[0]])
-    prove others.has(others[1])
     prove are_in_line(places[first], places[others[0]], places[others[1]])
   }
 
@@ -171,7 +165,6 @@ fn lines_from(places: [Point], first: Size) -> List<List<Size>> {
     } by {
       prove is_slope_group(others, rays)
       geometry.is_same_line(places[first], places[others[0]], places[first], places[j])
-      prove others.has(others[0])
     }
   }
 

@@ -57,10 +57,9 @@ proof fn gcd_is_common_factor(x: Int, y: Int) {
   spec (ours, theirs) = (common_factor(x, y), x.gcd(y))
   divides_exactly(x, ours, reduced(x, y).first)
   divides_exactly(y, ours, reduced(x, y).second)
+
+  // Ours is a common divisor, and is also a sum of multiples of x and y.
   prove theirs % ours == 0
-  prove ours <= theirs
-  prove x == theirs * (x / theirs) and y == theirs * (y / theirs)
-  prove ours == bezout(x, y).first * x + bezout(x, y).second * y
   prove ours == theirs * (bezout(x, y).first * (x / theirs) + bezout(x, y).second * (y / theirs))
 }
 
@@ -87,9 +86,7 @@ proof fn lowest_form_is_unique(p: Int, q: Int, x: Int, y: Int, r: Int, s: Int, z
   require is_lowest_form(p, q, x, y), is_lowest_form(r, s, z, w)
   claim (p == r and q == s) == (x * w == y * z)
 
-  if p == r and q == s { geometry.ratios_chain(x, y, p, q, z, w) }
   if x * w == y * z {
-    geometry.ratios_chain(p, q, x, y, z, w)
     geometry.ratios_chain(p, q, z, w, r, s)
     prove every one: Factors {
       every other: Factors {
@@ -100,9 +97,6 @@ proof fn lowest_form_is_unique(p: Int, q: Int, x: Int, y: Int, r: Int, s: Int, z
     } by {
       // Each pair is a whole multiple of the other.
       spec up = one.first * r + one.second * s
-      spec down = other.first * p + other.second * q
-      prove r == up * p and s == up * q
-      prove up * down == 1
       prove up == 1 or up == -1
     }
   }
@@ -169,14 +163,10 @@ proof fn line_is_found(lines: [List<Size>], places: [Point], a: Size, b: Size, c
   claim any line in lines { line.has(a) and line.has(b) and line.has(c) }
 
   spec first = places.find_where(place => exact_cross(places[a], places[b], place) == 0) else 0
-  prove first <= a and first <= b and first <= c
   spec j = if first == a { b } else { a }
-  spec k = if first == c { b } else { c }
   geometry.is_same_line(places[a], places[b], places[first], places[j])
   prove has_lines_from(lines, places, first)
-  prove exact_cross(places[first], places[j], places[k]) == 0
   prove every earlier in 0..first { exact_cross(places[first], places[j], places[earlier]) != 0 }
-  prove any line in lines { lists_line(line, places, places[first], places[j]) }
 }
 
 spec fn adds_repeats(line: [Size], places: [Point], sparse: [Size], distinct: [Point]) -> Bool {
@@ -254,8 +244,6 @@ proof fn names_line(
       }
     }
   } by {
-    prove members.has(vertices[a]) and members.has(vertices[b]) and members.has(vertices[c])
-    prove line_up(drawing, vertices[a], vertices[b], vertices[c])
     prove every vertex: Vertex {
       members.has(vertex) == is_on_line(drawing, vertex, vertices[a], vertices[b])
     }
@@ -325,18 +313,6 @@ spec fn is_first_through(segments: [Segment], first: Int, spot: Spot) -> Bool {
     }
 }
 
-proof fn first_reports_it(group: [Size], segments: [Segment], first: Int, spot: Spot) {
-  require is_first_through(segments, first, spot), lists_spot(group, segments, spot)
-  require grouping.is_rising(group)
-  claim group.size >= 3 and group[0] == first
-
-  prove group.has(first)
-  prove group.has(group[0])
-  prove any j in group {
-    any k in group { first < j < k }
-  }
-}
-
 // Of the segments through a crossing, the first crosses one of the others.
 proof fn shared_crossing_is_found(
   groups: [List<Size>],
@@ -352,16 +328,8 @@ proof fn shared_crossing_is_found(
   claim any group in groups { group.has(a) and group.has(b) and group.has(c) }
 
   spec first = segments.find_where(segment => segment.passes_through(spot)) else 0
-  prove first <= a and first <= b and first <= c
   geometry.who_passes_through(segments[a], segments[b], segments[first], spot)
   prove cross_at(segments[first], segments[a], spot) or cross_at(segments[first], segments[b], spot)
-  spec last = max(a, max(b, c))
-  spec middle = a + b + c - last - min(a, min(b, c))
-  prove first < middle < last
-    and segments[middle].passes_through(spot)
-    and segments[last].passes_through(spot)
-  prove is_first_through(segments, first, spot)
-  prove has_shared_from(groups, segments, first)
 }
 
 proof fn names_junction(

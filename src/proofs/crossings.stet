@@ -5,8 +5,6 @@ part of geometry
 pub proof fn ratios_chain(a: Int, b: Int, p: Int, q: Int, c: Int, d: Int) {
   require p != 0 or q != 0, a * q == b * p, c * q == d * p
   claim a * d == b * c
-
-  prove p * (a * d - b * c) == 0 and q * (a * d - b * c) == 0
 }
 
 // Any two different places on a line give the same line.
@@ -68,7 +66,6 @@ proof fn line_decides(a: Segment, b: Segment, spot: Spot) {
     }
   } by {
     side_is_blend(a, b, along, spot)
-    prove along.part * at.whole == at.along_a * along.whole
     is_same_fraction(a, along, Fraction { part: at.along_a, whole: at.whole }, spot)
   }
 }
@@ -77,9 +74,6 @@ proof fn is_same_fraction(segment: Segment, one: Fraction, other: Fraction, spot
   require segment.is_at(one, spot), 0 < other.part < other.whole
   require one.part * other.whole == other.part * one.whole
   claim segment.is_at(other, spot)
-
-  prove one.whole * (segment.x_at(other.part, other.whole) * spot.whole - spot.x * other.whole) == 0
-  prove one.whole * (segment.y_at(other.part, other.whole) * spot.whole - spot.y * other.whole) == 0
 }
 
 proof fn shared_spot_is_contact(a: Segment, b: Segment, spot: Spot) {
@@ -97,10 +91,8 @@ proof fn shared_spot_is_contact(a: Segment, b: Segment, spot: Spot) {
       whole: on_a.whole * on_b.whole,
     }
 
-    prove 0 < at.along_a < at.whole and 0 < at.along_b < at.whole
     prove spot.whole * (a.x_at(at.along_a, at.whole) - b.x_at(at.along_b, at.whole)) == 0
     prove spot.whole * (a.y_at(at.along_a, at.whole) - b.y_at(at.along_b, at.whole)) == 0
-    no_crossing_is_missed(a, b, at)
   }
 }
 
@@ -119,8 +111,6 @@ proof fn overlap_shares_line(a: Segment, b: Segment) {
       if a.shares(b, p, q) { have_one_line(a, b) and a.from != a.to }
     }
   } by {
-    no_touch_is_invented(a, p)
-    no_touch_is_invented(a, q)
     no_touch_is_invented(b, p)
     no_touch_is_invented(b, q)
     is_same_line(a.from, a.to, p, q)
@@ -133,7 +123,6 @@ proof fn overlap_shares_spots(a: Segment, b: Segment, spot: Spot) {
   claim side_of(b, spot) == 0
 
   overlap_shares_line(a, b)
-  prove exact_cross(a.from, a.to, b.from) == 0 and exact_cross(a.from, a.to, b.to) == 0
   ratios_chain(
     b.to.x - b.from.x,
     b.to.y - b.from.y,
@@ -150,14 +139,6 @@ pub spec fn cut_alike(a: Segment, b: Segment, c: Segment) -> Bool {
     == exact_cross(b.from, b.to, a.to).abs() * exact_cross(c.from, c.to, a.from).abs()
 }
 
-proof fn ratios_agree(a: Int, b: Int, p: Int, q: Int, c: Int, d: Int) {
-  require a > 0, p > 0, a * q == b * p
-  claim (c * q == d * p) == (a * d == b * c)
-
-  if c * q == d * p { ratios_chain(a, b, p, q, c, d) }
-  if a * d == b * c { ratios_chain(c, d, a, b, p, q) }
-}
-
 proof fn ratio_decides(a: Segment, b: Segment, c: Segment, spot: Spot) {
   require cross_at(a, b, spot), a.crosses(c)
   claim (side_of(c, spot) == 0) == cut_alike(a, b, c)
@@ -168,16 +149,13 @@ proof fn ratio_decides(a: Segment, b: Segment, c: Segment, spot: Spot) {
   spec (c_from, c_to) =
     (exact_cross(c.from, c.to, a.from).abs(), exact_cross(c.from, c.to, a.to).abs())
   prove a.crosses(b) and b_from > 0
-  prove cut_alike(a, b, c) == (b_from * c_to == b_to * c_from)
   prove every along: Fraction {
     if a.is_at(along, spot) { (side_of(c, spot) == 0) == cut_alike(a, b, c) }
   } by {
     spec rest = along.whole - along.part
     side_is_blend(a, b, along, spot)
-    side_is_blend(a, c, along, spot)
     prove b_from * rest == b_to * along.part
     prove (blend(a, c, along) == 0) == (c_from * rest == c_to * along.part)
-    ratios_agree(b_from, b_to, along.part, rest, c_from, c_to)
   }
 }
 
@@ -210,6 +188,7 @@ pub proof fn who_passes_through(a: Segment, b: Segment, c: Segment, spot: Spot) 
     line_decides(a, c, spot)
     ratio_decides(a, b, c, spot)
   } else if c.passes_through(spot) {
+    // It overlaps a, so it can't overlap b as well, and has to cross it.
     shared_spot_is_contact(a, c, spot)
     shared_spot_is_contact(b, c, spot)
     overlap_shares_line(a, c)
@@ -220,6 +199,8 @@ pub proof fn who_passes_through(a: Segment, b: Segment, c: Segment, spot: Spot) 
   } else if a.overlaps(c) and c.crosses(b) {
     spot_is_on_line(a, spot)
     overlap_shares_spots(a, c, spot)
+
+    // The spot is on c's line, which b meets only where c crosses it.
     line_decides(b, c, spot)
   }
 }

@@ -44,6 +44,7 @@ proof fn overlap_is_exact(a: Segment, b: Segment) {
     no_overlap_is_missed(a, b, one, other)
   }
 
+  // Whichever two ends they share, those are two separate contacts.
   stretch_is_real(a, b, a.from, a.to)
   stretch_is_real(a, b, b.from, b.to)
   stretch_is_real(a, b, a.from, b.from)
@@ -62,10 +63,7 @@ proof fn crossing_is_exact(a: Segment, b: Segment) {
     no_crossing_is_missed(a, b, at)
   }
 
-  if straddle(a, b) {
-    crossing_is_real(a, b)
-    prove not share_two_ends(a, b)
-  }
+  if straddle(a, b) { crossing_is_real(a, b) }
 }
 
 // Nothing is invented: for each answer of yes, here are the contacts.
@@ -88,9 +86,7 @@ proof fn crossing_is_real(a: Segment, b: Segment) {
   spec whole = p - exact_cross(b.from, b.to, a.to)
   prove whole == exact_cross(a.from, a.to, b.to) - q
   prove a.x_at(p, whole) == b.x_at(-q, whole) and a.y_at(p, whole) == b.y_at(-q, whole)
-  if p > 0 {
-    prove crossing_of(a, b) == Contact { along_a: p, along_b: -q, whole }
-  } else {
+  if p < 0 {
     prove crossing_of(a, b) == Contact { along_a: -p, along_b: q, whole: -whole }
   }
 }
@@ -142,6 +138,7 @@ proof fn contact_is_real(a: Segment, b: Segment, point: Point) {
   require a.has(point), b.has(point)
   claim is_contact(a, b, contact_at(a, b, point))
 
+  // The point is some fraction of the way along each, and these get one denominator.
   touch_is_real(a, point)
   touch_is_real(b, point)
   in_finer_steps(a, point, steps_to(a, point), steps(a), steps(b))
@@ -201,7 +198,6 @@ proof fn no_overlap_is_missed(a: Segment, b: Segment, one: Contact, other: Conta
   require are_separate_contacts(a, b, one, other)
   claim share_two_ends(a, b)
 
-  // The spot that's halfway between the two contacts is a third, and is at no end.
   spec whole = one.whole * other.whole
   spec first = Contact {
     along_a: one.along_a * other.whole,
@@ -215,6 +211,7 @@ proof fn no_overlap_is_missed(a: Segment, b: Segment, one: Contact, other: Conta
     whole,
   }
 
+  // Both get the same denominator.
   contact_in_finer_steps(a, b, one, other.whole, first)
   contact_in_finer_steps(a, b, other, one.whole, second)
   overlap_between(a, b, first, second)
@@ -237,8 +234,8 @@ proof fn overlap_between(a: Segment, b: Segment, one: Contact, other: Contact) {
   prove on_a * (a.to.x - a.from.x) == on_b * (b.to.x - b.from.x)
   prove on_a * (a.to.y - a.from.y) == on_b * (b.to.y - b.from.y)
   prove on_b != 0 and b.from != b.to
-  prove on_a * (exact_cross(b.from, b.to, a.from) - exact_cross(b.from, b.to, a.to)) == 0
-  prove not straddle(a, b)
+
+  // The spot that's halfway between the two contacts is a third, and is at no end.
   spec middle = Contact {
     along_a: one.along_a + other.along_a,
     along_b: one.along_b + other.along_b,
@@ -264,10 +261,9 @@ proof fn ends_straddle(a: Segment, b: Segment, at: Contact) {
   }
 
   if 0 < at.along_a < at.whole and 0 < at.along_b < at.whole {
+    // Each segment's ends balance about the other's line.
     sides_balance(a, b, at)
     sides_balance(b, a, Contact { along_a: at.along_b, along_b: at.along_a, whole: at.whole })
-    prove exact_cross(a.from, a.to, b.from) - exact_cross(a.from, a.to, b.to)
-      == exact_cross(b.from, b.to, a.to) - exact_cross(b.from, b.to, a.from)
   }
 }
 
@@ -301,8 +297,6 @@ spec fn is_between(a: Int, b: Int, number: Int) -> Bool { min(a, b) <= number <=
 proof fn lies_between(a: Int, b: Int, number: Int, part: Int, whole: Int) {
   require whole > 0, 0 <= part <= whole, whole * number == whole * a + part * (b - a)
   claim (a - number) * (b - number) <= 0
-
-  prove is_between(a, b, number)
 }
 
 // On a segment's line, one coordinate is enough to say whether a point is on the segment.

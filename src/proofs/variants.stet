@@ -157,8 +157,4 @@ proof fn enlarges_places(transform: Transform, places: [Point], box: Extent, lim
     transform.image_x(box.low) <= transform.image_x(place) <= transform.image_x(box.high)
       and transform.image_y(box.low) <= transform.image_y(place) <= transform.image_y(box.high)
   }
-
-  prove is_centered(places, place => transform.image_x(place), limits)
-  prove is_centered(places, place => transform.image_y(place), limits)
-  prove not can_enlarge(places, transform.scale + 1, limits)
 }
