@@ -21,6 +21,9 @@ pub fn Point.label(self) -> Text { "({@x}, {@y})" }
 pub data Limits { low: Coordinate, high: Coordinate } where low <= high, "has low above high"
 
 pub fn Limits.has(self, point: Point) -> Bool {
+  // The claims about valid files and jumps all rest on this.
+  claim result == (min(point.x, point.y) >= @low and max(point.x, point.y) <= @high)
+
   @low <= point.x <= @high and @low <= point.y <= @high
 }
 
