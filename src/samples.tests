@@ -1,5 +1,4 @@
 // Drawings for the tests.
-import arrays
 import random
 import ./drawing { Drawing, Polygon }
 import ./geometry { Coordinate, Point, grid_edge }
@@ -47,9 +46,9 @@ pub fn Sliver.drawing(self) -> Drawing {
   var rng = random.new(~@crowded.seed), drawing = @crowded.drawing()
   reach = grid_edge / 5
   shear = rng.below(reach)
-  factors = match @stretch {
+  factors: List<Int> = match @stretch {
     :sheared => [shear, shear - 1, shear + 1, shear]
-    :askew => arrays.map([0; 4], _ => rng.below(2 * reach) - reach)
+    :askew => List.filled_by(4, _ => rng.below(2 * reach) - reach)
   }
 
   (x, y) = (rng.below(reach) - reach / 2, rng.below(reach) - reach / 2)
