@@ -61,6 +61,25 @@ test "work outlasts Ctrl-C, a signal, a kill and a power cut" with scenarios {
   })
 }
 
+// Types the keys, and cuts the power the moment that the screen shows the text.
+fn press_and_cut_power(sketcher: HostProcess, keys: Str, expected: Str) {
+  sketcher.type_text(keys)
+  for _ in 0..2000 {
+    if screen(sketcher).contains(expected) { return scenarios.power_loss() }
+    scenarios.wait(1ms)
+  }
+
+  panic("it never showed {expected}")
+}
+
+test "a change is saved before the export that has it" with scenarios {
+  scenarios.run(main, autostart: false, () => {
+    press_and_cut_power(start(), " w", "Wrote export-001")
+    expect read_file("fence/export-001/valid/01-original.in") == "0\n1\n0 0\n"
+    expect saved_point_count() == 1
+  })
+}
+
 test "a second copy can't open the same problem" with scenarios {
   scenarios.run(main, autostart: false, () => {
     first = start()
