@@ -8,6 +8,7 @@ import server/scenarios {
 }
 import ./drawing { Drawing }
 import ./geometry { Point }
+import ./samples { Edit }
 
 fn screen(sketcher: HostProcess) -> Text {
   var pane = tui.Pane.new(80, 24, 0)
@@ -27,11 +28,12 @@ fn start() -> HostProcess {
   sketcher
 }
 
-fn saved_point_count() -> Size {
-  text = read_file("fence/problem.json") else return 0
-  saved = json.try_decode<Problem>(text) else panic("the file is damaged")
-  saved.cases[0].points.size
+fn saved_problem() -> Problem {
+  text = read_file("fence/problem.json") else return Problem {}
+  json.try_decode<Problem>(text) else panic("the file is damaged")
 }
+
+fn saved_point_count() -> Size { saved_problem().cases[0].points.size }
 
 test "a problem is saved at once on quitting, and opens with all of it in sight" with scenarios {
   scenarios.run(main, autostart: false, () => {
@@ -77,6 +79,18 @@ test "a change is saved before the export that has it" with scenarios {
     press_and_cut_power(start(), " w", "Wrote export-001")
     expect read_file("fence/export-001/valid/01-original.in") == "0\n1\n0 0\n"
     expect saved_point_count() == 1
+  })
+}
+
+test "whatever the screen has shown is on the disk" (edits: [Edit; 8]) with scenarios {
+  keys = " {edits.map(each => each.keys).join("")}g777 777\r"
+  var shown = App.new(Problem {}), session = ui.Session.new((80, 24))
+  session.send_keys(keys, uses_alt: false)
+  _ = session.render((edit provider) => with ui.View = edit provider { view.show(edit shown) })
+
+  scenarios.run(main, autostart: false, () => {
+    press_and_cut_power(start(), keys, "Pen (777, 777)")
+    expect saved_problem() == shown.problem()
   })
 }
 

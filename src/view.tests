@@ -2,6 +2,7 @@
 import random
 import ./coincidences
 import ./problem { Problem }
+import ./samples { Edit }
 
 // Returns the state and the screen after these keys are typed.
 fn after(keys: Str) -> (App, Text) {
@@ -166,32 +167,10 @@ test "no keys make the view panic, at any size" (choices: List<u8>, columns: u8,
   }
 }
 
-// Keys that change the drawing, the case or the rules, in each way that there is.
-fn edits() -> List<Text> {
-  [
-    "l ",
-    "k ",
-    triangle,
-    "\tmk\r",
-    "eni",
-    "\tx",
-    "\tX",
-    "\tr",
-    "u",
-    "u",
-    "U",
-    ".",
-    ",",
-    "c",
-    "C",
-    "D",
-  ] + [change_rule(1), change_rule(2), change_rule(3), change_rule(6), "p\r0 7\r\x1b", "o\r"]
-}
-
 test "the panels describe the case that's on the screen, after every kind of change" (seed: u64) {
   set_time_limit(120s)
   var app = App.new(Problem {}), session = ui.Session.new((80, 60)), rng = random.new(seed)
-  keys = edits()
+  keys = Edit.all.map(each => "{each.keys}") + ["u", change_rule(3), change_rule(6), "o\r"]
   for _ in 0..30 {
     session.send_keys("{keys[rng.below(keys.size)]}", uses_alt: false)
     screen =
