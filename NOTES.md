@@ -30,5 +30,5 @@
 - A new case goes last, and deleting one renumbers those after it. A problem always has a case.
 - Undo covers drawings, cases and rules, and lasts until the program ends. Moving the pen, the line or to another case isn't a step.
 - An unfinished polygon or move isn't saved. `q` refuses until it's finished or canceled, but Ctrl-C drops it.
-- A change is saved within about 200 ms, and on the way out. If that last save fails, the problem is printed and the exit code is 1.
+- A change is saved before it's shown. A save that fails is reported, and tried again every 200 ms and on the way out. If that last one fails, the problem is printed and the exit code is 1.
 - Only one copy of the program can have a folder open. It reads problem.json once, so an edit by hand while it's open is saved over. A damaged problem.json is refused and left as it is.

@@ -5,6 +5,7 @@ import cli
 import io
 import json
 import screen_io { ScreenIo }
+import tasks
 import terminal
 import extra/term_ui as ui
 import ./app { App }
@@ -20,7 +21,7 @@ Options is cli.Cli { folder as "FOLDER" }
 
 // How long the program has to finish after a signal such as SIGTERM.
 const time_to_stop = 5s
-const save_interval = 200ms
+const retry_interval = 200ms
 
 // No command uses Alt, so Esc and a quick second key are two keys.
 const screen_options = ui.Options { uses_mouse: false, uses_alt: false }
@@ -39,14 +40,18 @@ type State { app: App, saved: Problem? }
 fn State.has_changes(self) -> Bool { @saved != @app.problem() }
 
 fn State.save(edit self, folder: Path) {
+  problem = copy @app.problem()
   @saved = none
-  storage.save(folder, @app.problem())
-  @saved = @app.problem()
+
+  // Otherwise a panic in the save would make the screen take back the change.
+  tasks.isolated(() => storage.save(folder, problem))
+  @saved = problem
 }
 
-// Drawing goes on after a failure, and the save is tried again.
+// A change is saved before it's shown, since a timer wouldn't run during an export, while keys are
+// waiting or after Ctrl-Z. Drawing goes on after a failure, and the save is tried again.
 fn State.autosave(edit self, folder: Path) {
-  if @has_changes() and ui.every("save", save_interval) {
+  if @has_changes() and (@app.save_failure is none or ui.every("save", retry_interval)) {
     @app.save_failure = none
     @save(folder) catch e { @app.save_failure = "{e}" }
   }
@@ -85,8 +90,8 @@ fn run(folder: Path) -> ui.Ending {
   (ending, received) = terminal.full_screen(time_to_stop, screen => with ScreenIo = screen.io() {
     ui.run(edit state, screen_options, (edit draft, edit provider) => with ui.View = edit provider {
       view.show(edit draft.app)
-      if draft.app.mode is :exporting { export_tests(edit draft.app, folder) }
       draft.autosave(folder)
+      if draft.app.mode is :exporting { export_tests(edit draft.app, folder) }
     })
   }) catch e {
     fail Failure { message: "can't use the terminal: {e}" }
