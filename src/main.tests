@@ -103,6 +103,17 @@ test "a second copy can't open the same problem" with scenarios {
   })
 }
 
+test "a drawing that's put in problem.json while it's open isn't lost" with scenarios {
+  pulled = `{"cases":[{"points":[{"x":5,"y":5}]},{"points":[{"x":6,"y":6}]}]}`
+  scenarios.run(main, autostart: false, () => {
+    sketcher = start()
+    press(sketcher, " ", "at p1")
+    write_file("fence/problem.json", pulled)
+    press(sketcher, "l ", "at p2")
+    expect saved_point_count() == 2 and scenarios.count_files_containing(pulled) == 1
+  })
+}
+
 test "a file that isn't a problem is left alone" with scenarios {
   damaged = each(
     "shopping list",
