@@ -114,6 +114,46 @@ test "a drawing that's put in problem.json while it's open isn't lost" with scen
   })
 }
 
+// What something else may do to problem.json between two of the user's changes.
+type Meddling = leave_alone | replace | damage | remove
+
+// One change, and how many of its save's writes work if the disk fails for a while.
+data Round { meddling: Meddling, good_writes: WriteCount? }
+type WriteCount = Int where 0 <= it <= 15
+
+test "what others write is kept once, and nothing else is copied" (rounds: [Round; 4])
+    with scenarios {
+  scenarios.run(main, autostart: false, () => {
+    sketcher = start()
+    var theirs = List<Text>()
+    for i, round in rounds {
+      match round.meddling {
+        :leave_alone => {}
+        :remove => if i > 0 { scenarios.remove_file("fence/problem.json") }
+        :replace => theirs.push(`{"cases":[{"points":[{"y":9,"x":` + "{i}}]}]}")
+        :damage => theirs.push("<<<<<<< \"cases\" {i}")
+      }
+
+      if round.meddling is :replace | :damage {
+        write_file("fence/problem.json", theirs[theirs.size - 1])
+      }
+
+      if round.good_writes is some(count) {
+        scenarios.set_disk_fault(:error_after(count), optional: true)
+      }
+
+      press(sketcher, "l ", "at p{i + 1}")
+      scenarios.wait(1s)
+      scenarios.set_disk_fault(:ok)
+      scenarios.wait(1s)
+
+      expect saved_point_count() == i + 1
+      expect theirs.all(text => scenarios.count_files_containing(text) == 1)
+      expect scenarios.count_files_containing(`"cases"`) == 1 + theirs.size
+    }
+  })
+}
+
 test "a file that isn't a problem is left alone" with scenarios {
   damaged = each(
     "shopping list",
