@@ -62,6 +62,8 @@ pub type App {
   pub notice: Notice = :silent,
   // Why the latest save failed. It's shown until one succeeds.
   pub save_failure: Text? = none,
+  // The file that has the latest outside change to problem.json. It's shown until the program ends.
+  pub outside_copy: Text? = none,
 }
   // The findings are never out of date: they're those of the case that's on the screen.
   claim @findings == examine(@history.present.value)

@@ -27,25 +27,28 @@ const retry_interval = 200ms
 const screen_options = ui.Options { uses_mouse: false, uses_alt: false }
 
 // The problem is only saved while its folder is locked, and never over one that couldn't be read.
-claim before storage.save(_, _) { storage.reserve returned _ and storage.load returned _ }
+claim before storage.save(_, _, _) { storage.reserve returned _ and storage.load returned _ }
 
 // Nothing else writes, so nothing removes or changes an earlier export.
 claim never uses files except [storage.reserve, storage.load, storage.save, storage.write_export]
 
 type Failure { message: LogLine }
 
-// `saved` is the problem that the folder holds. After a failed save, that isn't known.
-type State { app: App, saved: Problem? }
+// `saved` is the problem that was last read or saved, and then each one that has failed to be saved
+// since. A save can fail after it has taken effect, so the folder may hold any of them.
+type State { app: App, saved: List<Problem> }
 
-fn State.has_changes(self) -> Bool { @saved != @app.problem() }
+fn State.has_changes(self) -> Bool { @saved.size > 1 or not @saved.has(@app.problem()) }
 
 fn State.save(edit self, folder: Path) {
   problem = copy @app.problem()
-  @saved = none
+  @saved.push_unique(copy problem)
+  expected = copy @saved
 
   // Otherwise a panic in the save would make the screen take back the change.
-  tasks.isolated(() => storage.save(folder, problem))
-  @saved = problem
+  copy_name = tasks.isolated(() => storage.save(folder, problem, expected))
+  @saved = [problem]
+  if copy_name is not none { @app.outside_copy = copy_name }
 }
 
 // A change is saved before it's shown, since a timer wouldn't run during an export, while keys are
@@ -86,7 +89,7 @@ fn run(folder: Path) -> ui.Ending {
     }
   }
 
-  var state = State { app: App.new(loaded), saved: loaded }
+  var state = State { app: App.new(loaded), saved: [loaded] }
   (ending, received) = terminal.full_screen(time_to_stop, screen => with ScreenIo = screen.io() {
     ui.run(edit state, screen_options, (edit draft, edit provider) => with ui.View = edit provider {
       view.show(edit draft.app)

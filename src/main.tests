@@ -111,6 +111,8 @@ test "a drawing that's put in problem.json while it's open isn't lost" with scen
     write_file("fence/problem.json", pulled)
     press(sketcher, "l ", "at p2")
     expect saved_point_count() == 2 and scenarios.count_files_containing(pulled) == 1
+    expect read_file("fence/problem-outside-001.json") == pulled
+    press(sketcher, "l ", each("at p3", "was moved to problem-outside-001.json"))
   })
 }
 
@@ -258,6 +260,22 @@ test "a kill, a power cut or a bad disk at any write loses nothing that was save
 
     is_in_place = later.files().any(((path, _)) => read_file("fence/export-002/{path}") is not none)
     expect count_intact("export-002", later) == if is_in_place { later.files().size } else { 0 }
+  })
+}
+
+test "a kill, a power cut or a bad disk at any write loses no outside change" with scenarios {
+  pulled = `{"cases":[{"points":[{"x":5,"y":5},{"x":6,"y":6}]}]}`
+  scenarios.run(main, autostart: false, () => {
+    sketcher = start()
+    write_file("fence/problem.json", pulled)
+    simulate(() => {
+      sketcher.type_text(" q")
+      _ = sketcher.wait_for_exit(10m)
+    })
+
+    expect ["problem.json", "problem-outside-001.json"].any(
+      name => read_file("fence/{name}") == pulled
+    )
   })
 }
 

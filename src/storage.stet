@@ -17,14 +17,48 @@ pub fn reserve(folder: Path) -> io.Lock {
 pub fn load(folder: Path) -> Problem {
   claim never uses files except [files.read]
 
-  saved = io.read("{folder}/problem.json") catch io.Error { reason: :missing, .. } {
-    return Problem {}
-  }
-
+  saved = read_if_there("{folder}/problem.json") else return Problem {}
   json.decode_saved<Problem>(saved)
 }
 
-pub fn save(folder: Path, problem: Problem) { io.save("{folder}/problem.json", problem.to_json()) }
+fn read_if_there(path: Path) -> List<u8>? {
+  io.read(path) catch io.Error { reason: :missing, .. } { return none }
+}
+
+// The lock doesn't keep out an editor or git. So if the file isn't one of the `expected` problems,
+// it's copied first, and this returns the copy's name.
+pub fn save(folder: Path, problem: Problem, expected: [Problem]) -> Text? {
+  var copy_name: Text? = none
+  if read_if_there("{folder}/problem.json") is some(found) and not is_one_of(found, expected) {
+    copy_name = set_aside(folder, found)
+  }
+
+  io.save("{folder}/problem.json", problem.to_json())
+  copy_name
+}
+
+fn is_one_of(contents: [u8], problems: [Problem]) -> Bool {
+  problems.has(json.decode_saved<Problem>(contents) catch _ { return false })
+}
+
+// Returns the name of a file that has the contents. A save that's tried again finds the same one.
+fn set_aside(folder: Path, contents: [u8]) -> Text {
+  var number = 1
+  loop {
+    name = "problem-outside-{number.zero_pad(3)}.json"
+    earlier = read_if_there("{folder}/{name}") else {
+      io.save_new("{folder}/{name}", contents)
+      return name
+    }
+
+    if earlier == contents {
+      io.sync_parent("{folder}/{name}")
+      return name
+    }
+
+    number += 1
+  }
+}
 
 // Writes the export to a new folder, which appears whole or not at all, and returns its name. An
 // earlier export is never reused, since it may have gained answer files, or tests that have since

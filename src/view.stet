@@ -119,6 +119,10 @@ fn line_status(app: App) -> Text {
 
 fn notice_line(app: App) {
   if app.save_failure is some(reason) { ui.text("Not saved: {reason}", style: bad) }
+  if app.outside_copy is some(name) {
+    ui.text("An outside change to problem.json was moved to {name}", style: bad)
+  }
+
   match app.notice {
     :silent => ui.label(hint(app.mode, app.gesture), style: muted)
     :news(message) => ui.text(message, style: Style { bold: true })
