@@ -151,6 +151,10 @@ test "undo goes to the case that it changes" {
   expect screen_after(" cg1e9 5\r l ,u").contains(each("Case 2 of 2", "Pen (1000000000, 5)"))
 }
 
+test "undo and redo go to the case that they change, after a look at another" {
+  expect screen_after(each(" c l u,Uu", " c l ,uU")).contains("Case 2 of 2")
+}
+
 test "? shows the keys" {
   expect screen_after("?").contains("barely missing it on the right")
 }
