@@ -28,7 +28,7 @@
 - A variant is left out if it would be the same as an earlier file of its case, and an enlargement if it can't at least double.
 - An empty case, or one that the layout can't hold, gets no file. An invalid case gets no variants.
 - A new case goes last, and deleting one renumbers those after it. A problem always has a case.
-- Undo covers drawings, cases and rules, and lasts until the program ends. Moving the pen, the line or to another case isn't a step.
+- Undo covers drawings, cases and rules, and lasts until the program ends. Moving the pen, the line or to another case isn't a step, so undo and redo first go to the case that they change.
 - An unfinished polygon or move isn't saved. `q` refuses until it's finished or canceled, but Ctrl-C drops it.
 - A change is saved before it's shown. A save that fails is reported, and tried again every 200 ms and on the way out. If that last one fails, the problem is printed and the exit code is 1.
 - Only one copy of the program can have a folder open. A damaged problem.json is refused and left as it is.

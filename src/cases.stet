@@ -11,6 +11,8 @@ fn App.show_case(edit self) {
 
 // This isn't a change, so undo passes over it.
 fn App.turn_page(edit self, by: Int) {
+  claim @problem() == (old self).problem()
+
   page = Page { problem: @problem(), case: (@case() + by).floor_mod(@problem().cases.size) }
   @history.amend(page)
   @findings = examine(@history.present.value)
