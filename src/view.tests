@@ -48,6 +48,11 @@ test "f brings the whole drawing into sight" {
   expect ["p1", "p2", "p3"].all(label => screen.contains(label))
 }
 
+test "a step and a step back return the pen, though the line's description takes another row" {
+  fitted = "g-1e8 -1e9\r ag-9e8 1e9\r bf"
+  expect screen_after("{fitted}hl").contains("Pen (-900000000, 1000000000) at p2")
+}
+
 test "the pen jumps along a pinned line, and barely misses it on either side" {
   pinned = "ag10 6\rbg0 0\r"
   for (keys, pen, relation) in [
