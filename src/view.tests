@@ -53,6 +53,21 @@ test "a step and a step back return the pen, though the line's description takes
   expect screen_after("{fitted}hl").contains("Pen (-900000000, 1000000000) at p2")
 }
 
+test "moving the pen never changes its step, at any size" (seed: u64) {
+  var app = App.new(Problem {}), rng = random.new(seed)
+  var session = ui.Session.new((60 + rng.below(40), 12 + rng.below(12)))
+  ends = List.filled_by(4, _ => rng.below(2_000_000_000) - 1_000_000_000)
+  moves = List.filled_by(3, _ => "{"hjklHJKL".char_list()[rng.below(8)]}")
+  var steps = Set<Int>()
+  for keys in ["g{ends[0]} {ends[1]}\r ag{ends[2]} {ends[3]}\r bf"] + moves {
+    session.send_keys(keys, uses_alt: false)
+    _ = session.render((edit provider) => with ui.View = edit provider { show(edit app) })
+    steps.add(app.camera.step())
+  }
+
+  expect steps.size == 1
+}
+
 test "the pen jumps along a pinned line, and barely misses it on either side" {
   pinned = "ag10 6\rbg0 0\r"
   for (keys, pen, relation) in [
