@@ -170,6 +170,9 @@ fn App.move_pen(edit self, across: Int, up: Int) {
   step = i128(@camera.step())
   @pen = Point.at(@pen.x + across * step, @pen.y + up * step)
     else fail Refusal { reason: "That would leave the grid, which ends at ±1e18." }
+
+  // A move can make the lines below the grid wrap, and that mustn't change the next move's step.
+  @camera.settle()
 }
 
 pub fn App.close_prompt(edit self) {

@@ -14,7 +14,7 @@ pub type Camera {
   focus: Point = geometry.origin,
   zoom: Zoom = 0,
   pub readonly area: Area,
-  // What `fit` was last given. It's fitted again after a resize, unless the camera has moved since.
+  // What `fit` was last given. It's fitted again after a resize, until the camera moves or settles.
   fitted: Extent? = none,
 }
 
@@ -62,6 +62,9 @@ fn Camera.zoom_to(edit self, zoom: Int, pen: Point) {
 }
 
 fn Camera.center(edit self, pen: Point) { (@focus, @fitted) = (pen, none) }
+
+// Keeps the zoom as it is through a resize.
+pub fn Camera.settle(edit self) { @fitted = none }
 
 // Chooses the closest zoom that shows all of these places.
 pub fn Camera.fit(edit self, places: [Point]) {
