@@ -41,6 +41,8 @@ type State { app: App, saved: List<Problem> }
 fn State.has_changes(self) -> Bool { @saved.size > 1 or not @saved.has(@app.problem()) }
 
 fn State.save(edit self, folder: Path) {
+  claim before storage.save(_, saving, _) { saving == (old self).app.problem() }
+
   problem = copy @app.problem()
   @saved.push_unique(copy problem)
   expected = copy @saved

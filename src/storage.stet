@@ -9,6 +9,8 @@ import ./problem { Problem }
 // Makes the folder if it's missing, and keeps other copies of the program out until the lock is
 // dropped, since each would save over the other's work.
 pub fn reserve(folder: Path) -> io.Lock {
+  claim if succeeds { io.lock(shared: false) returned _ }
+
   io.make_folders(folder)
   io.lock("{folder}/", 0s)
 }
@@ -16,18 +18,32 @@ pub fn reserve(folder: Path) -> io.Lock {
 // Only a missing file means a new problem. A damaged one fails, so that it's never saved over.
 pub fn load(folder: Path) -> Problem {
   claim never uses files except [files.read]
+  claim if succeeds {
+    read_if_there returned none
+      or any json.decode_saved<Problem>(_) returned decoded { result == decoded }
+  }
 
   saved = read_if_there("{folder}/problem.json") else return Problem {}
   json.decode_saved<Problem>(saved)
 }
 
 fn read_if_there(path: Path) -> List<u8>? {
+  claim if succeeds and result is none { io.read failed io.Error { reason: :missing, .. } }
+
   io.read(path) catch io.Error { reason: :missing, .. } { return none }
 }
 
 // The lock doesn't keep out an editor or git. So if the file isn't one of the `expected` problems,
 // it's copied first, and this returns the copy's name.
 pub fn save(folder: Path, problem: Problem, expected: [Problem]) -> Text? {
+  claim if succeeds {
+    any io.save(_, contents, _) returned _ { contents == problem.to_json().bytes }
+  }
+
+  claim before io.save(_, _, _) {
+    read_if_there returned none or is_one_of returned true or set_aside returned _
+  }
+
   var copy_name: Text? = none
   if read_if_there("{folder}/problem.json") is some(found) and not is_one_of(found, expected) {
     copy_name = set_aside(folder, found)
