@@ -96,6 +96,9 @@ fn App.revise(edit self, change: fn(edit Page)) {
 }
 
 fn examine(page: Page) -> Frozen<Findings> {
+  claim result.coincidences == coincidences.find_all(page.problem.cases[page.case].value)
+  claim result.verdicts == page.problem.rules.judge(page.problem.cases[page.case].value)
+
   drawing = page.problem.cases[page.case].value
   Frozen.of(Findings {
     coincidences: coincidences.find_all(drawing),

@@ -216,7 +216,8 @@ pub fn Export.files(self) -> List<(Text, Text)> {
   claim result[0].0 == "report.txt" and result[0].1 == @report
   claim every i, file in @valid {
     (path, text) = result[1 + i]
-    path == "valid/{file.name(@problem)}" and text == @problem.rules.layout.spelling(file.drawing)
+    path == "valid/{case_number(@problem, file.case)}-{file.variation?.word else "original"}.in"
+      and text == @problem.rules.layout.spelling(file.drawing)
   }
 
   claim every i, file in @invalid {
