@@ -47,7 +47,11 @@ fn App.choose_edge(edit self, heading: Heading) {
   (@line_start, @line_end) = (segment.from, segment.to)
 }
 
-fn App.jump(edit self, track: Int, heading: Heading) {
+fn App.jump(edit self, track: NearTrack, heading: Heading) {
+  claim if succeeds {
+    (old self).line() is some(line) and line.jump(old @pen, track, heading, @rules().limits) == @pen
+  }
+
   line = @line() else fail Refusal {
     reason: "Choose a line first: press a and b in two places, or e for an edge.",
   }

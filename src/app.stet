@@ -4,7 +4,7 @@ import ./coincidences { Coincidence }
 import ./commands { Command }
 import ./drawing { Drawing, Edge, Polygon, Vertex }
 import ./geometry { Limits, Point, Segment }
-import ./guide { Guide, Heading }
+import ./guide { Guide, Heading, NearTrack }
 
 part aiming, cases, editing, setting_up
 

@@ -2,11 +2,18 @@
 //
 // All grid points lie on evenly spaced *tracks* that run parallel to the line. Track 0 is the line
 // itself, and tracks 1 and -1 are the nearest on its left and its right.
-import ./geometry { Limits, Point, exact_cross, exact_dot }
+import ./geometry { Limits, Point, exact_cross, exact_dot, grid_edge }
 
 part proofs/guide
 
+// The tracks that the pen can jump to.
+pub type NearTrack = Int where -1 <= it <= 1
+
 data Vector { x: Int, y: Int }
+
+const grid_width = 2 * grid_edge
+
+spec fn Vector.fits_grid(self) -> Bool { @x.abs() <= grid_width and @y.abs() <= grid_width }
 
 // The line that runs from one point through another.
 pub type Guide {
@@ -22,9 +29,11 @@ pub type Guide {
   claim @strides > 0
   claim @to.x - @from.x == @strides * @stride.x and @to.y - @from.y == @strides * @stride.y
   claim @stride.x * @sidestep.y - @stride.y * @sidestep.x == 1
+  claim @stride.fits_grid() and @sidestep.fits_grid()
 
 // Returns none if the points are in the same place.
 pub fn Guide.through(from: Point, to: Point) -> Guide? {
+  claim never panics except ["deep recursion"]
   claim (result is none) == (from == to)
   claim if result is some(guide) { guide.from == from and guide.to == to }
 
@@ -36,8 +45,13 @@ pub fn Guide.through(from: Point, to: Point) -> Guide? {
 // The extended Euclidean algorithm. Returns the strides, the stride and the sidestep for (x, y).
 fn euclid(x: Int, y: Int) -> (Int, Vector, Vector) {
   require x != 0 or y != 0
+  proved require Vector { x, y }.fits_grid()
+  claim never panics except ["deep recursion"]
   claim result.0 > 0 and x == result.0 * result.1.x and y == result.0 * result.1.y
   claim result.1.x * result.2.y - result.1.y * result.2.x == 1
+  claim result.1.x.abs() <= x.abs() and result.1.y.abs() <= y.abs()
+  claim result.2.x.abs() <= max(x.abs(), 1) and result.2.y.abs() <= max(y.abs(), 1)
+  claim if y == 0 { result.2.x == 0 }
 
   if y == 0 {
     return (x.abs(), Vector { x: x.sign(), y: 0 }, Vector { x: 0, y: x.sign() })
@@ -45,6 +59,8 @@ fn euclid(x: Int, y: Int) -> (Int, Vector, Vector) {
 
   times = x / y
   (strides, stride, sidestep) = euclid(y, x - times * y)
+  prove times.abs() * y.abs() + (x - times * y).abs() == x.abs()
+  proof bounds_product(times, sidestep.x, times.abs(), y.abs())
   (
     strides,
     Vector { x: times * stride.x + stride.y, y: stride.x },
@@ -54,6 +70,7 @@ fn euclid(x: Int, y: Int) -> (Int, Vector, Vector) {
 
 // The track that a point is on.
 pub fn Guide.track_of(self, point: Point) -> i128 {
+  claim never panics
   claim result * @strides == exact_cross(@from, @to, point)
 
   i128(@stride.x) * (point.y - @from.y) - i128(@stride.y) * (point.x - @from.x)
@@ -89,7 +106,8 @@ spec fn is_beyond(guide: Guide, heading: Heading, point: Point, other: Point) ->
 }
 
 // Returns the next grid point on a track that's within the limits, going on from beside the pen.
-pub fn Guide.jump(self, pen: Point, track: Int, heading: Heading, limits: Limits) -> Point? {
+pub fn Guide.jump(self, pen: Point, track: NearTrack, heading: Heading, limits: Limits) -> Point? {
+  claim never panics
   claim if result is some(found) {
     is_on_track(self, track, found) and limits.has(found) and is_beyond(self, heading, found, pen)
   }
@@ -119,7 +137,8 @@ fn Guide.reversed(self) -> Guide {
   }
 }
 
-fn Guide.jump_forward(self, pen: Point, track: Int, limits: Limits) -> Point? {
+fn Guide.jump_forward(self, pen: Point, track: NearTrack, limits: Limits) -> Point? {
+  claim never panics
   claim if result is some(found) {
     is_on_track(self, track, found)
       and limits.has(found)
@@ -141,6 +160,9 @@ fn Guide.jump_forward(self, pen: Point, track: Int, limits: Limits) -> Point? {
   stride_squared = i128(@stride.x) * @stride.x + i128(@stride.y) * @stride.y
 
   past_pen = to_pen.floor_div(stride_squared) + 1
+  proof bounds_by_square(pen.x - start_x, @stride.x)
+  proof bounds_by_square(pen.y - start_y, @stride.y)
+  proof bounds_quotient(to_pen, stride_squared)
   past_side = enter(past_pen, start_x, @stride.x, limits)
   count = enter(past_side, start_y, @stride.y, limits)
   prove every point: Point {
@@ -162,6 +184,8 @@ fn Guide.jump_forward(self, pen: Point, track: Int, limits: Limits) -> Point? {
     stays_inside(count, count, n, start_y, @stride.y, limits)
   }
 
+  proof bounds_product(count, @stride.x, 2 * grid_width + 1, grid_width)
+  proof bounds_product(count, @stride.y, 2 * grid_width + 1, grid_width)
   found = try Point.at(start_x + count * @stride.x, start_y + count * @stride.y)
   proof passes_pen(self, start_x, start_y, count, found, pen, stride_squared, to_pen)
   prove past_pen * stride_squared > to_pen
@@ -186,7 +210,9 @@ spec fn is_short_of(coordinate: Int, stride: Int, limits: Limits) -> Bool {
 // Returns the least number of strides, from `count` on, after which one coordinate has passed the
 // limit that it comes to first.
 fn enter(count: i128, start: i128, stride: Int, limits: Limits) -> i128 {
-  claim result >= count
+  proved require start.abs() <= grid_edge + grid_width and stride.abs() <= grid_width
+  claim never panics
+  claim count <= result <= max(count, 2 * grid_width)
   claim not is_short_of(start + result * stride, stride, limits)
   claim result == count or is_short_of(start + (result - 1) * stride, stride, limits)
 

@@ -1,4 +1,4 @@
-// Why a jump skips nothing.
+// Why a jump skips nothing, and can't overflow.
 part of guide
 
 spec fn strides_to(guide: Guide, point: Point) -> Int {
@@ -60,4 +60,27 @@ proof fn stays_inside(
   require entered <= count <= within, limits.low <= start + within * stride <= limits.high
   require not is_short_of(start + entered * stride, stride, limits)
   claim limits.low <= start + count * stride <= limits.high
+}
+
+proof fn bounds_product(a: Int, b: Int, most_a: Int, most_b: Int) {
+  require a.abs() <= most_a, b.abs() <= most_b
+  claim (a * b).abs() <= most_a * most_b
+
+  mul_monotonic(a.abs(), most_a, b.abs())
+  mul_monotonic(b.abs(), most_b, most_a)
+}
+
+// No whole number is larger than its square.
+proof fn bounds_by_square(distance: Int, stride: Int) {
+  require distance.abs() <= 2 * grid_width
+  claim (distance * stride).abs() <= 2 * grid_width * (stride * stride)
+
+  prove stride.abs() <= stride * stride
+
+  bounds_product(distance, stride, 2 * grid_width, stride * stride)
+}
+
+proof fn bounds_quotient(number: Int, divisor: Int) {
+  require divisor > 0, number.abs() <= 2 * grid_width * divisor
+  claim number.floor_div(divisor).abs() <= 2 * grid_width
 }
