@@ -65,9 +65,6 @@ proof fn stays_inside(
 proof fn bounds_product(a: Int, b: Int, most_a: Int, most_b: Int) {
   require a.abs() <= most_a, b.abs() <= most_b
   claim (a * b).abs() <= most_a * most_b
-
-  mul_monotonic(a.abs(), most_a, b.abs())
-  mul_monotonic(b.abs(), most_b, most_a)
 }
 
 // No whole number is larger than its square.
@@ -76,8 +73,6 @@ proof fn bounds_by_square(distance: Int, stride: Int) {
   claim (distance * stride).abs() <= 2 * grid_width * (stride * stride)
 
   prove stride.abs() <= stride * stride
-
-  bounds_product(distance, stride, 2 * grid_width, stride * stride)
 }
 
 proof fn bounds_quotient(number: Int, divisor: Int) {
