@@ -6,6 +6,8 @@
 - **Is a near miss a coincidence?** It's taken not to be. An enlarged variant still misses on the same side, but no longer by the least amount that the grid allows. Shifted and reflected variants miss by exactly as much as the original.
 - **What does a test file look like?** The spec gives no format, so the problem chooses among a few usual layouts.
 - **What becomes of a case that breaks a promise?** It's exported apart from the valid ones, as a test for the problem's validator.
+- **Is an unfinished polygon a drawing that mustn't be lost?** It's taken not to be, so Ctrl-C or a closed terminal drops its corners. They could be saved as a draft instead.
+- **How large can a case be?** It's taken to be drawn by hand, with a few hundred vertices at most. "No three in line" takes time that grows with the cube of their number, and no key works meanwhile, not even Ctrl-C.
 
 ## Rules that must always hold
 
@@ -22,7 +24,7 @@
 - A new problem's limits are ±10⁹, and one range covers both axes. The pen can leave the limits, though a jump can't, and a case with a vertex outside them isn't valid.
 - "Vertices" in a promise means polygons' corners and loose points alike. A promise about polygons or points holds if there are none.
 - A simple polygon may have a flat corner, but no repeated one. Inside means strictly inside, by the even-odd rule.
-- Vertices are in line only if they're in three or more different places. Edges are parallel only if they aren't all on one line.
+- The list has vertices in line only if they're in three or more different places. The promise "No three in line" is stricter: two in one place and any third break it too. Edges are parallel only if they aren't all on one line.
 - Left and right are as seen from the line's start, looking toward its end. A jump goes on from the spot on the line that's nearest to the pen.
 - A reflected polygon keeps its first corner and lists the rest in reverse, so that it still runs the same way round. The report names coincidences as they are in the original.
 - A variant is left out if it would be the same as an earlier file of its case, and an enlargement if it can't at least double.
