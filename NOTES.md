@@ -34,4 +34,4 @@
 - An unfinished polygon or move isn't saved. `q` refuses until it's finished or canceled, but Ctrl-C drops it.
 - A change is saved before it's shown. A save that fails is reported, and tried again every 200 ms and on the way out. If that last one fails, the problem is printed and the exit code is 1.
 - Only one copy of the program can have a folder open. A damaged problem.json is refused and left as it is.
-- problem.json is only loaded at the start. If something else changes it while it's open, the next save first copies that version to `problem-outside-001.json`, or the next free number, and says so until the program ends. The two aren't merged. A change that lands during the save itself can still be lost.
+- problem.json is only loaded at the start. If something else changes it while it's open, the next save first copies that version to `problem-outside-001.json`, or the next free number, and says so until the program ends. The two aren't merged, and if I quit with no further change, the outside one stays in problem.json. One that lands during the save itself can still be lost.
