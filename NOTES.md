@@ -2,12 +2,7 @@
 
 ## Open questions about the spec
 
-- **What counts as a coincidence?** The spec speaks of touching, crossing and lining up. So the program lists vertices in the same place, three or more places on a line, a vertex on an edge, edges that overlap, edges that cross, three or more edges that cross at one spot, and parallel edges. It doesn't list right angles, equal distances or four points on a circle.
-- **Is a near miss a coincidence?** It's taken not to be. An enlarged variant still misses on the same side, but no longer by the least amount that the grid allows. Shifted and reflected variants miss by exactly as much as the original.
-- **What does a test file look like?** The spec gives no format, so the problem chooses among a few usual layouts.
-- **What becomes of a case that breaks a promise?** It's exported apart from the valid ones, as a test for the problem's validator.
-- **Is an unfinished polygon a drawing that mustn't be lost?** It's taken not to be, so Ctrl-C or a closed terminal drops its corners. They could be saved as a draft instead.
-- **How large can a case be?** It's taken to be drawn by hand, with a few hundred vertices at most. "No three in line" takes time that grows with the cube of their number, and no key works meanwhile, not even Ctrl-C.
+None.
 
 ## Rules that must always hold
 
@@ -18,19 +13,30 @@
 5. A valid test file never has a coordinate outside the limits.
 6. A case that breaks a declared promise is never exported as valid.
 7. I never lose a drawing or an earlier export.
+8. The list has every near miss in my drawing, and nothing that isn't one, however large the coordinates are.
+9. Every variant but the enlarged one has exactly the near misses of its original. In a sheared one, any three vertices also make a triangle of the same area as before, running the same way round.
+10. A sheared variant has its original's coincidences, keeps the declared promises and stays within the limits.
 
 ## Other rules that a user would notice
 
 - A new problem's limits are ±10⁹, and one range covers both axes. The pen can leave the limits, though a jump can't, and a case with a vertex outside them isn't valid.
 - "Vertices" in a promise means polygons' corners and loose points alike. A promise about polygons or points holds if there are none.
 - A simple polygon may have a flat corner, but no repeated one. Inside means strictly inside, by the even-odd rule.
+- The coincidences are vertices in the same place, three or more places on a line, a vertex on an edge, edges that overlap, edges that cross, three or more edges that cross at one spot, and parallel edges. Right angles, equal distances and four points on a circle aren't listed.
 - The list has vertices in line only if they're in three or more different places. The promise "No three in line" is stricter: two in one place and any third break it too. Edges are parallel only if they aren't all on one line.
+- A vertex and an edge make a near miss when the vertex is on the nearest track to the edge's line, on either side. The whole line counts, and so do the corners of the edge's own polygon. An edge of no length has none.
+- Near misses aren't coincidences. In the list and the report they come after all of those, each pair once, by edge and then by vertex, with the corners before the points.
+- The counts of coincidences and of near misses are both readable at 80 by 24. If there isn't room for them and for all of the broken rules, the rules are cut short.
+- While I browse, a highlight leaves the vertices' names whole. Enter on a near miss puts the pen on its vertex, and lays the line along its edge.
 - Left and right are as seen from the line's start, looking toward its end. A jump goes on from the spot on the line that's nearest to the pen.
-- A reflected polygon keeps its first corner and lists the rest in reverse, so that it still runs the same way round. The report names coincidences as they are in the original.
-- A variant is left out if it would be the same as an earlier file of its case, and an enlargement if it can't at least double.
+- A reflected polygon keeps its first corner and lists the rest in reverse, so that it still runs the same way round. The report names coincidences and near misses as they are in the original.
+- A variant is left out if it would be the same as an earlier file of its case, and an enlargement if it can't at least double. A shear is left out if all of the vertices are on one line of its diagonal's direction, as a single place is, or if no k fits. The report says which it was.
+- A shear's k is the largest whole number, 1 or more, for which the result's width and height both fit in the limits. It's centered as an enlargement is, with an odd unit of margin on the high side. Corners and points keep their order.
+- An enlargement has no near misses. If its original has any, its line in the report says so.
 - An empty case, or one that the layout can't hold, gets no file. An invalid case gets no variants.
 - A new case goes last, and deleting one renumbers those after it. A problem always has a case.
 - Undo covers drawings, cases and rules, and lasts until the program ends. Moving the pen, the line or to another case isn't a step, so undo and redo first go to the case that they change.
+- A few hundred vertices is the size that matters, and at that size a change must feel immediate.
 - An unfinished polygon or move isn't saved. `q` refuses until it's finished or canceled, but Ctrl-C drops it.
 - A change is saved before it's shown. A save that fails is reported, and tried again every 200 ms and on the way out. If that last one fails, the problem is printed and the exit code is 1.
 - Only one copy of the program can have a folder open. A damaged problem.json is refused and left as it is.
