@@ -2,14 +2,13 @@
 import extra/tui { Frame, Style }
 import ./app { App }
 import ./camera { Camera }
-import ./coincidences { Coincidence }
 import ./dots { Layer, Stroke }
-import ./drawing { Drawing, Vertex }
+import ./drawing { Drawing, Edge, Vertex }
 import ./geometry { Limits, Point, Segment }
 
 const polygon_style = Style { color: :cyan }
 const point_style = Style { color: :green }
-const coincidence_style = Style { color: :yellow, bold: true }
+const highlight_style = Style { color: :yellow, bold: true }
 const line_style = Style { color: :blue }
 const unfinished_style = Style { color: :magenta }
 
@@ -25,6 +24,11 @@ pub fn paint(edit frame: Frame, app: App) {
     paint_segments(edit frame, app.camera, [drawing.segment_of(edge)], line_style)
   }
 
+  // Highlighted edges are painted before the vertices, or they'd cover their names.
+  (lit_vertices, lit_edges) = highlighted(app)
+  lit_segments = lit_edges.map(edge => drawing.segment_of(edge))
+  paint_segments(edit frame, app.camera, lit_segments, highlight_style)
+
   for (pin, glyph) in [(app.line_start, "a"), (app.line_end, "b")] {
     paint_glyph(edit frame, app.camera, pin else continue, glyph, Style {
       ..line_style,
@@ -33,8 +37,8 @@ pub fn paint(edit frame: Frame, app: App) {
   }
 
   paint_vertices(edit frame, app.camera, drawing)
-  if app.mode is :browsing(selected) {
-    paint_coincidence(edit frame, app.camera, drawing, app.findings.coincidences[selected])
+  for vertex in lit_vertices {
+    paint_glyph(edit frame, app.camera, drawing.place_of(vertex), "◆", highlight_style)
   }
 
   pen_glyph = if app.vertex_at_pen() is not none { "●" } else { "+" }
@@ -64,17 +68,9 @@ fn paint_line(edit frame: Frame, app: App) {
   )
 }
 
-fn paint_coincidence(
-  edit frame: Frame,
-  camera: Camera,
-  drawing: Drawing,
-  coincidence: Coincidence,
-) {
-  (vertices, edges) = coincidence.members()
-  paint_segments(edit frame, camera, edges.map(edge => drawing.segment_of(edge)), coincidence_style)
-  for vertex in vertices {
-    paint_glyph(edit frame, camera, drawing.place_of(vertex), "◆", coincidence_style)
-  }
+fn highlighted(app: App) -> (List<Vertex>, List<Edge>) {
+  :browsing(selected) = app.mode else return ([], [])
+  app.findings.coincidences[selected].members()
 }
 
 // Paints an unfinished polygon, whose last edge follows the pen.

@@ -143,6 +143,16 @@ test "a coincidence can be highlighted and visited" {
   expect screen_after("{triangle}eEN o\x1bl").contains("Pen (5, 3)")
 }
 
+// A triangle with p1 on its first edge, and p2 barely right of it.
+const grazed = "vg10 6\rvg-2 7\rv\rg5 3\r g7 4\r "
+
+test "a highlight leaves the vertices' names whole" {
+  browsing = screen_after("{grazed}fo{"\x1b[B".repeat(each(0..2))}")
+  for name in ["A1", "A2", "A3", "p1", "p2"] {
+    expect ["■", "●", "◆"].any(glyph => browsing.contains("{glyph}{name}"))
+  }
+}
+
 // Opens the rules, changes the one that's so many rows down, and closes them.
 fn change_rule(row: Size) -> Text { "p{"\x1b[B".repeat(row)} \x1b" }
 
