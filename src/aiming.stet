@@ -42,6 +42,10 @@ fn App.choose_edge(edit self, heading: Heading) {
   edge = leaving
     else neighbor(edges, current, heading)
     else fail Refusal { reason: "There are no polygons yet." }
+  @lay_line(edge)
+}
+
+fn App.lay_line(edit self, edge: Edge) {
   segment = @drawing().segment_of(edge)
   @last_edge = edge
   (@line_start, @line_end) = (segment.from, segment.to)
@@ -61,18 +65,22 @@ fn App.jump(edit self, track: NearTrack, heading: Heading) {
 }
 
 fn App.browse(edit self) {
-  if @findings.coincidences.is_empty() { fail Refusal { reason: "There are no coincidences." } }
+  if @findings.row_count() == 0 {
+    fail Refusal { reason: "There are no coincidences or near misses." }
+  }
+
   @open(:browsing(0))
 }
 
-// Brings a coincidence into sight, and puts the pen on it.
-pub fn App.visit_coincidence(edit self, index: Size) {
-  (vertices, edges) = @findings.coincidences[index].members()
+// Brings a coincidence or a near miss into sight, and puts the pen on it.
+pub fn App.visit_row(edit self, row: Size) {
+  (vertices, edges) = @findings.members_at(row)
   ends =
     edges.flat_map(edge => [Vertex.corner(edge.polygon, edge.from), :corner(edge.polygon, edge.to)])
   members = vertices + ends
   @camera.fit(members.map(vertex => @drawing().place_of(vertex)))
   @pen = @drawing().place_of(members[0])
   @last_vertex = members[0]
+  if @findings.near_miss_at(row) is some(miss) { @lay_line(miss.edge) }
   @open(:drawing)
 }

@@ -10,6 +10,7 @@ part aiming, cases, editing, setting_up
 
 import ./history { History }
 import ./layout { Layout }
+import ./near_misses { NearMiss }
 import ./problem { Problem }
 import ./promises { Promise }
 import ./rules { Rules, Verdict }
@@ -37,7 +38,28 @@ pub type Notice = silent | news(Text) | refusal(Text)
 type Refusal { reason: Text }
 
 // What's known about the drawing. It's worked out once for each change.
-pub data Findings { coincidences: List<Coincidence>, verdicts: List<Verdict> }
+pub data Findings {
+  coincidences: List<Coincidence>,
+  near_misses: List<NearMiss>,
+  verdicts: List<Verdict>,
+}
+
+// The list on the screen has a row for each coincidence, and then one for each near miss.
+pub fn Findings.row_count(self) -> Size { @coincidences.size + @near_misses.size }
+
+fn Findings.near_miss_at(self, row: Size) -> NearMiss? {
+  @near_misses.get(row - @coincidences.size)
+}
+
+pub fn Findings.label_at(self, row: Size) -> Text {
+  if @near_miss_at(row) is some(miss) { miss.label() } else { @coincidences[row].label() }
+}
+
+// The vertices and the edges that take part.
+pub fn Findings.members_at(self, row: Size) -> (List<Vertex>, List<Edge>) {
+  miss = @near_miss_at(row) else return @coincidences[row].members()
+  ([miss.vertex], [miss.edge])
+}
 
 // A problem, and the case that's on the screen.
 pub data Page { problem: Problem, case: Size } where case < problem.cases.size
@@ -97,11 +119,13 @@ fn App.revise(edit self, change: fn(edit Page)) {
 
 fn examine(page: Page) -> Frozen<Findings> {
   claim result.coincidences == coincidences.find_all(page.problem.cases[page.case].value)
+  claim result.near_misses == near_misses.find_all(page.problem.cases[page.case].value)
   claim result.verdicts == page.problem.rules.judge(page.problem.cases[page.case].value)
 
   drawing = page.problem.cases[page.case].value
   Frozen.of(Findings {
     coincidences: coincidences.find_all(drawing),
+    near_misses: near_misses.find_all(drawing),
     verdicts: page.problem.rules.judge(drawing),
   })
 }

@@ -95,7 +95,7 @@ pub const help_rows: List<(Text, Text)> = [
   ("m  i", "move a vertex, or insert a corner in the chosen edge"),
   ("x X  r", "delete a vertex or its polygon, or reverse that"),
   ("u U  Esc z", "undo and redo, or cancel and drop the line"),
-  ("o", "browse the coincidences"),
+  ("o", "browse the coincidences and near misses"),
   ("p", "set the problem's limits, layout and promises"),
   (", .  c C D", "previous and next case, or add, copy or delete one"),
   ("w  ?  q", "export the tests, show this help, or quit"),

@@ -70,7 +70,7 @@ fn paint_line(edit frame: Frame, app: App) {
 
 fn highlighted(app: App) -> (List<Vertex>, List<Edge>) {
   :browsing(selected) = app.mode else return ([], [])
-  app.findings.coincidences[selected].members()
+  app.findings.members_at(selected)
 }
 
 // Paints an unfinished polygon, whose last edge follows the pen.

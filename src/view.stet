@@ -7,7 +7,13 @@ import ./commands
 import ./plot
 import ./rules { Rules }
 
-const side_columns = 30
+// "Near miss: p2 right of A1-A2" just fits on one row, beside the borders and the scroll bar.
+const side_columns = 31
+
+// The list's borders, its second count and two rows, which the verdicts mustn't crowd out.
+const least_list_rows = 5
+const least_verdict_rows = 3
+
 const good = Style { color: :green }
 const bad = Style { color: :red, bold: true }
 const muted = Style { dim: true }
@@ -23,9 +29,9 @@ pub fn show(edit app: App) {
 
   ui.row(height: :fill, () => {
     grid(edit app)
-    ui.column(width: :fixed(side_columns), () => {
-      verdict_list(app)
-      coincidence_list(edit app)
+    ui.with_size(width: :fixed(side_columns), (_, rows) => {
+      verdict_list(app, max(rows - least_list_rows, least_verdict_rows))
+      finding_list(edit app)
     })
   })
 
@@ -52,11 +58,12 @@ fn grid(edit app: App) {
 }
 
 // Broken rules come first, so that they're in sight on a small screen.
-fn verdict_list(app: App) {
+fn verdict_list(app: App, max_rows: Size) {
   verdicts = app.findings.verdicts
   is_valid = rules.are_all_kept(verdicts)
   title = "Case {app.case() + 1} of {app.problem().cases.size}: {if is_valid { "Valid" } else { "NOT VALID" }}"
-  ui.panel(title, height: :fit, border_style: if is_valid { good } else { bad }, () => {
+  border_style = if is_valid { good } else { bad }
+  ui.panel(title, height: :at_most(max_rows), border_style: border_style, () => {
     for verdict in verdicts {
       if verdict.breach is not none { ui.text("✗ {verdict.label()}", style: bad) }
     }
@@ -66,21 +73,23 @@ fn verdict_list(app: App) {
   })
 }
 
-fn coincidence_list(edit app: App) {
+// The title has no room for both counts, so the second is on the line below it.
+fn finding_list(edit app: App) {
   findings = copy app.findings
-  count = findings.coincidences.size
-  ui.panel(count.with_noun("coincidence", "coincidences"), height: :fill, () => {
+  count = findings.row_count()
+  title = findings.coincidences.size.with_noun("coincidence", "coincidences")
+  ui.panel(title, height: :fill, () => {
+    ui.label(" and {findings.near_misses.size.with_noun("near miss", "near misses")}")
     :browsing(selected) = app.mode else return ui.scroll_list(
       "all",
       count,
       takes_focus: false,
-      i => ui.text(findings.coincidences[i].label()),
+      row => ui.text(findings.label_at(row)),
     )
 
-    chosen =
-      ui.list("coincidences", count, selected, i => ui.text(findings.coincidences[i].label()))
+    chosen = ui.list("findings", count, selected, row => ui.text(findings.label_at(row)))
     app.mode = :browsing(chosen)
-    if ui.is_pressed(:enter) { app.visit_coincidence(chosen) }
+    if ui.is_pressed(:enter) { app.visit_row(chosen) }
     if ui.is_pressed(:escape) { app.open(:drawing) }
   })
 }
@@ -131,7 +140,7 @@ fn notice_line(app: App) {
 }
 
 table hint(mode: Mode, gesture: Gesture) -> Str {
-  :browsing(_)                | _             => "Up and Down highlight a coincidence  Enter go to it  Esc back"
+  :browsing(_)                | _             => "Up and Down highlight an entry  Enter go to it  Esc back"
   :editing_rules(_)           | _             => "Up and Down choose a rule  Space change it  Esc back"
   :going_to or :typing_limits | _             => "Enter accept  Esc back"
   :helping                    | _             => "Esc back"

@@ -1,18 +1,19 @@
 // These tests type into the view, with no terminal.
 import random
 import ./coincidences
+import ./near_misses
 import ./problem { Problem }
 import ./samples { Edit }
 
 // Returns the state and the screen after these keys are typed.
-fn after(keys: Str) -> (App, Text) {
+fn after(keys: Str) -> (App, tui.Frame) {
   var app = App.new(Problem {}), session = ui.Session.new((80, 24))
   session.send_keys(keys, uses_alt: false)
   frame = session.render((edit provider) => with ui.View = edit provider { show(edit app) })
-  (app, frame.text())
+  (app, frame)
 }
 
-fn screen_after(keys: Str) -> Text { after(keys).1 }
+fn screen_after(keys: Str) -> Text { after(keys).1.text() }
 
 test "letters and arrows move the pen by the zoom's step" {
   expect screen_after("llk").contains("Pen (2, 1)")
@@ -32,9 +33,9 @@ test "a mistake at the prompt can be mended or abandoned" {
 }
 
 test "Space draws a point, and v and Enter draw a polygon" {
-  (app, screen) = after("vllllvkkkv\rhhh j")
+  (app, frame) = after("vllllvkkkv\rhhh j")
   expect app.drawing().places().map(place => (place.x, place.y)) == [(0, 0), (4, 0), (4, 3), (1, 3)]
-  expect ["■A1", "■A2", "■A3", "●p1"].all(label => screen.contains(label))
+  expect ["■A1", "■A2", "■A3", "●p1"].all(label => frame.text().contains(label))
 }
 
 test "an unfinished polygon isn't closed early, or lost by quitting" {
@@ -147,10 +148,62 @@ test "a coincidence can be highlighted and visited" {
 const grazed = "vg10 6\rvg-2 7\rv\rg5 3\r g7 4\r "
 
 test "a highlight leaves the vertices' names whole" {
-  browsing = screen_after("{grazed}fo{"\x1b[B".repeat(each(0..2))}")
+  browsing = screen_after("{grazed}fo{"\x1b[B".repeat(each(0..3))}")
   for name in ["A1", "A2", "A3", "p1", "p2"] {
     expect ["■", "●", "◆"].any(glyph => browsing.contains("{glyph}{name}"))
   }
+}
+
+test "near misses are listed after the coincidences, and counted apart" {
+  screen = screen_after(grazed)
+  expect screen.contains(" 2 coincidences ") and screen.contains(" 1 near miss ")
+  rows = ["Touch: p1 on A1-A2", "In line: A1 A2 p1", "Near miss: p2 right of A1-A2"].filter_map(
+    label => screen.lines().find_where(line => line.contains(label))
+  )
+  expect rows.size == 3 and rows.is_sorted()
+}
+
+test "the near misses follow each change" {
+  moved = screen_after("{grazed}mj\r")
+  expect moved.contains(" 0 near misses ") and not moved.contains("Near miss:")
+  expect screen_after("{grazed}mj\ru").contains(each(" 1 near miss ", "p2 right of A1-A2"))
+}
+
+// The dots of the highlighted edges.
+fn highlighted_dots(keys: Str) -> Text {
+  runs = after(keys).1.runs().flat_map(row => row.filter(run => run.style.color == :yellow))
+  runs.map(run => run.text).join("").replace("◆", "")
+}
+
+test "a near miss can be highlighted and visited" {
+  browsing = "{grazed}g0 3\rfo\x1b[B\x1b[B"
+  expect screen_after(browsing).count("◆") == 1 and screen_after(browsing).contains("◆p2")
+
+  // The list's first entry is a touch on the same edge.
+  dots = highlighted_dots(browsing)
+  expect not dots.is_empty() and dots == highlighted_dots("{browsing}\x1b[H")
+
+  visited = screen_after("{browsing}\r")
+  expect visited.contains("Pen (7, 4) at p2") and visited.contains("Barely right of the line A1-A2")
+}
+
+test "o needs a coincidence or a near miss" {
+  expect screen_after("{triangle}o").contains("There are no coincidences or near misses.")
+  expect screen_after("vlvhkv\ro\x1b[B\r").contains(each("at A1", "Barely left of the line A2-A3"))
+}
+
+test "Enter on a coincidence leaves the line alone" {
+  expect screen_after("{grazed}o\r").contains(each("Pen (5, 3) at p1", "No line yet"))
+}
+
+test "both counts and the chosen entry are in sight, even with every rule broken" {
+  tangled = "vg10 6\rvg10 0\rvg0 6\rv\rvlvkv\r  g5 3\r g7e9 4\r "
+  broken = List.filled_by(11, row => change_rule(row + 1)).join("")
+  long_line = each("", "g-1e18 -1e18\rag1e18 -7\rbg-1e18 1e18\r")
+  screen = screen_after("{tangled}{broken}{long_line}o\x1b[F")
+  expect screen.count("✗") == 12
+  expect screen.contains(" 9 coincidences ") and screen.contains(" 11 near misses ")
+  expect screen.contains("Near miss: B2 left of B3-B1")
 }
 
 // Opens the rules, changes the one that's so many rows down, and closes them.
@@ -219,6 +272,9 @@ test "the panels describe the case that's on the screen, after every kind of cha
     found = coincidences.find_all(app.drawing())
     expect screen.contains(" {found.size.with_noun("coincidence", "coincidences")} ")
     expect found.first_items(5).all(each => screen.contains(each.label().first_bytes(16)))
+
+    misses = near_misses.find_all(app.drawing())
+    expect screen.contains(" {misses.size.with_noun("near miss", "near misses")} ")
   }
 }
 
