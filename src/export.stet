@@ -1,6 +1,7 @@
 // Decides which files an export has. There are no ports here.
 import ./coincidences
 import ./drawing { Drawing }
+import ./near_misses
 import ./problem { Problem }
 import ./rules { Rules }
 import ./variants { Transform, Variant, Variation }
@@ -103,8 +104,9 @@ fn Export.add_case(edit self, case: Size) {
   }
 
   verdicts = declared.judge(drawing)
+  misses = near_misses.find_all(drawing)
   if rules.are_all_kept(verdicts) {
-    (files, notes) = family(@problem, case)
+    (files, notes) = family(@problem, case, not misses.is_empty())
     @report.add("Case {number}: valid\n{notes}")
     @valid.append(files)
   } else {
@@ -118,6 +120,7 @@ fn Export.add_case(edit self, case: Size) {
   }
 
   for found in coincidences.find_all(drawing) { @report.add("  {found.label()}\n") }
+  for miss in misses { @report.add("  {miss.label()}\n") }
 }
 
 fn Export.leave_out(edit self, number: Str, reason: Str) {
@@ -127,7 +130,7 @@ fn Export.leave_out(edit self, number: Str, reason: Str) {
 
 // Returns a valid case's own file, and then one for each variant that's different. The text is
 // their lines of the report.
-fn family(problem: Problem, case: Size) -> (List<TestFile>, Text) {
+fn family(problem: Problem, case: Size, has_near_misses: Bool) -> (List<TestFile>, Text) {
   require case < problem.cases.size
   proved require problem.rules.allow(problem.cases[case].value)
   proved require can_be_written(problem.rules, problem.cases[case].value)
@@ -158,7 +161,8 @@ fn family(problem: Problem, case: Size) -> (List<TestFile>, Text) {
       )
       :made(variant) => {
         file = TestFile { case, variation, drawing: variant.drawing }
-        report.add("  {file.valid_path(problem)}{scale_note(variant.transform.scale)}\n")
+        note = transform_note(variant.transform, has_near_misses)
+        report.add("  {file.valid_path(problem)}{note}\n")
         files.push(file)
       }
     }
@@ -189,8 +193,10 @@ fn vary(declared: Rules, original: Drawing, variation: Variation, earlier: [Test
   :made(variant)
 }
 
-fn scale_note(scale: Int) -> Text {
-  if scale > 1 { ", {scale} times as large" } else { "" }
+fn transform_note(transform: Transform, has_near_misses: Bool) -> Text {
+  if transform.scale == 1 { return "" }
+  loss = if has_near_misses { ", without its near misses" } else { "" }
+  ", {transform.scale} times as large{loss}"
 }
 
 // Numbers are padded, so that the files sort in the order of the cases.

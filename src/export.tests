@@ -44,6 +44,55 @@ test "each case is valid, invalid or left out, and the report says why" {
     """
 }
 
+// A triangle with p1 on its first edge, and p2 barely right of it.
+fn grazed() -> Drawing {
+  Drawing { polygons: [polygon([(0, 0), (10, 6), (-2, 7)])], points: points([(5, 3), (7, 4)]) }
+}
+
+test "the report has the near misses last, and says that an enlargement loses them" {
+  declared = Rules {
+    limits: Limits { low: -100, high: 100 },
+    promises: [:convex, :counterclockwise],
+  }
+
+  expect export_of(declared, [grazed()]).report == """
+    Case 01: valid
+      valid/01-original.in
+      valid/01-enlarged.in, 16 times as large, without its near misses
+      valid/01-shifted-high.in
+      valid/01-shifted-low.in
+      valid/01-reflected-x.in
+      valid/01-reflected-y.in
+      valid/01-reflected-diagonal.in
+      Touch: p1 on A1-A2
+      In line: A1 A2 p1
+      Near miss: p2 right of A1-A2
+
+    """
+}
+
+test "a case with no near misses has none to lose" {
+  export = export_of(Rules {}, [Drawing { polygons: [square(0, 10)] }])
+  expect export.report.contains("  valid/01-enlarged.in, 200000000 times as large\n")
+}
+
+test "an invalid case has no variants, and its near misses are in the report" {
+  drawing = Drawing {
+    polygons: [polygon([(0, 0), (4, 0), (0, 4)])],
+    points: points([(9, 1), (2, -2)]),
+  }
+
+  export = export_of(Rules { promises: [:points_inside] }, [drawing])
+  expect export.valid.is_empty()
+  expect export.report == """
+    Case 01: NOT VALID
+      invalid/01.in
+      Breaks Points inside: p1 isn't inside a polygon
+      Near miss: p1 left of A1-A2
+
+    """
+}
+
 test "any problem can be exported, and no two files share a name" (
   declared: Rules,
   cases: [Crowded; 3],
