@@ -153,9 +153,8 @@ fn family(problem: Problem, case: Size, has_near_misses: Bool) -> (List<TestFile
     }
 
     match vary(problem.rules, original, variation, files) {
-      :impossible => report.add(
-        "  no {variation.word} variant: it's in one place, or over half as large as the limits\n"
-      )
+      :impossible =>
+        report.add("  no {variation.word} variant: {variants.why_not(original, variation)}\n")
       :same_as(twin) => report.add(
         "  no {variation.word} variant: it would be the same as {files[twin].name(problem)}\n"
       )
@@ -194,6 +193,7 @@ fn vary(declared: Rules, original: Drawing, variation: Variation, earlier: [Test
 }
 
 fn transform_note(transform: Transform, has_near_misses: Bool) -> Text {
+  if transform.warp is :shear(shear) { return ", sheared by {shear.factor}" }
   if transform.scale == 1 { return "" }
   loss = if has_near_misses { ", without its near misses" } else { "" }
   ", {transform.scale} times as large{loss}"

@@ -1,4 +1,4 @@
-import ./geometry { Limits }
+import ./geometry { Limits, grid_edge }
 import ./samples { Crowded, points, polygon, square }
 
 fn export_of(declared: Rules, cases: [Drawing]) -> Export {
@@ -31,6 +31,8 @@ test "each case is valid, invalid or left out, and the report says why" {
       valid/01-reflected-x.in
       valid/01-reflected-y.in
       no reflected-diagonal variant: it would be the same as 01-original.in
+      no sheared-rising variant: no shear of 1 or more fits in the limits
+      no sheared-falling variant: no shear of 1 or more fits in the limits
       Parallel: A1-A2 A3-A4
       Parallel: A2-A3 A4-A1
     Case 02: NOT VALID
@@ -64,6 +66,8 @@ test "the report has the near misses last, and says that an enlargement loses th
       valid/01-reflected-x.in
       valid/01-reflected-y.in
       valid/01-reflected-diagonal.in
+      valid/01-sheared-rising.in, sheared by 14
+      valid/01-sheared-falling.in, sheared by 11
       Touch: p1 on A1-A2
       In line: A1 A2 p1
       Near miss: p2 right of A1-A2
@@ -91,6 +95,43 @@ test "an invalid case has no variants, and its near misses are in the report" {
       Near miss: p1 left of A1-A2
 
     """
+}
+
+// The lines of a case's report that are about its shears.
+fn shear_lines(drawing: Drawing, limits: Limits) -> List<Text> {
+  report = export_of(Rules { limits }, [drawing]).report
+  report.lines().filter(line => line.contains("sheared")).map(line => "{line.trim()}")
+}
+
+test "the report says why a shear is left out" {
+  in_line = Drawing { points: points([(0, 0), (1, 1), (3, 3)]) }
+  expect shear_lines(in_line, Limits { low: 0, high: 10 }) == [
+    "no sheared-rising variant: its vertices are all on one rising diagonal",
+    "valid/01-sheared-falling.in, sheared by 1",
+  ]
+
+  expect shear_lines(Drawing { points: points([(0, 0), (0, 1)]) }, Limits { low: 0, high: 1 }) == [
+    "valid/01-sheared-rising.in, sheared by 1",
+    "no sheared-falling variant: it would be the same as 01-reflected-diagonal.in",
+  ]
+
+  huge = Drawing {
+    polygons: [polygon([(0, 0), (grid_edge, grid_edge - 1), (0, grid_edge)])],
+    points: points([(1, 1), (grid_edge - 1, grid_edge - 2), (2, 2)]),
+  }
+
+  expect shear_lines(huge, Limits { low: -grid_edge, high: grid_edge }) == [
+    "no sheared-rising variant: no shear of 1 or more fits in the limits",
+    "no sheared-falling variant: no shear of 1 or more fits in the limits",
+  ]
+}
+
+test "a square that fills the limits gets no sheared file" {
+  export = export_of(Rules { limits: Limits { low: 0, high: 10 } }, [
+    Drawing { polygons: [square(0, 10)] },
+  ])
+  expect export.files().map(file => file.0)
+    == ["report.txt", "valid/01-original.in", "valid/01-reflected-x.in", "valid/01-reflected-y.in"]
 }
 
 test "any problem can be exported, and no two files share a name" (

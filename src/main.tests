@@ -201,7 +201,7 @@ test "it says so if there's no terminal" with scenarios {
 test "an export files each case by its verdict, and leaves earlier exports alone" with scenarios {
   scenarios.run(main, autostart: false, () => {
     sketcher = start()
-    press(sketcher, " l l w", "Wrote export-001: 6 valid tests, 0 invalid")
+    press(sketcher, " l l w", "Wrote export-001: 8 valid tests, 0 invalid")
     write_file("fence/export-001/valid/01-original.out", "YES")
 
     // This promises that no three are in line.

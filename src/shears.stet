@@ -17,6 +17,43 @@ pub fn Diagonal.has_all(self, places: [Point]) -> Bool {
 // `factor` is the k of the report.
 pub data Shear { diagonal: Diagonal, factor: Int }
 
+pub spec fn Shear.image_x(self, x: Int, y: Int) -> Int {
+  match @diagonal {
+    :rising => x + @factor * (x - y)
+    :falling => x + @factor * (x + y)
+  }
+}
+
+pub spec fn Shear.image_y(self, x: Int, y: Int) -> Int {
+  match @diagonal {
+    :rising => y + @factor * (x - y)
+    :falling => y - @factor * (x + y)
+  }
+}
+
+// Whether the width and the height of the sheared places both fit in the limits.
+pub spec fn Shear.fits(self, places: [Point], limits: Limits) -> Bool {
+  every a in places {
+    every b in places {
+      @image_x(a.x, a.y) - @image_x(b.x, b.y) <= limits.high - limits.low
+        and @image_y(a.x, a.y) - @image_y(b.x, b.y) <= limits.high - limits.low
+    }
+  }
+}
+
+pub spec fn Shear.is_largest(self, places: [Point], limits: Limits) -> Bool {
+  @factor >= 1 and @fits(places, limits) and every other: Shear {
+    if other.diagonal == @diagonal and other.factor > @factor { not other.fits(places, limits) }
+  }
+}
+
+// Whether the places aren't all on one such diagonal, and some factor of 1 or more fits.
+pub spec fn has_largest(diagonal: Diagonal, places: [Point], limits: Limits) -> Bool {
+  not diagonal.has_all(places) and any shear: Shear {
+    shear.diagonal == diagonal and shear.factor >= 1 and shear.fits(places, limits)
+  }
+}
+
 pub fn Shear.apply(self, x: Int, y: Int) -> (Int, Int) {
   slide = @factor * @diagonal.line_of(x, y)
   (x + slide, y + @diagonal.slope * slide)

@@ -1,43 +1,51 @@
-// Enlarged, shifted and reflected copies of a drawing.
+// Enlarged, shifted, reflected and sheared copies of a drawing.
 import ./drawing { Drawing, Polygon }
 import ./geometry {
   Extent, Limits, Point, Fraction, Segment, Spot, are_parallel, exact_cross, exact_dot,
   have_one_slope,
 }
+import ./shears { Diagonal, Shear }
 
 part proofs/variants
 
-// `word` goes in the file's name.
-pub table Variation  | word: Str {
-  enlarged           | "enlarged"
-  shifted_high       | "shifted-high"
-  shifted_low        | "shifted-low"
-  reflected_x        | "reflected-x"
-  reflected_y        | "reflected-y"
-  reflected_diagonal | "reflected-diagonal"
+// `word` goes in the file's name. A shear slides along its `diagonal`.
+pub table Variation  | word: Str            | diagonal: Diagonal? {
+  enlarged           | "enlarged"           | none
+  shifted_high       | "shifted-high"       | none
+  shifted_low        | "shifted-low"        | none
+  reflected_x        | "reflected-x"        | none
+  reflected_y        | "reflected-y"        | none
+  reflected_diagonal | "reflected-diagonal" | none
+  sheared_rising     | "sheared-rising"     | :rising
+  sheared_falling    | "sheared-falling"    | :falling
 }
 
-pub type Mirror = unreflected | negate_x | negate_y | swap_axes
+// Each of these takes the grid onto itself, and keeps areas.
+pub type Warp = unwarped | negate_x | negate_y | swap_axes | shear(Shear)
 
-// Takes `anchor` to `target`, and reflects and enlarges everything around it.
-pub data Transform { anchor: Point, target: Point, mirror: Mirror = :unreflected, scale: Int = 1 }
+pub fn Warp.reflects(self) -> Bool { self is :negate_x | :negate_y | :swap_axes }
+
+// Takes `anchor` to `target`, and warps and enlarges everything around it.
+pub data Transform { anchor: Point, target: Point, warp: Warp = :unwarped, scale: Int = 1 }
   where scale >= 1
 
 pub spec fn Transform.image_x(self, point: Point) -> Int {
   @target.x
-    + @scale * match @mirror {
-      :unreflected | :negate_y => point.x - @anchor.x
+    + @scale * match @warp {
+      :unwarped | :negate_y => point.x - @anchor.x
       :negate_x => @anchor.x - point.x
       :swap_axes => point.y - @anchor.y
+      :shear(shear) => shear.image_x(point.x - @anchor.x, point.y - @anchor.y)
     }
 }
 
 pub spec fn Transform.image_y(self, point: Point) -> Int {
   @target.y
-    + @scale * match @mirror {
-      :unreflected | :negate_x => point.y - @anchor.y
+    + @scale * match @warp {
+      :unwarped | :negate_x => point.y - @anchor.y
       :negate_y => @anchor.y - point.y
       :swap_axes => point.x - @anchor.x
+      :shear(shear) => shear.image_y(point.x - @anchor.x, point.y - @anchor.y)
     }
 }
 
@@ -55,7 +63,7 @@ pub spec fn Transform.takes_polygon(self, polygon: Polygon, image: Polygon) -> B
   size = polygon.corners.size
   image.corners.size == size and every i in 0..size {
     @takes(
-      polygon.corners[if @mirror is :unreflected or i == 0 { i } else { size - i }],
+      polygon.corners[if not @warp.reflects() or i == 0 { i } else { size - i }],
       image.corners[i],
     )
   }
@@ -132,7 +140,7 @@ spec fn share_one_spot(segments: [Segment]) -> Bool {
 // Each edge becomes an edge of the image. In a reflection, they're in reverse and run backward.
 pub proof fn keeps_edges(transform: Transform, polygon: Polygon, image: Polygon, i: Size) {
   require transform.takes_polygon(polygon, image), i < polygon.corners.size
-  claim if transform.mirror is :unreflected {
+  claim if not transform.warp.reflects() {
     transform.takes_segment(polygon.side(i), image.side(i))
   } else {
     side = image.side(polygon.corners.size - 1 - i)
@@ -170,37 +178,48 @@ pub spec fn Variant.is_of(self, original: Drawing, variation: Variation, limits:
 spec fn Transform.carries_out(self, variation: Variation, places: [Point], limits: Limits) -> Bool {
   opaque
   match variation {
-    :enlarged => @mirror is :unreflected
+    :enlarged => @warp is :unwarped
       and @scale >= 2
       and not can_enlarge(places, @scale + 1, limits)
       and is_centered(places, place => @image_x(place), limits)
       and is_centered(places, place => @image_y(place), limits)
     :shifted_high => @shifts_against(limits.high, places)
     :shifted_low => @shifts_against(limits.low, places)
-    :reflected_x => @mirror is :negate_x and every place in places {
+    :reflected_x => @warp is :negate_x and every place in places {
       @image_x(place) == limits.low + limits.high - place.x and @image_y(place) == place.y
     }
-    :reflected_y => @mirror is :negate_y and every place in places {
+    :reflected_y => @warp is :negate_y and every place in places {
       @image_x(place) == place.x and @image_y(place) == limits.low + limits.high - place.y
     }
-    :reflected_diagonal => @mirror is :swap_axes
+    :reflected_diagonal => @warp is :swap_axes
       and every place in places { @image_x(place) == place.y and @image_y(place) == place.x }
+    :sheared_rising => @shears_along(:rising, places, limits)
+    :sheared_falling => @shears_along(:falling, places, limits)
   }
 }
 
 spec fn Transform.shifts_against(self, limit: Int, places: [Point]) -> Bool {
-  @mirror is :unreflected
+  @warp is :unwarped
     and @scale == 1
     and (any place in places { @image_x(place) == limit })
     and any place in places { @image_y(place) == limit }
 }
 
-// The two margins differ by at most one.
+spec fn Transform.shears_along(self, diagonal: Diagonal, places: [Point], limits: Limits) -> Bool {
+  @warp is :shear(shear)
+    and shear.diagonal == diagonal
+    and shear.is_largest(places, limits)
+    and @scale == 1
+    and is_centered(places, place => @image_x(place), limits)
+    and is_centered(places, place => @image_y(place), limits)
+}
+
+// The two margins are equal, or the high one is larger by one.
 spec fn is_centered(places: [Point], coordinate: fn(Point) -> Int, limits: Limits) -> Bool {
   any first in places {
     any last in places {
       (every place in places { coordinate(first) <= coordinate(place) <= coordinate(last) })
-        and ((coordinate(first) - limits.low) - (limits.high - coordinate(last))).abs() <= 1
+        and 0 <= (limits.high - coordinate(last)) - (coordinate(first) - limits.low) <= 1
     }
   }
 }
@@ -217,8 +236,19 @@ spec fn can_enlarge(places: [Point], scale: Int, limits: Limits) -> Bool {
 // An empty drawing has no variants, and one is only enlarged if it has a size and that can double.
 pub spec fn has_variant(original: Drawing, variation: Variation, limits: Limits) -> Bool {
   places = original.all_places()
+  if variation.diagonal is some(diagonal) { return shears.has_largest(diagonal, places, limits) }
   if variation is not :enlarged { return not places.is_empty() }
   (any place in places { place != places[0] }) and can_enlarge(places, 2, limits)
+}
+
+// Says why a drawing that isn't empty doesn't have this variant.
+pub fn why_not(drawing: Drawing, variation: Variation) -> Text {
+  diagonal = variation.diagonal else return "it's in one place, or over half as large as the limits"
+  if diagonal.has_all(drawing.places()) {
+    "its vertices are all on one {diagonal.name} diagonal"
+  } else {
+    "no shear of 1 or more fits in the limits"
+  }
 }
 
 pub fn variant_of(drawing: Drawing, variation: Variation, limits: Limits) -> Variant? {
@@ -227,48 +257,47 @@ pub fn variant_of(drawing: Drawing, variation: Variation, limits: Limits) -> Var
   claim (result is not none) == has_variant(drawing, variation, limits)
   claim if result is some(variant) { variant.is_of(drawing, variation, limits) }
 
-  box = try Extent.around(drawing.places())
-  transform = try plan(variation, box, limits)
-  prove transform.carries_out(variation, drawing.all_places(), limits) by {
-    if variation is :enlarged {
-      enlarges_places(transform, drawing.all_places(), box, limits)
-    }
-  }
-
+  transform = try plan(variation, drawing.places(), limits)
   Variant { transform, drawing: transform.apply_to_drawing(drawing) }
 }
 
 // Shifts go into the limits' corners, and reflections are about the limits' middle.
-fn plan(variation: Variation, box: Extent, limits: Limits) -> Transform? {
-  proved require limits.has(box.low) and limits.has(box.high)
+fn plan(variation: Variation, places: [Point], limits: Limits) -> Transform? {
+  proved require every place in places { limits.has(place) }
   claim if result is some(transform) {
-    every point: Point {
-      if box.has(point) {
-        limits.low <= transform.image_x(point) <= limits.high
-          and limits.low <= transform.image_y(point) <= limits.high
-      }
-    }
+    transform.carries_out(variation, places, limits) and transform.keeps_within(places, limits)
   }
 
-  claim variation is :enlarged or result is not none
-
+  box = try Extent.around(places)
   lowest = Point { x: limits.low, y: limits.low }
   highest = Point { x: limits.high, y: limits.high }
   match variation {
-    :enlarged => enlargement(box, limits)
+    :enlarged => {
+      transform = try enlargement(box, limits)
+      proof enlarges_places(transform, places, box, limits)
+      transform
+    }
     :shifted_high => Transform { anchor: box.high, target: highest }
     :shifted_low => Transform { anchor: box.low, target: lowest }
     :reflected_x => Transform {
       anchor: lowest,
       target: Point { ..lowest, x: highest.x },
-      mirror: :negate_x,
+      warp: :negate_x,
     }
     :reflected_y => Transform {
       anchor: lowest,
       target: Point { ..lowest, y: highest.y },
-      mirror: :negate_y,
+      warp: :negate_y,
     }
-    :reflected_diagonal => Transform { anchor: lowest, target: lowest, mirror: :swap_axes }
+    :reflected_diagonal => Transform { anchor: lowest, target: lowest, warp: :swap_axes }
+    :sheared_rising => shearing(:rising, places, limits)
+    :sheared_falling => shearing(:falling, places, limits)
+  }
+}
+
+spec fn Transform.keeps_within(self, places: [Point], limits: Limits) -> Bool {
+  every place in places {
+    limits.low <= @image_x(place) <= limits.high and limits.low <= @image_y(place) <= limits.high
   }
 }
 
@@ -289,6 +318,29 @@ fn enlargement(box: Extent, limits: Limits) -> Transform? {
   Transform { anchor: box.low, target, scale }
 }
 
+// Shears by the largest factor that fits, and centers the result in the limits.
+fn shearing(diagonal: Diagonal, places: [Point], limits: Limits) -> Transform? {
+  anchor = try places.first()
+  shear = try shears.largest(diagonal, places, limits)
+
+  // Around the origin, the images could be far off the grid. Around a vertex they stay near it.
+  offsets = places.map(place => shear.apply(place.x - anchor.x, place.y - anchor.y))
+  target = Point {
+    x: centering(offsets.map(offset => offset.0), limits),
+    y: centering(offsets.map(offset => offset.1), limits),
+  }
+
+  Transform { anchor, target, warp: :shear(shear) }
+}
+
+// The number to add to each offset, so that they're centered in the limits.
+fn centering(offsets: [Int], limits: Limits) -> Int {
+  var least = offsets[0], most = offsets[0]
+  for offset in offsets { (least, most) = (min(least, offset), max(most, offset)) }
+  margins = (limits.high - limits.low) - (most - least)
+  limits.low + margins / 2 - least
+}
+
 spec fn Transform.keeps_on_grid(self, point: Point) -> Bool {
   @image_x(point).abs() <= geometry.grid_edge and @image_y(point).abs() <= geometry.grid_edge
 }
@@ -299,11 +351,12 @@ fn Transform.apply(self, point: Point) -> Point {
   claim @takes(point, result)
 
   (x, y) = (point.x - @anchor.x, point.y - @anchor.y)
-  (across, up) = match @mirror {
-    :unreflected => (x, y)
+  (across, up) = match @warp {
+    :unwarped => (x, y)
     :negate_x => (-x, y)
     :negate_y => (x, -y)
     :swap_axes => (y, x)
+    :shear(shear) => shear.apply(x, y)
   }
 
   Point { x: @target.x + @scale * across, y: @target.y + @scale * up }
@@ -315,7 +368,7 @@ fn Transform.apply_to_polygon(self, polygon: Polygon) -> Polygon {
   claim @takes_polygon(polygon, result)
 
   image = Polygon { corners: polygon.corners.map(corner => @apply(corner)) }
-  if @mirror is :unreflected { image } else { image.reversed() }
+  if @warp.reflects() { image.reversed() } else { image }
 }
 
 fn Transform.apply_to_drawing(self, drawing: Drawing) -> Drawing {

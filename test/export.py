@@ -116,7 +116,7 @@ def check_slivers():
             polygons, points = variant = read_test(path)
             assert all(abs(n) <= EDGE for place in polygons[0] + points for n in place)
             assert arrangement(variant, -1 if "reflected" in path.name else 1) == arrangement(case)
-    assert len(kinds) == 7, kinds
+    assert len(kinds) == 9, kinds
 
 
 def check_large():
@@ -125,7 +125,7 @@ def check_large():
     star = [parabola[i * 500 % 1001] for i in range(1001)]
     cases = [([parabola], []), ([star], [])]
     folder = export("large", ["no_three_in_line", "strictly_convex"], cases)
-    assert len(list(folder.glob("valid/01-*"))) == 7 and not list(folder.glob("valid/02-*"))
+    assert len(list(folder.glob("valid/01-*"))) == 9 and not list(folder.glob("valid/02-*"))
     assert (folder / "report.txt").read_text().count("  Cross: ") == 1001 * 499
 
 

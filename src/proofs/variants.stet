@@ -13,7 +13,7 @@ proof fn keeps_products(
 ) {
   require transform.takes(a, new_a), transform.takes(b, new_b), transform.takes(c, new_c)
   claim exact_cross(new_a, new_b, new_c).sign()
-    == if transform.mirror is :unreflected {
+    == if not transform.warp.reflects() {
       exact_cross(a, b, c).sign()
     } else {
       -exact_cross(a, b, c).sign()
@@ -21,7 +21,7 @@ proof fn keeps_products(
 
   claim exact_dot(c, a, b).sign() == exact_dot(new_c, new_a, new_b).sign()
 
-  spec turned = if transform.mirror is :unreflected {
+  spec turned = if not transform.warp.reflects() {
     exact_cross(a, b, c)
   } else {
     -exact_cross(a, b, c)
@@ -46,7 +46,7 @@ proof fn keeps_contact(
   claim (point == segment.to) == (new_point == new_segment.to)
   claim segment.has(point) == new_segment.has(new_point)
   claim exact_cross(new_segment.from, new_segment.to, new_point).sign()
-    == if transform.mirror is :unreflected {
+    == if not transform.warp.reflects() {
       exact_cross(segment.from, segment.to, point).sign()
     } else {
       -exact_cross(segment.from, segment.to, point).sign()
@@ -67,7 +67,7 @@ proof fn keeps_slopes(
   require transform.takes_segment(a, new_a), transform.takes_segment(b, new_b)
   claim (slant(a, b) == 0) == (slant(new_a, new_b) == 0)
 
-  spec turned = if transform.mirror is :unreflected { slant(a, b) } else { -slant(a, b) }
+  spec turned = if not transform.warp.reflects() { slant(a, b) } else { -slant(a, b) }
   prove slant(new_a, new_b) == transform.scale * transform.scale * turned
 }
 
@@ -77,17 +77,18 @@ spec fn slant(a: Segment, b: Segment) -> Int {
 
 // A spot that's some way along a segment goes to the one that's as far along its image.
 
-spec fn Mirror.reflect(self, x: Int, y: Int) -> (Int, Int) {
+spec fn Warp.reflect(self, x: Int, y: Int) -> (Int, Int) {
   match self {
-    :unreflected => (x, y)
+    :unwarped => (x, y)
     :negate_x => (-x, y)
     :negate_y => (x, -y)
     :swap_axes => (y, x)
+    :shear(shear) => (shear.image_x(x, y), shear.image_y(x, y))
   }
 }
 
 spec fn Transform.image_of(self, spot: Spot) -> Spot {
-  (x, y) = @mirror.reflect(spot.x - spot.whole * @anchor.x, spot.y - spot.whole * @anchor.y)
+  (x, y) = @warp.reflect(spot.x - spot.whole * @anchor.x, spot.y - spot.whole * @anchor.y)
   Spot {
     x: spot.whole * @target.x + @scale * x,
     y: spot.whole * @target.y + @scale * y,
@@ -96,7 +97,7 @@ spec fn Transform.image_of(self, spot: Spot) -> Spot {
 }
 
 spec fn Transform.source_of(self, spot: Spot) -> Spot {
-  (x, y) = @mirror.reflect(spot.x - spot.whole * @target.x, spot.y - spot.whole * @target.y)
+  (x, y) = @warp.reflect(spot.x - spot.whole * @target.x, spot.y - spot.whole * @target.y)
   whole = spot.whole * @scale
   Spot { x: whole * @anchor.x + x, y: whole * @anchor.y + y, whole }
 }
@@ -109,7 +110,7 @@ proof fn keeps_spot(transform: Transform, segment: Segment, image: Segment, spot
   prove every along: Fraction {
     if segment.is_at(along, spot) { image.is_at(along, transform.image_of(spot)) }
   } by {
-    cases transform.mirror
+    cases transform.warp
   }
 }
 
@@ -120,7 +121,7 @@ proof fn invents_no_spot(transform: Transform, segment: Segment, image: Segment,
   prove every along: Fraction {
     if image.is_at(along, spot) { segment.is_at(along, transform.source_of(spot)) }
   } by {
-    cases transform.mirror
+    cases transform.warp
   }
 }
 
@@ -139,7 +140,7 @@ proof fn passes_either_way(segment: Segment, backward: Segment, spot: Spot) {
 
 spec fn Transform.enlarges(self, box: Extent, limits: Limits) -> Bool {
   middle = limits.low + limits.high
-  @mirror is :unreflected
+  @warp is :unwarped
     and @scale >= 2
     and ((@scale + 1) * (box.high.x - box.low.x) > limits.high - limits.low
       or (@scale + 1) * (box.high.y - box.low.y) > limits.high - limits.low)
