@@ -4,6 +4,7 @@ writes with Python's unlimited integers."""
 import fcntl
 import itertools
 import json
+import math
 import os
 import pathlib
 import pty
@@ -17,7 +18,7 @@ import time
 EDGE = 10**18
 
 
-def export(name, promises, cases):
+def export(name, promises, cases, low=-EDGE, high=EDGE):
     """Each case is a list of polygons and a list of points. Returns the export's folder."""
     def places(pairs):
         return [{"x": x, "y": y} for x, y in pairs]
@@ -25,7 +26,7 @@ def export(name, promises, cases):
     folder = pathlib.Path(name)
     folder.mkdir()
     (folder / "problem.json").write_text(json.dumps({
-        "rules": {"limits": {"low": -EDGE, "high": EDGE}, "promises": promises},
+        "rules": {"limits": {"low": low, "high": high}, "promises": promises},
         "cases": [
             {"polygons": [{"corners": places(each)} for each in polygons], "points": places(points)}
             for polygons, points in cases
@@ -68,9 +69,13 @@ def read_test(path):
     return polygons, points
 
 
+def cross(a, b, c):
+    return (b[0] - a[0]) * (c[1] - a[1]) - (b[1] - a[1]) * (c[0] - a[0])
+
+
 def turn(a, b, c):
-    cross = (b[0] - a[0]) * (c[1] - a[1]) - (b[1] - a[1]) * (c[0] - a[0])
-    return (cross > 0) - (cross < 0)
+    area = cross(a, b, c)
+    return (area > 0) - (area < 0)
 
 
 def arrangement(case, flip=1):
@@ -119,6 +124,80 @@ def check_slivers():
     assert len(kinds) == 9, kinds
 
 
+def near_misses(corners, points):
+    """The report's lines for a case with one polygon."""
+    named = [(f"A{i}", at) for i, at in enumerate(corners, 1)]
+    edges = list(zip(named, named[1:] + named[:1]))
+    named += [(f"p{i}", at) for i, at in enumerate(points, 1)]
+    return [
+        f"  Near miss: {name} {'left' if cross(a, b, at) > 0 else 'right'} of {start}-{end}"
+        for (start, a), (end, b) in edges
+        for name, at in named
+        if a != b and abs(cross(a, b, at)) == math.gcd(b[0] - a[0], b[1] - a[1])
+    ]
+
+
+def sheared(places, slope, low, high):
+    """Finds the largest k by bisection. Returns it and the centered places, or None."""
+    def axes(k):
+        return (
+            [x + k * (x - slope * y) for x, y in places],
+            [y + slope * k * (x - slope * y) for x, y in places],
+        )
+
+    k, too_large = 0, 10 * EDGE
+    while too_large - k > 1:
+        middle = (k + too_large) // 2
+        if all(max(axis) - min(axis) <= high - low for axis in axes(middle)):
+            k = middle
+        else:
+            too_large = middle
+    if k == 0 or too_large == 10 * EDGE:
+        return None
+
+    centered = [[n + (low + high - min(axis) - max(axis)) // 2 for n in axis] for axis in axes(k)]
+    return k, list(zip(*centered))
+
+
+def check_shears(name, low, high):
+    """Drawings of every size, anywhere in the limits."""
+    rng = random.Random(2)
+
+    def scatter():
+        size = min(rng.choice([1, 4, 9, 10**9, EDGE, 2 * EDGE]), high - low)
+        x, y = (rng.choice([low, high - size, rng.randint(low, high - size)]) for _ in "xy")
+        places = [(x + rng.randint(0, size), y + rng.randint(0, size)) for _ in range(6)]
+        return [places[:4]], places[4:]
+
+    cases = [scatter() for _ in range(100)]
+    folder = export(name, [], cases, low, high)
+    reports = (folder / "report.txt").read_text().split("Case ")[1:]
+    assert len(reports) == len(cases)
+    for number, (([corners], points), report) in enumerate(zip(cases, reports), 1):
+        misses = near_misses(corners, points)
+        assert [line for line in report.splitlines() if "Near miss" in line] == misses
+        for word, slope in [("sheared-rising", 1), ("sheared-falling", -1)]:
+            path = folder / f"valid/{number:03}-{word}.in"
+            expected = sheared(corners + points, slope, low, high)
+            if expected is None:
+                assert not path.exists() and f"no {word} variant" in report
+                continue
+
+            k, places = expected
+            assert read_test(path) == ([places[:4]], places[4:])
+            assert f"{path.name}, sheared by {k}\n" in report
+            assert near_misses(places[:4], places[4:]) == misses
+
+
+def check_many_near_misses():
+    """A strip that's one unit high, so each corner barely misses half of the edges."""
+    strip = [(x, 0) for x in range(250)] + [(x, 1) for x in reversed(range(250))]
+    folder = export("strip", ["convex"], [([strip], [])])
+    lines = (folder / "report.txt").read_text().splitlines()
+    assert [line for line in lines if "Near miss" in line] == near_misses(strip, [])
+    assert len(list(folder.glob("valid/01-sheared-*"))) == 2
+
+
 def check_large():
     """A thousand corners with the slowest promise, and a star with as many that crosses itself."""
     parabola = [(i * 10**14, i * i * 10**11) for i in range(-500, 501)]
@@ -130,4 +209,8 @@ def check_large():
 
 
 check_slivers()
+check_shears("whole-grid", -EDGE, EDGE)
+check_shears("far-corner", EDGE - 101, EDGE)
+check_shears("lopsided", -EDGE, 6)
+check_many_near_misses()
 check_large()
