@@ -195,6 +195,21 @@ pub spec fn are_parallel(a: Segment, b: Segment) -> Bool {
   have_one_slope(a, b) and exact_cross(a.from, a.to, b.from) != 0
 }
 
+// From one grid point to another, on a grid that has no edge.
+pub spec data Offset { x: Int, y: Int }
+
+// By how much a grid point misses the segment's line, if it's this far from the segment's start.
+pub spec fn Segment.miss_at(self, offset: Offset) -> Int {
+  ((@to.x - @from.x) * offset.y - (@to.y - @from.y) * offset.x).abs()
+}
+
+// Whether the point is off the segment's line, and no grid point misses that line by less.
+pub spec fn Segment.is_barely_missed_by(self, point: Point) -> Bool {
+  opaque
+  miss = exact_cross(@from, @to, point).abs()
+  miss > 0 and every offset: Offset { @miss_at(offset) == 0 or @miss_at(offset) >= miss }
+}
+
 // Whether the other segment's ends are on opposite sides of this one's line.
 fn Segment.separates(self, other: Segment) -> Bool {
   first = turn(@from, @to, other.from)

@@ -2,7 +2,7 @@
 //
 // All grid points lie on evenly spaced *tracks* that run parallel to the line. Track 0 is the line
 // itself, and tracks 1 and -1 are the nearest on its left and its right.
-import ./geometry { Limits, Point, exact_cross, exact_dot, grid_edge }
+import ./geometry { Limits, Offset, Point, Segment, exact_cross, exact_dot, grid_edge }
 
 part proofs/guide
 
@@ -87,6 +87,23 @@ pub proof fn nothing_misses_by_less(guide: Guide, point: Point) {
   } else {
     mul_monotonic(track, -1, guide.strides)
   }
+}
+
+// So the points that barely miss the line are just those on these two tracks.
+pub proof fn nearest_tracks_barely_miss(guide: Guide, segment: Segment, point: Point) {
+  require segment.from == guide.from, segment.to == guide.to
+  claim segment.is_barely_missed_by(point) == (guide.track_of(point).abs() == 1)
+
+  spec track = guide.track_of(point)
+  prove segment.miss_at(Offset { x: guide.sidestep.x, y: guide.sidestep.y }) == guide.strides
+  prove every offset: Offset {
+    segment.miss_at(offset) == 0 or segment.miss_at(offset) >= guide.strides
+  } by {
+    spec tracks = guide.stride.x * offset.y - guide.stride.y * offset.x
+    prove segment.miss_at(offset) == tracks.abs() * guide.strides
+  }
+
+  prove exact_cross(guide.from, guide.to, point).abs() == track.abs() * guide.strides
 }
 
 // A number that grows as a point moves along the line's direction.
