@@ -1,7 +1,7 @@
 // Enlarged, shifted, reflected and sheared copies of a drawing.
 import ./drawing { Drawing, Polygon }
 import ./geometry {
-  Extent, Limits, Point, Fraction, Segment, Spot, are_parallel, exact_cross, exact_dot,
+  Extent, Limits, Offset, Point, Fraction, Segment, Spot, are_parallel, exact_cross, exact_dot,
   have_one_slope,
 }
 import ./shears { Diagonal, Shear }
@@ -233,9 +233,12 @@ spec fn can_enlarge(places: [Point], scale: Int, limits: Limits) -> Bool {
   }
 }
 
-// An empty drawing has no variants, and one is only enlarged if it has a size and that can double.
 pub spec fn has_variant(original: Drawing, variation: Variation, limits: Limits) -> Bool {
-  places = original.all_places()
+  can_carry_out(variation, original.all_places(), limits)
+}
+
+// An empty drawing has no variants, and one is only enlarged if it has a size and that can double.
+spec fn can_carry_out(variation: Variation, places: [Point], limits: Limits) -> Bool {
   if variation.diagonal is some(diagonal) { return shears.has_largest(diagonal, places, limits) }
   if variation is not :enlarged { return not places.is_empty() }
   (any place in places { place != places[0] }) and can_enlarge(places, 2, limits)
@@ -264,6 +267,7 @@ pub fn variant_of(drawing: Drawing, variation: Variation, limits: Limits) -> Var
 // Shifts go into the limits' corners, and reflections are about the limits' middle.
 fn plan(variation: Variation, places: [Point], limits: Limits) -> Transform? {
   proved require every place in places { limits.has(place) }
+  claim (result is not none) == can_carry_out(variation, places, limits)
   claim if result is some(transform) {
     transform.carries_out(variation, places, limits) and transform.keeps_within(places, limits)
   }
@@ -320,23 +324,44 @@ fn enlargement(box: Extent, limits: Limits) -> Transform? {
 
 // Shears by the largest factor that fits, and centers the result in the limits.
 fn shearing(diagonal: Diagonal, places: [Point], limits: Limits) -> Transform? {
+  proved require every place in places { limits.has(place) }
+  claim never panics
+  claim (result is not none) == shears.has_largest(diagonal, places, limits)
+  claim if result is some(transform) {
+    transform.shears_along(diagonal, places, limits) and transform.keeps_within(places, limits)
+  }
+
   anchor = try places.first()
   shear = try shears.largest(diagonal, places, limits)
 
   // Around the origin, the images could be far off the grid. Around a vertex they stay near it.
   offsets = places.map(place => shear.apply(place.x - anchor.x, place.y - anchor.y))
-  target = Point {
-    x: centering(offsets.map(offset => offset.0), limits),
-    y: centering(offsets.map(offset => offset.1), limits),
+  (across, up) = (offsets.map(offset => offset.0), offsets.map(offset => offset.1))
+  target = Point { x: centering(across, limits), y: centering(up, limits) }
+  transform = Transform { anchor, target, warp: :shear(shear) }
+  prove every i, place in places {
+    transform.image_x(place) == target.x + across[i]
+      and transform.image_y(place) == target.y + up[i]
   }
 
-  Transform { anchor, target, warp: :shear(shear) }
+  proof centers_places(places, place => transform.image_x(place), across, target.x, limits)
+  proof centers_places(places, place => transform.image_y(place), up, target.y, limits)
+  transform
 }
 
 // The number to add to each offset, so that they're centered in the limits.
 fn centering(offsets: [Int], limits: Limits) -> Int {
-  var least = offsets[0], most = offsets[0]
-  for offset in offsets { (least, most) = (min(least, offset), max(most, offset)) }
+  proved require offsets.has(0)
+  proved require every a in offsets {
+    every b in offsets { a - b <= limits.high - limits.low }
+  }
+
+  claim never panics
+  claim every offset in offsets { limits.low <= result + offset <= limits.high }
+  claim centers(result, offsets, limits)
+
+  least = offsets.min() else panic("it has 0")
+  most = offsets.max() else panic("it has 0")
   margins = (limits.high - limits.low) - (most - least)
   limits.low + margins / 2 - least
 }

@@ -1,5 +1,5 @@
-// Why a transform keeps coincidences: it multiplies every cross and dot product by the same factor,
-// apart from the sign that a reflection gives to all cross products.
+// Why a transform keeps coincidences: it multiplies every cross product by the same factor, apart
+// from the sign that a reflection gives to them all, and it keeps the order of points on a line.
 part of variants
 
 proof fn keeps_products(
@@ -19,17 +19,94 @@ proof fn keeps_products(
       -exact_cross(a, b, c).sign()
     }
 
-  claim exact_dot(c, a, b).sign() == exact_dot(new_c, new_a, new_b).sign()
-
-  spec turned = if not transform.warp.reflects() {
-    exact_cross(a, b, c)
-  } else {
-    -exact_cross(a, b, c)
+  claim if exact_cross(a, b, c) == 0 {
+    exact_dot(c, a, b).sign() == exact_dot(new_c, new_a, new_b).sign()
   }
 
-  prove exact_cross(new_a, new_b, new_c) == transform.scale * transform.scale * turned
+  scales_area(transform, a, b, c, new_a, new_b, new_c)
+  if transform.warp is :shear(shear) {
+    if exact_cross(a, b, c) == 0 {
+      spec (u, v) = (offset(c, a), offset(c, b))
+      shear_keeps_order(shear, u, v)
+      moves_offset(transform, c, a, new_c, new_a)
+      moves_offset(transform, c, b, new_c, new_b)
+      prove exact_dot(new_c, new_a, new_b)
+        == transform.scale * transform.scale
+          * dot(transform.warp.image_of(u), transform.warp.image_of(v))
+    }
+  } else {
+    prove exact_dot(new_c, new_a, new_b) == transform.scale * transform.scale * exact_dot(c, a, b)
+  }
+}
 
-  prove exact_dot(new_c, new_a, new_b) == transform.scale * transform.scale * exact_dot(c, a, b)
+proof fn scales_area(
+  transform: Transform,
+  a: Point,
+  b: Point,
+  c: Point,
+  new_a: Point,
+  new_b: Point,
+  new_c: Point,
+) {
+  require transform.takes(a, new_a), transform.takes(b, new_b), transform.takes(c, new_c)
+  claim exact_cross(new_a, new_b, new_c)
+    == transform.scale * transform.scale * transform.warp.turned(exact_cross(a, b, c))
+
+  moves_offset(transform, a, b, new_a, new_b)
+  moves_offset(transform, a, c, new_a, new_c)
+  warp_keeps_area(transform.warp, offset(a, b), offset(a, c))
+}
+
+spec fn offset(from: Point, to: Point) -> Offset { Offset { x: to.x - from.x, y: to.y - from.y } }
+spec fn area(u: Offset, v: Offset) -> Int { u.x * v.y - u.y * v.x }
+spec fn dot(u: Offset, v: Offset) -> Int { u.x * v.x + u.y * v.y }
+
+spec fn Warp.turned(self, cross: Int) -> Int {
+  if @reflects() { -cross } else { cross }
+}
+
+spec fn Warp.image_of(self, u: Offset) -> Offset {
+  match self {
+    :unwarped => u
+    :negate_x => Offset { x: -u.x, y: u.y }
+    :negate_y => Offset { x: u.x, y: -u.y }
+    :swap_axes => Offset { x: u.y, y: u.x }
+    :shear(shear) => Offset { x: shear.image_x(u.x, u.y), y: shear.image_y(u.x, u.y) }
+  }
+}
+
+// A reflection undoes itself, and a shear is undone by sliding as far the other way.
+spec fn Warp.source_of(self, u: Offset) -> Offset {
+  image = @image_of(u)
+  if self is :shear(_) { Offset { x: 2 * u.x - image.x, y: 2 * u.y - image.y } } else { image }
+}
+
+proof fn warp_is_undone(warp: Warp, u: Offset) {
+  claim warp.source_of(warp.image_of(u)) == u, warp.image_of(warp.source_of(u)) == u
+}
+
+proof fn warp_keeps_area(warp: Warp, u: Offset, v: Offset) {
+  claim area(warp.image_of(u), warp.image_of(v)) == warp.turned(area(u, v))
+}
+
+proof fn moves_offset(transform: Transform, a: Point, b: Point, new_a: Point, new_b: Point) {
+  require transform.takes(a, new_a), transform.takes(b, new_b)
+  claim new_b.x - new_a.x == transform.scale * transform.warp.image_of(offset(a, b)).x
+  claim new_b.y - new_a.y == transform.scale * transform.warp.image_of(offset(a, b)).y
+}
+
+// A shear changes angles. But of two offsets on one line, one is a multiple of the other, and so
+// are their images.
+proof fn shear_keeps_order(shear: Shear, u: Offset, v: Offset) {
+  require area(u, v) == 0
+  claim dot(Warp.shear(shear).image_of(u), Warp.shear(shear).image_of(v)).sign() == dot(u, v).sign()
+
+  spec (new_u, new_v) = (Warp.shear(shear).image_of(u), Warp.shear(shear).image_of(v))
+  prove dot(u, u) * v.x == dot(u, v) * u.x and dot(u, u) * v.y == dot(u, v) * u.y
+  prove dot(u, u) * new_v.x == dot(u, v) * new_u.x and dot(u, u) * new_v.y == dot(u, v) * new_u.y
+  prove dot(u, u) * dot(new_u, new_v) == dot(u, v) * dot(new_u, new_u)
+  warp_is_undone(:shear(shear), u)
+  if u.x != 0 or u.y != 0 { prove dot(u, u) > 0 and dot(new_u, new_u) > 0 }
 }
 
 proof fn keeps_contact(
@@ -52,6 +129,10 @@ proof fn keeps_contact(
       -exact_cross(segment.from, segment.to, point).sign()
     }
 
+  moves_offset(transform, segment.from, point, new_segment.from, new_point)
+  moves_offset(transform, segment.to, point, new_segment.to, new_point)
+  warp_is_undone(transform.warp, offset(segment.from, point))
+  warp_is_undone(transform.warp, offset(segment.to, point))
   keeps_products(
     transform, segment.from, segment.to, point, new_segment.from, new_segment.to, new_point,
   )
@@ -67,8 +148,11 @@ proof fn keeps_slopes(
   require transform.takes_segment(a, new_a), transform.takes_segment(b, new_b)
   claim (slant(a, b) == 0) == (slant(new_a, new_b) == 0)
 
-  spec turned = if not transform.warp.reflects() { slant(a, b) } else { -slant(a, b) }
-  prove slant(new_a, new_b) == transform.scale * transform.scale * turned
+  moves_offset(transform, a.from, a.to, new_a.from, new_a.to)
+  moves_offset(transform, b.from, b.to, new_b.from, new_b.to)
+  warp_keeps_area(transform.warp, offset(a.from, a.to), offset(b.from, b.to))
+  prove slant(new_a, new_b)
+    == transform.scale * transform.scale * transform.warp.turned(slant(a, b))
 }
 
 spec fn slant(a: Segment, b: Segment) -> Int {
@@ -77,18 +161,12 @@ spec fn slant(a: Segment, b: Segment) -> Int {
 
 // A spot that's some way along a segment goes to the one that's as far along its image.
 
-spec fn Warp.reflect(self, x: Int, y: Int) -> (Int, Int) {
-  match self {
-    :unwarped => (x, y)
-    :negate_x => (-x, y)
-    :negate_y => (x, -y)
-    :swap_axes => (y, x)
-    :shear(shear) => (shear.image_x(x, y), shear.image_y(x, y))
-  }
-}
-
 spec fn Transform.image_of(self, spot: Spot) -> Spot {
-  (x, y) = @warp.reflect(spot.x - spot.whole * @anchor.x, spot.y - spot.whole * @anchor.y)
+  Offset { x, y } = @warp.image_of(Offset {
+    x: spot.x - spot.whole * @anchor.x,
+    y: spot.y - spot.whole * @anchor.y,
+  })
+
   Spot {
     x: spot.whole * @target.x + @scale * x,
     y: spot.whole * @target.y + @scale * y,
@@ -97,7 +175,11 @@ spec fn Transform.image_of(self, spot: Spot) -> Spot {
 }
 
 spec fn Transform.source_of(self, spot: Spot) -> Spot {
-  (x, y) = @warp.reflect(spot.x - spot.whole * @target.x, spot.y - spot.whole * @target.y)
+  Offset { x, y } = @warp.source_of(Offset {
+    x: spot.x - spot.whole * @target.x,
+    y: spot.y - spot.whole * @target.y,
+  })
+
   whole = spot.whole * @scale
   Spot { x: whole * @anchor.x + x, y: whole * @anchor.y + y, whole }
 }
@@ -121,8 +203,43 @@ proof fn invents_no_spot(transform: Transform, segment: Segment, image: Segment,
   prove every along: Fraction {
     if image.is_at(along, spot) { segment.is_at(along, transform.source_of(spot)) }
   } by {
-    cases transform.warp
+    comes_from_segment(transform, segment, image, along, spot)
   }
+}
+
+proof fn comes_from_segment(
+  transform: Transform,
+  segment: Segment,
+  image: Segment,
+  along: Fraction,
+  spot: Spot,
+) {
+  require transform.takes_segment(segment, image), image.is_at(along, spot)
+  claim segment.is_at(along, transform.source_of(spot))
+
+  spec (warp, anchor, target) = (transform.warp, transform.anchor, transform.target)
+  spec near = Offset {
+    x: segment.x_at(along.part, along.whole) - along.whole * anchor.x,
+    y: segment.y_at(along.part, along.whole) - along.whole * anchor.y,
+  }
+
+  spec far = Offset { x: spot.x - spot.whole * target.x, y: spot.y - spot.whole * target.y }
+  prove image.x_at(along.part, along.whole) - along.whole * target.x
+      == transform.scale * warp.image_of(near).x by {
+    cases warp
+  }
+
+  prove image.y_at(along.part, along.whole) - along.whole * target.y
+      == transform.scale * warp.image_of(near).y by {
+    cases warp
+  }
+
+  undoes_multiples(warp, near, spot.whole * transform.scale, far, along.whole)
+}
+
+proof fn undoes_multiples(warp: Warp, u: Offset, m: Int, v: Offset, n: Int) {
+  require m * warp.image_of(u).x == n * v.x, m * warp.image_of(u).y == n * v.y
+  claim m * u.x == n * warp.source_of(v).x, m * u.y == n * warp.source_of(v).y
 }
 
 proof fn passes_either_way(segment: Segment, backward: Segment, spot: Spot) {
@@ -144,8 +261,8 @@ spec fn Transform.enlarges(self, box: Extent, limits: Limits) -> Bool {
     and @scale >= 2
     and ((@scale + 1) * (box.high.x - box.low.x) > limits.high - limits.low
       or (@scale + 1) * (box.high.y - box.low.y) > limits.high - limits.low)
-    and (@image_x(box.low) + @image_x(box.high) - middle).abs() <= 1
-    and (@image_y(box.low) + @image_y(box.high) - middle).abs() <= 1
+    and 0 <= middle - @image_x(box.low) - @image_x(box.high) <= 1
+    and 0 <= middle - @image_y(box.low) - @image_y(box.high) <= 1
 }
 
 proof fn enlarges_places(transform: Transform, places: [Point], box: Extent, limits: Limits) {
@@ -157,5 +274,42 @@ proof fn enlarges_places(transform: Transform, places: [Point], box: Extent, lim
   prove every place in places {
     transform.image_x(box.low) <= transform.image_x(place) <= transform.image_x(box.high)
       and transform.image_y(box.low) <= transform.image_y(place) <= transform.image_y(box.high)
+  }
+}
+
+// A shear is centered by its places' offsets from one of them.
+
+spec fn centers(shift: Int, offsets: [Int], limits: Limits) -> Bool {
+  any i in 0..offsets.size {
+    any j in 0..offsets.size {
+      centers_between(shift, offsets, offsets[i], offsets[j], limits)
+    }
+  }
+}
+
+spec fn centers_between(shift: Int, offsets: [Int], least: Int, most: Int, limits: Limits) -> Bool {
+  (every each in offsets { least <= each <= most })
+    and 0 <= (limits.high - (shift + most)) - (shift + least - limits.low) <= 1
+}
+
+proof fn centers_places(
+  places: [Point],
+  coordinate: fn(Point) -> Int,
+  offsets: [Int],
+  shift: Int,
+  limits: Limits,
+) {
+  require offsets.size == places.size, centers(shift, offsets, limits)
+  require every i, place in places { coordinate(place) == shift + offsets[i] }
+  claim is_centered(places, coordinate, limits)
+
+  prove every i, first in places {
+    every j, last in places {
+      if centers_between(shift, offsets, offsets[i], offsets[j], limits) {
+        is_centered(places, coordinate, limits)
+      }
+    }
+  } by {
+    prove every place in places { coordinate(first) <= coordinate(place) <= coordinate(last) }
   }
 }
