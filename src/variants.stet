@@ -1,12 +1,13 @@
 // Enlarged, shifted, reflected and sheared copies of a drawing.
-import ./drawing { Drawing, Polygon }
+import ./drawing { Drawing, Edge, Polygon, Vertex }
 import ./geometry {
   Extent, Limits, Offset, Point, Fraction, Segment, Spot, are_parallel, exact_cross, exact_dot,
   have_one_slope,
 }
+import ./near_misses { NearMiss }
 import ./shears { Diagonal, Shear }
 
-part proofs/variants
+part proofs/near_misses, proofs/variants
 
 // `word` goes in the file's name. A shear slides along its `diagonal`.
 pub table Variation  | word: Str            | diagonal: Diagonal? {
@@ -174,6 +175,101 @@ pub spec fn Variant.is_of(self, original: Drawing, variation: Variation, limits:
     and @transform.carries_out(variation, original.all_places(), limits)
 }
 
+// Every variant but the enlarged one has exactly the near misses of its original.
+pub proof fn keeps_near_misses(
+  variant: Variant,
+  original: Drawing,
+  variation: Variation,
+  limits: Limits,
+  miss: NearMiss,
+) {
+  require variant.is_of(original, variation, limits), variation is not :enlarged
+
+  spec renamed = if variant.transform.warp.reflects() { in_reverse(miss, original) } else { miss }
+  claim miss.holds_in(original) == renamed.holds_in(variant.drawing)
+
+  // So every near miss in the variant is one of these.
+  claim in_reverse(in_reverse(miss, original), original) == miss
+
+  keeps_miss(variant.transform, original, variant.drawing, miss)
+}
+
+// The same vertex, side and edge, once each polygon's corners after the first are reversed.
+spec fn in_reverse(miss: NearMiss, drawing: Drawing) -> NearMiss {
+  if not (drawing.has_vertex(miss.vertex) and drawing.has_edge(miss.edge)) { return miss }
+  Edge { polygon, from, to } = miss.edge
+  NearMiss {
+    vertex: match miss.vertex {
+      :point(_) => miss.vertex
+      :corner(shape, index) =>
+        :corner(shape, reversed_index(drawing.polygons[shape].corners.size, index))
+    },
+    side: miss.side,
+    edge: Edge {
+      polygon,
+      from: reversed_index(drawing.polygons[polygon].corners.size, to),
+      to: reversed_index(drawing.polygons[polygon].corners.size, from),
+    },
+  }
+}
+
+spec fn reversed_index(size: Int, index: Int) -> Int {
+  if index == 0 { 0 } else { size - index }
+}
+
+// The enlarged one has none at all.
+pub proof fn enlargement_has_no_near_miss(
+  variant: Variant,
+  original: Drawing,
+  limits: Limits,
+  miss: NearMiss,
+) {
+  require variant.is_of(original, :enlarged, limits)
+  claim not miss.holds_in(variant.drawing)
+
+  if variant.drawing.has_vertex(miss.vertex) and variant.drawing.has_edge(miss.edge) {
+    takes_members(variant.transform, original, variant.drawing, miss)
+    widens_miss(
+      variant.transform,
+      original.segment_of(miss.edge),
+      original.place_of(miss.vertex),
+      variant.drawing.segment_of(miss.edge),
+      variant.drawing.place_of(miss.vertex),
+    )
+  }
+}
+
+// In a sheared variant, any three vertices make a triangle of the same area as before, which runs
+// the same way round.
+pub proof fn shear_keeps_triangles(
+  variant: Variant,
+  original: Drawing,
+  variation: Variation,
+  limits: Limits,
+  a: Vertex,
+  b: Vertex,
+  c: Vertex,
+) {
+  require variant.is_of(original, variation, limits),
+    variation is :sheared_rising | :sheared_falling
+  require original.has_vertex(a), original.has_vertex(b), original.has_vertex(c)
+
+  spec image = variant.drawing
+  claim image.has_vertex(a), image.has_vertex(b), image.has_vertex(c)
+  claim exact_cross(image.place_of(a), image.place_of(b), image.place_of(c))
+    == exact_cross(original.place_of(a), original.place_of(b), original.place_of(c))
+
+  scales_area(
+    variant.transform,
+    original.place_of(a),
+    original.place_of(b),
+    original.place_of(c),
+    image.place_of(a),
+    image.place_of(b),
+    image.place_of(c),
+  )
+}
+
 // What each variation does to a drawing's vertices.
 spec fn Transform.carries_out(self, variation: Variation, places: [Point], limits: Limits) -> Bool {
   opaque
@@ -185,13 +281,14 @@ spec fn Transform.carries_out(self, variation: Variation, places: [Point], limit
       and is_centered(places, place => @image_y(place), limits)
     :shifted_high => @shifts_against(limits.high, places)
     :shifted_low => @shifts_against(limits.low, places)
-    :reflected_x => @warp is :negate_x and every place in places {
+    :reflected_x => @warp is :negate_x and @scale == 1 and every place in places {
       @image_x(place) == limits.low + limits.high - place.x and @image_y(place) == place.y
     }
-    :reflected_y => @warp is :negate_y and every place in places {
+    :reflected_y => @warp is :negate_y and @scale == 1 and every place in places {
       @image_x(place) == place.x and @image_y(place) == limits.low + limits.high - place.y
     }
     :reflected_diagonal => @warp is :swap_axes
+      and @scale == 1
       and every place in places { @image_x(place) == place.y and @image_y(place) == place.x }
     :sheared_rising => @shears_along(:rising, places, limits)
     :sheared_falling => @shears_along(:falling, places, limits)
@@ -261,7 +358,9 @@ pub fn variant_of(drawing: Drawing, variation: Variation, limits: Limits) -> Var
   claim if result is some(variant) { variant.is_of(drawing, variation, limits) }
 
   transform = try plan(variation, drawing.places(), limits)
-  Variant { transform, drawing: transform.apply_to_drawing(drawing) }
+  image = transform.apply_to_drawing(drawing)
+  proof stays_within(transform, drawing, image, limits)
+  Variant { transform, drawing: image }
 }
 
 // Shifts go into the limits' corners, and reflections are about the limits' middle.

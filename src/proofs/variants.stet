@@ -313,3 +313,15 @@ proof fn centers_places(
     prove every place in places { coordinate(first) <= coordinate(place) <= coordinate(last) }
   }
 }
+
+proof fn stays_within(transform: Transform, drawing: Drawing, image: Drawing, limits: Limits) {
+  require transform.takes_drawing(drawing, image),
+    transform.keeps_within(drawing.all_places(), limits)
+  claim image.is_within(limits)
+
+  prove every i, polygon in image.polygons {
+    every corner in polygon.corners { limits.has(corner) }
+  } by {
+    prove transform.keeps_within(drawing.polygons[i].corners, limits)
+  }
+}
