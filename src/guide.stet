@@ -94,7 +94,6 @@ pub proof fn nearest_tracks_barely_miss(guide: Guide, segment: Segment, point: P
   require segment.from == guide.from, segment.to == guide.to
   claim segment.is_barely_missed_by(point) == (guide.track_of(point).abs() == 1)
 
-  spec track = guide.track_of(point)
   prove segment.miss_at(Offset { x: guide.sidestep.x, y: guide.sidestep.y }) == guide.strides
   prove every offset: Offset {
     segment.miss_at(offset) == 0 or segment.miss_at(offset) >= guide.strides
@@ -102,8 +101,6 @@ pub proof fn nearest_tracks_barely_miss(guide: Guide, segment: Segment, point: P
     spec tracks = guide.stride.x * offset.y - guide.stride.y * offset.x
     prove segment.miss_at(offset) == tracks.abs() * guide.strides
   }
-
-  prove exact_cross(guide.from, guide.to, point).abs() == track.abs() * guide.strides
 }
 
 // A number that grows as a point moves along the line's direction.

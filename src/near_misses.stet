@@ -28,8 +28,6 @@ pub fn find_all(drawing: Drawing) -> List<NearMiss> {
       found.has(miss) == (edges[..at].has(miss.edge) and miss.holds_in(drawing))
     }
 
-    invariant has_no_repeats(found)
-
     found.append(find_along(drawing, edge))
   }
 

@@ -93,18 +93,11 @@ pub fn largest(diagonal: Diagonal, places: [Point], limits: Limits) -> Shear? {
   room = limits.high - limits.low
   var least: Int? = none
   for i, a in places {
-    invariant every done in places[..i] {
-      every b in places { allows(diagonal, least, done, b, room) }
-    }
-
-    invariant if least is some(factor) { is_forced(diagonal, factor, places, room) }
-
-    for j, b in places {
+    for b in places {
       invariant every done in places[..i] {
         every other in places { allows(diagonal, least, done, other, room) }
       }
 
-      invariant every done in places[..j] { allows(diagonal, least, a, done, room) }
       invariant if least is some(factor) { is_forced(diagonal, factor, places, room) }
 
       // Each unit of the factor takes a this much further right of b. They end up no further apart
@@ -125,6 +118,5 @@ pub fn largest(diagonal: Diagonal, places: [Point], limits: Limits) -> Shear? {
     fits_up_to(shear, factor, places, limits)
   }
 
-  prove Shear { diagonal, factor }.fits(places, limits)
   if factor >= 1 { Shear { diagonal, factor } } else { none }
 }

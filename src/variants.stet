@@ -228,7 +228,6 @@ pub proof fn enlargement_has_no_near_miss(
   claim not miss.holds_in(variant.drawing)
 
   if variant.drawing.has_vertex(miss.vertex) and variant.drawing.has_edge(miss.edge) {
-    takes_members(variant.transform, original, variant.drawing, miss)
     widens_miss(
       variant.transform,
       original.segment_of(miss.edge),

@@ -12,7 +12,6 @@ proof fn keeps_miss(transform: Transform, drawing: Drawing, image: Drawing, miss
 
   if drawing.has_vertex(miss.vertex) and drawing.has_edge(miss.edge) {
     spec renamed = transform.renamed(miss, drawing)
-    takes_members(transform, drawing, image, miss)
     spec (segment, place) = (drawing.segment_of(miss.edge), drawing.place_of(miss.vertex))
     spec (new_segment, new_place) = (image.segment_of(renamed.edge), image.place_of(renamed.vertex))
 
@@ -28,32 +27,10 @@ proof fn keeps_miss(transform: Transform, drawing: Drawing, image: Drawing, miss
 
 spec fn backward_of(segment: Segment) -> Segment { Segment { from: segment.to, to: segment.from } }
 
-proof fn takes_members(transform: Transform, drawing: Drawing, image: Drawing, miss: NearMiss) {
-  require transform.takes_drawing(drawing, image)
-  require drawing.has_vertex(miss.vertex), drawing.has_edge(miss.edge)
-
-  spec renamed = transform.renamed(miss, drawing)
-  claim image.has_vertex(renamed.vertex), image.has_edge(renamed.edge)
-  claim transform.takes(drawing.place_of(miss.vertex), image.place_of(renamed.vertex))
-  claim transform.takes_segment(
-    drawing.segment_of(miss.edge),
-    if transform.warp.reflects() {
-      backward_of(image.segment_of(renamed.edge))
-    } else {
-      image.segment_of(renamed.edge)
-    },
-  )
-
-  spec shape = miss.edge.polygon
-  keeps_edges(transform, drawing.polygons[shape], image.polygons[shape], miss.edge.from)
-}
-
 proof fn misses_either_way(segment: Segment, point: Point) {
   claim segment.is_barely_missed_by(point) == backward_of(segment).is_barely_missed_by(point)
   claim exact_cross(segment.to, segment.from, point)
     == -exact_cross(segment.from, segment.to, point)
-
-  prove every u: Offset { segment.miss_at(u) == backward_of(segment).miss_at(u) }
 }
 
 proof fn keeps_least_miss(
@@ -82,7 +59,6 @@ proof fn keeps_least_miss(
     new_segment.miss_at(u) == segment.miss_at(transform.warp.source_of(u))
   } by {
     warp_is_undone(transform.warp, u)
-    scales_miss(transform, segment, new_segment, transform.warp.source_of(u))
   }
 }
 

@@ -32,9 +32,6 @@ proof fn pair_fits(shear: Shear, a: Point, b: Point, limits: Limits) {
 
   spec slide = shear.factor * gain_of(shear.diagonal, a, b)
   prove slide >= 0
-  prove shear.image_x(a.x, a.y) - shear.image_x(b.x, b.y) == a.x - b.x + slide
-  prove shear.image_y(a.x, a.y) - shear.image_y(b.x, b.y)
-    == a.y - b.y + shear.diagonal.slope * slide
 }
 
 proof fn fits_up_to(shear: Shear, most: Int, places: [Point], limits: Limits) {
@@ -54,20 +51,11 @@ proof fn fits_up_to(shear: Shear, most: Int, places: [Point], limits: Limits) {
       if shear.factor <= most { shear.keeps_near(a, b, limits) }
     }
   } by {
+    // One of the two gains on the other, or neither does.
     if gain_of(shear.diagonal, a, b) >= 0 {
       pair_fits(shear, a, b, limits)
     } else {
       pair_fits(shear, b, a, limits)
     }
-  }
-
-  prove every a in places {
-    every b in places {
-      if shear.fits(places, limits) and gain_of(shear.diagonal, a, b) > 0 {
-        shear.factor <= most_for(shear.diagonal, a, b, limits.high - limits.low)
-      }
-    }
-  } by {
-    pair_fits(shear, a, b, limits)
   }
 }

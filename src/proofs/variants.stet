@@ -102,8 +102,6 @@ proof fn shear_keeps_order(shear: Shear, u: Offset, v: Offset) {
   claim dot(Warp.shear(shear).image_of(u), Warp.shear(shear).image_of(v)).sign() == dot(u, v).sign()
 
   spec (new_u, new_v) = (Warp.shear(shear).image_of(u), Warp.shear(shear).image_of(v))
-  prove dot(u, u) * v.x == dot(u, v) * u.x and dot(u, u) * v.y == dot(u, v) * u.y
-  prove dot(u, u) * new_v.x == dot(u, v) * new_u.x and dot(u, u) * new_v.y == dot(u, v) * new_u.y
   prove dot(u, u) * dot(new_u, new_v) == dot(u, v) * dot(new_u, new_u)
   warp_is_undone(:shear(shear), u)
   if u.x != 0 or u.y != 0 { prove dot(u, u) > 0 and dot(new_u, new_u) > 0 }
@@ -129,6 +127,7 @@ proof fn keeps_contact(
       -exact_cross(segment.from, segment.to, point).sign()
     }
 
+  // A warp can be undone, so it never takes two places to one.
   moves_offset(transform, segment.from, point, new_segment.from, new_point)
   moves_offset(transform, segment.to, point, new_segment.to, new_point)
   warp_is_undone(transform.warp, offset(segment.from, point))
@@ -225,14 +224,10 @@ proof fn comes_from_segment(
 
   spec far = Offset { x: spot.x - spot.whole * target.x, y: spot.y - spot.whole * target.y }
   prove image.x_at(along.part, along.whole) - along.whole * target.x
-      == transform.scale * warp.image_of(near).x by {
-    cases warp
-  }
+    == transform.scale * warp.image_of(near).x
 
   prove image.y_at(along.part, along.whole) - along.whole * target.y
-      == transform.scale * warp.image_of(near).y by {
-    cases warp
-  }
+    == transform.scale * warp.image_of(near).y
 
   undoes_multiples(warp, near, spot.whole * transform.scale, far, along.whole)
 }
@@ -302,26 +297,10 @@ proof fn centers_places(
   require offsets.size == places.size, centers(shift, offsets, limits)
   require every i, place in places { coordinate(place) == shift + offsets[i] }
   claim is_centered(places, coordinate, limits)
-
-  prove every i, first in places {
-    every j, last in places {
-      if centers_between(shift, offsets, offsets[i], offsets[j], limits) {
-        is_centered(places, coordinate, limits)
-      }
-    }
-  } by {
-    prove every place in places { coordinate(first) <= coordinate(place) <= coordinate(last) }
-  }
 }
 
 proof fn stays_within(transform: Transform, drawing: Drawing, image: Drawing, limits: Limits) {
   require transform.takes_drawing(drawing, image),
     transform.keeps_within(drawing.all_places(), limits)
   claim image.is_within(limits)
-
-  prove every i, polygon in image.polygons {
-    every corner in polygon.corners { limits.has(corner) }
-  } by {
-    prove transform.keeps_within(drawing.polygons[i].corners, limits)
-  }
 }
