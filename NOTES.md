@@ -26,7 +26,7 @@ None.
 - The list has vertices in line only if they're in three or more different places. The promise "No three in line" is stricter: two in one place and any third break it too. Edges are parallel only if they aren't all on one line.
 - A vertex and an edge make a near miss when the vertex is on the nearest track to the edge's line, on either side. The whole line counts, and so do the corners of the edge's own polygon. An edge of no length has none.
 - Near misses aren't coincidences. In the list and the report they come after all of those, each pair once, by edge and then by vertex, with the corners before the points.
-- The counts of coincidences and of near misses are both readable at 80 by 24. If there isn't room for them and for all of the broken rules, the rules are cut short.
+- The counts of coincidences and of near misses are both readable at 80 by 24. If many rules are broken, their messages are cut short to leave room for the counts and two rows of the list.
 - While I browse, a highlight leaves the vertices' names whole. Enter on a near miss puts the pen on its vertex, and lays the line along its edge.
 - Left and right are as seen from the line's start, looking toward its end. A jump goes on from the spot on the line that's nearest to the pen.
 - A reflected polygon keeps its first corner and lists the rest in reverse, so that it still runs the same way round. The report names coincidences and near misses as they are in the original.
