@@ -2,7 +2,7 @@
 
 ## Open questions about the spec
 
-None.
+- Is it right that Rectilinear costs a case its sheared variants? The ticket says that a case that keeps it is exported like any other valid case, but a shear slants level and upright edges, and rules 6 and 10 forbid such a valid test. For now that shear is left out, and the report says why. It isn't put in invalid/ either.
 
 ## Rules that must always hold
 
@@ -16,12 +16,15 @@ None.
 8. The list has every near miss in my drawing, and nothing that isn't one, however large the coordinates are.
 9. Every variant but the enlarged one has exactly the near misses of its original. In a sheared one, any three vertices also make a triangle of the same area as before, running the same way round.
 10. A sheared variant has its original's coincidences, keeps the declared promises and stays within the limits.
+11. Rectilinear is reported broken just when some edge is neither horizontal nor vertical, however long the edge and however slight its slant.
 
 ## Other rules that a user would notice
 
 - A new problem's limits are ±10⁹, and one range covers both axes. The pen can leave the limits, though a jump can't, and a case with a vertex outside them isn't valid.
 - "Vertices" in a promise means polygons' corners and loose points alike. A promise about polygons or points holds if there are none.
 - A simple polygon may have a flat corner, but no repeated one. Inside means strictly inside, by the even-odd rule.
+- Rectilinear is only about edges, including the one that closes a polygon. An edge of no length keeps it. A breach names the first slanted edge, going through A's, then B's and so on.
+- Rectilinear is the last promise wherever they're listed. It's off in a new problem, and in one that was saved before it existed.
 - The coincidences are vertices in the same place, three or more places on a line, a vertex on an edge, edges that overlap, edges that cross, three or more edges that cross at one spot, and parallel edges. Right angles, equal distances and four points on a circle aren't listed.
 - The list has vertices in line only if they're in three or more different places. The promise "No three in line" is stricter: two in one place and any third break it too. Edges are parallel only if they aren't all on one line.
 - A vertex and an edge make a near miss when the vertex is on the nearest track to the edge's line, on either side. The whole line counts, and so do the corners of the edge's own polygon. An edge of no length has none.
@@ -30,7 +33,7 @@ None.
 - While I browse, a highlight leaves the vertices' names whole. Enter on a near miss puts the pen on its vertex, and lays the line along its edge.
 - Left and right are as seen from the line's start, looking toward its end. A jump goes on from the spot on the line that's nearest to the pen.
 - A reflected polygon keeps its first corner and lists the rest in reverse, so that it still runs the same way round. The report names coincidences and near misses as they are in the original.
-- A variant is left out if it would be the same as an earlier file of its case, and an enlargement if it can't at least double. A shear is left out if all of the vertices are on one line of its diagonal's direction, as a single place is, or if no k fits. The report says which it was.
+- A variant is left out if it would be the same as an earlier file of its case, and an enlargement if it can't at least double. A shear is left out if all of the vertices are on one line of its diagonal's direction, as a single place is, if no k fits, or if Rectilinear is promised and the shear would slant an edge. The report says which it was. A shear that slants no edge, as when there are only points, is still exported.
 - A shear's k is the largest whole number, 1 or more, for which the result's width and height both fit in the limits. It's centered as an enlargement is, with an odd unit of margin on the high side. Corners and points keep their order.
 - An enlargement has no near misses. If its original has any, its line in the report says so.
 - An empty case, or one that the layout can't hold, gets no file. An invalid case gets no variants.
