@@ -3,6 +3,7 @@ import ./coincidences
 import ./drawing { Drawing }
 import ./near_misses
 import ./problem { Problem }
+import ./promises
 import ./rules { Rules }
 import ./variants { Transform, Variant, Variation }
 
@@ -85,9 +86,21 @@ spec fn has_variant(
   variation: Variation,
   declared: Rules,
 ) -> Bool {
-  not variants.has_variant(original, variation, declared.limits) or any file in files {
-    file.case == case and is_variant(file.drawing, original, variation, declared)
-  }
+  not variants.has_variant(original, variation, declared.limits)
+    or is_slanting_shear(original, variation, declared)
+    or any file in files {
+      file.case == case and is_variant(file.drawing, original, variation, declared)
+    }
+}
+
+// Whether Rectilinear is promised, and this variant is a shear that breaks it.
+spec fn is_slanting_shear(original: Drawing, variation: Variation, declared: Rules) -> Bool {
+  declared.promises.has(:rectilinear)
+    and variation is :sheared_rising | :sheared_falling
+    and any drawing: Drawing {
+      is_variant(drawing, original, variation, declared)
+        and not promises.is_kept(:rectilinear, drawing)
+    }
 }
 
 fn Export.add_case(edit self, case: Size) {
@@ -155,6 +168,7 @@ fn family(problem: Problem, case: Size, has_near_misses: Bool) -> (List<TestFile
     match vary(problem.rules, original, variation, files) {
       :impossible =>
         report.add("  no {variation.word} variant: {variants.why_not(original, variation)}\n")
+      :slanted => report.add("  no {variation.word} variant: it would break Rectilinear\n")
       :same_as(twin) => report.add(
         "  no {variation.word} variant: it would be the same as {files[twin].name(problem)}\n"
       )
@@ -170,7 +184,7 @@ fn family(problem: Problem, case: Size, has_near_misses: Bool) -> (List<TestFile
   (files, report)
 }
 
-type Attempt = made(Variant) | same_as(earlier: Size) | impossible
+type Attempt = made(Variant) | same_as(earlier: Size) | impossible | slanted
 
 fn vary(declared: Rules, original: Drawing, variation: Variation, earlier: [TestFile]) -> Attempt {
   proved require declared.allow(original)
@@ -180,6 +194,7 @@ fn vary(declared: Rules, original: Drawing, variation: Variation, earlier: [Test
     :same_as(twin) =>
       twin < earlier.size and is_variant(earlier[twin].drawing, original, variation, declared)
     :impossible => not variants.has_variant(original, variation, declared.limits)
+    :slanted => is_slanting_shear(original, variation, declared)
   }
 
   variant = variants.variant_of(original, variation, declared.limits) else return :impossible
@@ -187,7 +202,13 @@ fn vary(declared: Rules, original: Drawing, variation: Variation, earlier: [Test
     return :same_as(twin)
   }
 
-  // Every promise so far survives a transform. This stops a later one that doesn't.
+  if variation.diagonal is not none
+      and declared.promises.has(:rectilinear)
+      and promises.breach(:rectilinear, variant.drawing) is not none {
+    return :slanted
+  }
+
+  // Apart from that, every promise survives a transform. This stops a later one that doesn't.
   if not rules.are_all_kept(declared.judge(variant.drawing)) { panic("a variant broke a promise") }
   :made(variant)
 }

@@ -1,4 +1,4 @@
-import ./geometry { Limits, grid_edge }
+import ./geometry { Coordinate, Limits, grid_edge }
 import ./samples { Crowded, points, polygon, square }
 
 fn export_of(declared: Rules, cases: [Drawing]) -> Export {
@@ -140,4 +140,101 @@ test "any problem can be exported, and no two files share a name" (
 ) {
   names = export_of(declared, cases.map(case => case.drawing())).files().map(file => file.0)
   expect Set.of(names).size == names.size
+}
+
+fn rectilinear_within(low: Coordinate, high: Coordinate) -> Rules {
+  Rules { limits: Limits { low, high }, promises: [:rectilinear] }
+}
+
+fn test_files(declared: Rules, drawing: Drawing) -> List<(Text, Text)> {
+  export_of(declared, [drawing]).files().filter(file => file.0 != "report.txt")
+}
+
+fn expect_same_files_without_promises(declared: Rules, drawing: Drawing, words: [Str]) {
+  files = test_files(declared, drawing)
+  expect files.map(file => file.0) == words.map(word => "valid/01-{word}.in")
+  expect files == test_files(Rules { ..declared, promises: [] }, drawing)
+}
+
+fn room() -> Drawing {
+  Drawing {
+    polygons: [polygon([(0, 0), (6, 0), (6, 2), (2, 2), (2, 5), (0, 5)])],
+    points: points([(1, 3)]),
+  }
+}
+
+test "a rectilinear case that's too large to shear gets the same files as without the promise" {
+  expect_same_files_without_promises(rectilinear_within(0, 6), room(), [
+    "original", "shifted-high", "reflected-x", "reflected-y", "reflected-diagonal",
+  ])
+}
+
+test "points alone get all of their variants under Rectilinear" {
+  loose = Drawing { points: points([(0, 0), (1, 2), (5, 3)]) }
+  var words = Variation.all.map(variation => variation.word)
+  words.insert(0, "original")
+  expect_same_files_without_promises(rectilinear_within(-100, 100), loose, words)
+}
+
+test "a case with a slanted edge is only exported as invalid" {
+  triangle = Drawing { polygons: [polygon([(0, 0), (4, 0), (4, 3)])] }
+  declared = rectilinear_within(0, 6)
+  expect test_files(declared, triangle) == [("invalid/01.in", "1\n3\n0 0\n4 0\n4 3\n0\n")]
+  expect export_of(declared, [triangle]).report.contains("  Breaks Rectilinear: A3-A1 is slanted\n")
+}
+
+test "a shear that would break Rectilinear is left out, and the report says so" {
+  export = export_of(rectilinear_within(-100, 100), [Drawing { polygons: [square(0, 6)] }])
+  expect export.summary() == "6 valid tests, 0 invalid, 0 left out"
+  expect export.report == """
+    Case 01: valid
+      valid/01-original.in
+      valid/01-enlarged.in, 33 times as large
+      valid/01-shifted-high.in
+      valid/01-shifted-low.in
+      valid/01-reflected-x.in
+      valid/01-reflected-y.in
+      no reflected-diagonal variant: it would be the same as 01-original.in
+      no sheared-rising variant: it would break Rectilinear
+      no sheared-falling variant: it would break Rectilinear
+      Parallel: A1-A2 A3-A4
+      Parallel: A2-A3 A4-A1
+
+    """
+}
+
+test "a shear that slants no edge is still exported under Rectilinear" {
+  // An edge of no length stays so, and a shear by 1 lays a vertical edge flat.
+  (drawing, high) = each(
+    (Drawing { polygons: [polygon([(1, 1), (1, 1), (1, 1)])], points: points([(1, 2)]) }, 100),
+    (Drawing { polygons: [polygon([(0, 0), (0, 1), (0, 3)])] }, 5),
+  )
+
+  files = test_files(rectilinear_within(0, high), drawing)
+  expect files.count(file => file.0.contains("sheared")) == 2
+  expect files == test_files(Rules { limits: Limits { low: 0, high } }, drawing)
+}
+
+test "Rectilinear costs a valid case just the sheared files that have a slanted edge" (
+  crowded: Crowded,
+) {
+  cases = [crowded.floor_plan()]
+  for high in [2, 7, 11, grid_edge] {
+    declared = rectilinear_within(-2, high)
+    wanted = export_of(Rules { ..declared, promises: [] }, cases).valid.filter(file => {
+      sides = file.drawing.edges().map(edge => file.drawing.segment_of(edge))
+      file.variation?.diagonal is none
+        or sides.all(side => side.from.x == side.to.x or side.from.y == side.to.y)
+    })
+
+    export = export_of(declared, cases)
+    expect export.valid == wanted and export.invalid.is_empty()
+  }
+}
+
+test "a floor plan can be exported under any rules" (declared: Rules, crowded: Crowded) {
+  strict = Rules { ..declared, promises: declared.promises + [:rectilinear] }
+  for file in export_of(strict, [crowded.floor_plan()]).valid {
+    expect rules.are_all_kept(strict.judge(file.drawing))
+  }
 }

@@ -103,6 +103,25 @@ pub fn find_flat_corner(polygon: Polygon) -> Size? {
   none
 }
 
+// Each corner has the same x or the same y as the next one, and the first comes after the last.
+pub spec fn is_rectilinear(polygon: Polygon) -> Bool {
+  every i, corner in polygon.corners {
+    next = polygon.corners[(i + 1) % polygon.corners.size]
+    corner.x == next.x or corner.y == next.y
+  }
+}
+
+pub fn find_slanted_edge(polygon: Polygon) -> Size? {
+  claim (result is none) == is_rectilinear(polygon)
+
+  for i in 0..polygon.corners.size {
+    side = polygon.side(i)
+    if side.from.x != side.to.x and side.from.y != side.to.y { return i }
+  }
+
+  none
+}
+
 pub spec fn is_off_edges(polygon: Polygon, point: Point) -> Bool {
   every i in 0..polygon.corners.size { not polygon.side(i).has(point) }
 }

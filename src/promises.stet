@@ -2,7 +2,8 @@
 import ./drawing { Drawing, Edge, Polygon, Vertex, polygon_label }
 import ./geometry { Limits, Point, cross, exact_cross }
 import ./polygons {
-  are_disjoint, exact_area, has_no_dent, has_no_flat_corner, is_inside, is_off_edges, is_simple,
+  are_disjoint, exact_area, has_no_dent, has_no_flat_corner, is_inside, is_off_edges,
+  is_rectilinear, is_simple,
 }
 
 pub table Promise  | title: Str         | meaning: Str {
@@ -16,6 +17,7 @@ pub table Promise  | title: Str         | meaning: Str {
   disjoint         | "Disjoint"         | "no polygon touches or holds another"
   points_off_edges | "Points off edges" | "no point is on a polygon's boundary"
   points_inside    | "Points inside"    | "each is strictly inside a polygon"
+  rectilinear      | "Rectilinear"      | "every edge is horizontal or vertical"
 }
 
 // What each promise means.
@@ -43,6 +45,7 @@ pub spec fn is_kept(promise: Promise, drawing: Drawing) -> Bool {
     :points_inside => every point in drawing.points {
       any polygon in drawing.polygons { is_inside(polygon, point) }
     }
+    :rectilinear => every polygon in drawing.polygons { is_rectilinear(polygon) }
   }
 }
 
@@ -77,6 +80,7 @@ pub fn breach(promise: Promise, drawing: Drawing) -> Text? {
     :disjoint => clash(drawing)
     :points_off_edges => point_on_edge(drawing)
     :points_inside => point_outside(drawing)
+    :rectilinear => slanted_edge(drawing)
   }
 }
 
@@ -208,6 +212,17 @@ fn point_outside(drawing: Drawing) -> Text? {
   for index, point in drawing.points {
     if drawing.polygons.any(polygon => polygons.encloses(polygon, point)) { continue }
     return "{Vertex.point(index).label()} isn't inside a polygon"
+  }
+
+  none
+}
+
+fn slanted_edge(drawing: Drawing) -> Text? {
+  claim (result is none) == is_kept(:rectilinear, drawing)
+
+  for number, polygon in drawing.polygons {
+    edge = polygons.find_slanted_edge(polygon) else continue
+    return "{edge_label(drawing, number, edge)} is slanted"
   }
 
   none

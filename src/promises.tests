@@ -1,5 +1,5 @@
 import ./coincidences
-import ./geometry { Segment }
+import ./geometry { Segment, grid_edge }
 import ./samples { Crowded, Sliver, points, polygon, square }
 
 fn breach_by(promise: Promise, shapes: [Polygon], loose: [Point] = []) -> Text? {
@@ -112,7 +112,53 @@ test "a huge sliver keeps the same promises as the drawing that it's sheared fro
   crowded: Crowded,
 ) {
   sliver = Sliver { crowded, stretch: :sheared, nudges: 0 }.drawing()
-  for promise in Promise.all {
+
+  // A shear changes which edges are slanted.
+  for promise in Promise.all.filter(promise => promise is not :rectilinear) {
     expect (breach(promise, sliver) is none) == (breach(promise, crowded.drawing()) is none)
+  }
+}
+
+test "Rectilinear names the first slanted edge, which may be the one that closes a polygon" {
+  triangle = polygon([(0, 0), (4, 0), (4, 3)])
+  diamond = polygon([(1, 0), (2, 1), (1, 2), (0, 1)])
+  expect breach_by(:rectilinear, [triangle, diamond]) == "A3-A1 is slanted"
+  expect breach_by(:rectilinear, [square(0, 1), diamond, triangle]) == "B1-B2 is slanted"
+}
+
+test "a slant of one unit across the whole grid breaks Rectilinear" {
+  far = grid_edge
+  level = polygon([(-far, 0), (far, 0), (far, 5), (-far, 5)])
+  slanted = polygon([(-far, 7), (far, 8), (far, 9), (-far, 10)])
+  expect breach_by(:rectilinear, [level]) is none
+  expect breach_by(:rectilinear, [level, slanted]) == "B1-B2 is slanted"
+
+  leaning = polygon([(0, -far), (far, -far), (far - 1, far), (0, far)])
+  expect breach_by(:rectilinear, [leaning]) == "A2-A3 is slanted"
+}
+
+test "Rectilinear allows a flat corner, an edge of no length, a crossing and any points" {
+  tangled = polygon([(0, 2), (3, 2), (6, 2), (6, 2), (6, 4), (4, 4), (4, 0), (0, 0)])
+  expect breach_by(:rectilinear, each([tangled], []), points([(0, 0), (1, 2), (5, 3)])) is none
+  expect breach_by(:simple, [tangled]) is not none
+}
+
+test "Rectilinear names the first edge whose bounding box has an area" (sliver: Sliver, at: u8) {
+  plan = sliver.crowded.floor_plan()
+  expect breach(:rectilinear, plan) is none
+
+  var nudged = copy plan
+  if not plan.polygons.is_empty() {
+    vertex = plan.vertices()[at % plan.vertices().size]
+    nudged.move(vertex, Point { ..plan.place_of(vertex), x: 3 })
+  }
+
+  for drawing in [nudged, sliver.crowded.drawing(), sliver.drawing()] {
+    slanted = drawing.edges().filter(edge => {
+      Segment { from, to } = drawing.segment_of(edge)
+      i128(to.x - from.x) * (to.y - from.y) != 0
+    })
+
+    expect breach(:rectilinear, drawing) == slanted.first().map(edge => "{edge.label()} is slanted")
   }
 }

@@ -31,6 +31,18 @@ pub fn Crowded.drawing(self) -> Drawing {
   drawing
 }
 
+// The same drawing, with each edge replaced by a horizontal one and then a vertical one.
+pub fn Crowded.floor_plan(self) -> Drawing {
+  var drawing = @drawing()
+  for edit shape in drawing.polygons {
+    sides = List.filled_by(shape.corners.size, i => shape.side(i))
+    corners = sides.flat_map(side => points([(side.from.x, side.from.y), (side.to.x, side.from.y)]))
+    shape = Polygon { corners }
+  }
+
+  drawing
+}
+
 fn scatter(edit rng: random.Rng, count: Size) -> List<Point> {
   List.filled_by(count, _ => Point { x: rng.below(5) - 2, y: rng.below(5) - 2 })
 }
