@@ -44,6 +44,28 @@ test "a problem is saved at once on quitting, and opens with all of it in sight"
   })
 }
 
+test "a problem from before Rectilinear opens with it off, and can save it" with scenarios {
+  earlier = `{"rules":{"limits":{"low":0,"high":6},"layout":"polygons_and_points","promises":[]},`
+    + `"cases":[{"points":[],"polygons":[{"corners":[{"x":0,"y":0},{"x":4,"y":0},{"x":4,"y":3}]}]}]}`
+  row = "Rectilinear       every edge is horizontal or vertical"
+  scenarios.run(main, autostart: false, () => {
+    write_file("fence/problem.json", earlier)
+    first = start()
+    expect screen(first).contains(": Valid")
+    press(first, "p", "[ ] {row}")
+    expect screen(first).lines().last_where(line => line.contains("[ ]"))?.contains(row) == true
+
+    press(first, "\x1b[F \x1b", "NOT VALID")
+    scenarios.wait(1s)
+    first.type_text("q")
+    expect first.wait_for_exit(2s) == 0
+
+    second = start()
+    expect screen(second).contains("NOT VALID")
+    press(second, "p", "[x] {row}")
+  })
+}
+
 test "work outlasts Ctrl-C, a signal, a kill and a power cut" with scenarios {
   scenarios.run(main, autostart: false, () => {
     interrupted = start()

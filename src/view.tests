@@ -198,10 +198,10 @@ test "Enter on a coincidence leaves the line alone" {
 
 test "both counts and the chosen entry are in sight, even with every rule broken" {
   tangled = "vg10 6\rvg10 0\rvg0 6\rv\rvlvkv\r  g5 3\r g7e9 4\r "
-  broken = List.filled_by(11, row => change_rule(row + 1)).join("")
+  broken = List.filled_by(12, row => change_rule(row + 1)).join("")
   long_line = each("", "g-1e18 -1e18\rag1e18 -7\rbg-1e18 1e18\r")
   screen = screen_after("{tangled}{broken}{long_line}o\x1b[F")
-  expect screen.count("✗") == 12
+  expect screen.count("✗") == 13
   expect screen.contains(" 9 coincidences ") and screen.contains(" 11 near misses ")
   expect screen.contains("Near miss: B2 left of B3-B1")
 }
@@ -214,6 +214,31 @@ test "a declared promise is checked after each change" {
   expect screen_after(strict).contains(each("Valid", "Strictly"))
   expect screen_after("{strict}eENi").contains(each("NOT VALID", "✗ Strictly convex: A3 is"))
   expect not screen_after("{strict}eENi{change_rule(6)}").contains("NOT VALID")
+}
+
+// The words in the top panel, however they're wrapped.
+fn verdicts_after(keys: Str) -> Text {
+  rows = screen_after(keys).lines().filter_map(line => line.split_text("│").get(1))
+  rows.join(" ").words().list().join(" ")
+}
+
+test "Rectilinear is checked after each change, and turning it on or off can be undone" {
+  room = "p\r0 6\r\x1bvg6 0\rvg6 2\rvg2 2\rvg2 5\rvg0 5\rv\rg1 3\r {change_rule(12)}"
+  moved = "{room}g2 2\rml\r"
+  for keys in [room, "{moved}u", "{room}{change_rule(12)}u"] {
+    expect screen_after(keys).contains(": Valid")
+    expect verdicts_after(keys).contains("✓ Limits, Layout, Rectilinear")
+  }
+
+  expect screen_after(moved).contains("NOT VALID")
+  expect verdicts_after(moved).contains("✗ Rectilinear: A4-A5 is slanted")
+  expect screen_after("{moved}{change_rule(12)}").contains(": Valid")
+  expect after("{room}u").0.rules().promises.is_empty()
+}
+
+test "Rectilinear is off in a new problem, and is listed last whenever it's turned on" {
+  expect screen_after("p").contains("[ ] Rectilinear")
+  expect verdicts_after("{change_rule(12)}{change_rule(11)}").contains("Points inside, Rectilinear")
 }
 
 test "the limits and the layout can be changed, and that can be undone" {
