@@ -189,6 +189,55 @@ def check_shears(name, low, high):
             assert near_misses(places[:4], places[4:]) == misses
 
 
+def first_slant(polygons):
+    """The name of the first edge that's neither horizontal nor vertical, or None."""
+    for letter, corners in zip("AB", polygons):
+        for i, (a, b) in enumerate(zip(corners, corners[1:] + corners[:1]), 1):
+            if (b[0] - a[0]) * (b[1] - a[1]) != 0:
+                return f"{letter}{i}-{letter}{i % len(corners) + 1}"
+    return None
+
+
+def check_rectilinear():
+    """Floor plans of every size, some with a corner that's off by one, with and without the promise."""
+    rng = random.Random(3)
+
+    def floor_plan(size):
+        stops = [(rng.randint(-size, size), rng.randint(-size, size)) for _ in range(3)]
+        corners = [at for a, b in zip(stops, stops[1:] + stops[:1]) for at in (a, (b[0], a[1]))]
+        if rng.random() < 0.25:
+            i = rng.randrange(len(corners))
+            (x, y), (dx, dy) = corners[i], rng.choice([(0, 1), (0, -1), (1, 0), (-1, 0)])
+            corners[i] = (x + dx, y + dy)
+        return corners
+
+    sizes = [rng.choice([0, 1, 9, 10**9, EDGE - 1]) for _ in range(200)]
+    cases = [([floor_plan(size), floor_plan(size)], [(0, 0), (1, 2)]) for size in sizes]
+    promised, free = export("fences", ["rectilinear"], cases), export("free-fences", [], cases)
+    reports = (promised / "report.txt").read_text().split("Case ")[1:]
+    assert len(reports) == len(cases)
+    outcomes = set()
+    for number, (case, report) in enumerate(zip(cases, reports), 1):
+        files = {path.name: path.read_text() for path in promised.glob(f"valid/{number:03}-*")}
+        if edge := first_slant(case[0]):
+            outcomes.add("invalid")
+            assert not files and read_test(promised / f"invalid/{number:03}.in") == case
+            assert f"  Breaks Rectilinear: {edge} is slanted\n" in report
+            continue
+
+        for path in free.glob(f"valid/{number:03}-*"):
+            word = path.stem[4:]
+            if first_slant(read_test(path)[0]):
+                outcomes.add(f"no {word}")
+                assert f"  no {word} variant: it would break Rectilinear\n" in report
+            else:
+                outcomes.add(word)
+                assert files.pop(path.name) == path.read_text()
+        assert not files
+    refused = {outcome for outcome in outcomes if outcome.startswith("no ")}
+    assert refused == {"no sheared-rising", "no sheared-falling"} and len(outcomes) == 12, outcomes
+
+
 def check_many_near_misses():
     """A strip that's one unit high, so each corner barely misses half of the edges."""
     strip = [(x, 0) for x in range(250)] + [(x, 1) for x in reversed(range(250))]
@@ -212,5 +261,6 @@ check_slivers()
 check_shears("whole-grid", -EDGE, EDGE)
 check_shears("far-corner", EDGE - 101, EDGE)
 check_shears("lopsided", -EDGE, 6)
+check_rectilinear()
 check_many_near_misses()
 check_large()
