@@ -5,6 +5,8 @@ import ./geometry {
   have_one_slope,
 }
 import ./near_misses { NearMiss }
+import ./polygons { is_rectilinear }
+import ./promises
 import ./shears { Diagonal, Shear }
 
 part proofs/near_misses, proofs/variants
@@ -235,6 +237,27 @@ pub proof fn enlargement_has_no_near_miss(
       variant.drawing.segment_of(miss.edge),
       variant.drawing.place_of(miss.vertex),
     )
+  }
+}
+
+// Only a shear can slant an edge, so no other variant of a rectilinear case breaks that promise.
+pub proof fn keeps_rectilinear(
+  variant: Variant,
+  original: Drawing,
+  variation: Variation,
+  limits: Limits,
+) {
+  require variant.is_of(original, variation, limits),
+    variation is not :sheared_rising | :sheared_falling
+  require promises.is_kept(:rectilinear, original)
+  claim promises.is_kept(:rectilinear, variant.drawing)
+
+  prove variant.transform.warp is not :shear(_) by {
+    unfold variant.transform.carries_out(variation, original.all_places(), limits)
+  }
+
+  prove every i, image in variant.drawing.polygons { is_rectilinear(image) } by {
+    slants_no_edge(variant.transform, original.polygons[i], image)
   }
 }
 
