@@ -252,10 +252,6 @@ pub proof fn keeps_rectilinear(
   require promises.is_kept(:rectilinear, original)
   claim promises.is_kept(:rectilinear, variant.drawing)
 
-  prove variant.transform.warp is not :shear(_) by {
-    unfold variant.transform.carries_out(variation, original.all_places(), limits)
-  }
-
   prove every i, image in variant.drawing.polygons { is_rectilinear(image) } by {
     slants_no_edge(variant.transform, original.polygons[i], image)
   }

@@ -309,14 +309,4 @@ proof fn slants_no_edge(transform: Transform, polygon: Polygon, image: Polygon) 
   require transform.takes_polygon(polygon, image), transform.warp is not :shear(_)
   require is_rectilinear(polygon)
   claim is_rectilinear(image)
-
-  spec size = polygon.corners.size
-  prove every i in 0..size {
-    image.side(i).from.x == image.side(i).to.x or image.side(i).from.y == image.side(i).to.y
-  } by {
-    spec source = if transform.warp.reflects() { size - 1 - i } else { i }
-    keeps_edges(transform, polygon, image, source)
-    prove polygon.side(source).from.x == polygon.side(source).to.x
-      or polygon.side(source).from.y == polygon.side(source).to.y
-  }
 }
