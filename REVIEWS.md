@@ -28,3 +28,31 @@ One bug, in keeping work. None was found in the geometry, the promises or the ex
 - Ten awkward cases of about 400 vertices, such as a star, a comb and all in one place, with every promise on. The slowest change took 0.25 s. Exporting 100 cases of 300 points took 1 s.
 - README.md's walk-through, the ticket's first two cases, eleven rules broken at once at 80 by 24, and the longest coordinates. With those, the pen's line has no room for the vertex's name.
 - A damaged or foreign problem.json at the start, and one that's a link out of the folder: each was refused and left alone. A folder that's reached by a link, opened twice, renamed or swapped while open, or inside another problem's export, and a closed terminal: nothing that was saved was lost.
+
+## 2027-01-09, a second review, at 45d86bd
+
+This one looked where the first didn't. It found one small bug, in the rules dialog. The bug above is still there, and is the worse of the two.
+
+### Bug: in a terminal of 14 rows or fewer, Space changes a promise that can't be seen
+
+**Input.** In a terminal of 80 by 12, such as a pane in an editor, run `tmp/main fence` on a new folder. Press `p`, press Down twelve times, which goes to Rectilinear, and press Space.
+
+**The right answer.** The dialog scrolls to keep the chosen row in sight, so that she can read each promise and see whether it's on. That decides which cases are exported as valid. The ticket only names 80 by 24, where all is well, but nothing gives a least size, and at 12 rows the program runs with no warning and its help can be scrolled.
+
+**What it did.** The dialog stayed on its first ten rows, Limits to Disjoint, though it showed a scroll bar. Space put `rectilinear` in problem.json without its row ever being shown. With one Up before the Space, the dialog looked just the same, and `points_inside` was turned on instead. End, Page Down and Tab didn't bring the last rows into sight. Rectilinear was hidden at 10, 12, 13 and 14 rows, and shown at 15.
+
+### For the owner to decide
+
+- **A step that changes nothing throws away all that could be redone.** I drew four points, undid three, and pressed Tab and `m` twice, which puts a vertex down where it was. `U` then said "There's nothing to redo", and the three points were gone for good. Typing the same limits again does it too. Should those count as steps?
+- **`D` deletes a whole case with no question or message,** and once she has quit, nothing has a copy. It can be pressed by accident: Left is sent as Esc, `[` and `D`, and when I put 80 ms between its bytes, as a bad remote link could, it deleted the case. At 40 ms it moved the pen.
+- **`f` leaves out an unfinished polygon.** With corners placed at (0, 0), (1000, 0) and (1000, 1000) in an empty case, it showed only the pen's surroundings at step 1.
+
+### What was tried
+
+- 200 sessions of 300 random keys in the built program, beside a separate model of the editor in Python, with limits up to ±10¹⁸. After each key they agreed on the pen, its vertex, the line and its track, the case and the cases in problem.json. That covers 3,666 tries at a jump, and moving, inserting, deleting, reversing, undo and redo across cases.
+- The 22,619 "Breaks" lines in a report on 3,000 cases. Each was true of the vertex, edge or polygon that it named, and Rectilinear always named the first slanted edge.
+- 300 edges that span much of the grid, at the closest zoom. Every dot was drawn within half a dot of the true line. A list entry that's taller than its panel can be read by paging.
+- Pastes and odd numbers at the prompt, other terminals' key sequences, 3,000 arrows typed during an export, Ctrl-Z and `fg`, and redirected input and output.
+- Odd folder names, stray `export-` names, the exports' permissions, hand-edited JSON, a limit on file size, and problem.json turned into a folder or a link while open. A failed save was shown, and the problem was printed on quitting. Only a named pipe in problem.json's place hung the program, which I don't count.
+- Ctrl-C and four signals during a long export lost no drawing, and left no partial export. Ctrl-C waits for the export to finish.
+- With 500 cases of 300 points, a change took 0.14 s and an export 12.5 s. The slowest change at 400 vertices took 0.41 s, with 200 overlapping edges that 200 others cross. A session of 15,000 changes didn't slow down.
