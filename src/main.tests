@@ -8,7 +8,7 @@ import server/scenarios {
 }
 import ./drawing { Drawing }
 import ./geometry { Point }
-import ./samples { Edit }
+import ./samples { Edit, points }
 
 fn screen(sketcher: HostProcess) -> Text {
   var pane = tui.Pane.new(80, 24, 0)
@@ -175,6 +175,67 @@ test "what others write is kept once, and nothing else is copied" (rounds: [Roun
       expect theirs.all(text => scenarios.count_files_containing(text) == 1)
       expect scenarios.count_files_containing(`"cases"`) == 1 + theirs.size
     }
+  })
+}
+
+// The ways to end the program that let it save, and the exit code of each.
+table Exit | code: Int {
+  quit     | 0
+  ctrl_c   | 130
+  sigterm  | 143
+  sighup   | 129
+}
+
+// Ends the program, and returns the text that it leaves on the terminal once its screen has closed.
+fn end(sketcher: HostProcess, exit: Exit) -> Text {
+  match exit {
+    :quit => sketcher.type_text("q")
+    :ctrl_c => sketcher.type_text("\x03")
+    :sigterm => sketcher.signal(:term)
+    :sighup => sketcher.signal(:hup)
+  }
+
+  expect sketcher.wait_for_exit(6s) == exit.code
+  screen(sketcher).trim()
+}
+
+fn saved_points() -> List<List<Point>> { saved_problem().cases.map(case => copy case.points) }
+
+test "ending saves my problem over an older one that was put back, and keeps that" with scenarios {
+  scenarios.run(main, autostart: false, () => {
+    sketcher = start()
+    press(sketcher, " ", "at p1")
+    older = read_file("fence/problem.json") else panic("it wasn't saved")
+    press(sketcher, "cl k ", "at p2")
+    write_file("fence/problem.json", older)
+
+    said = end(sketcher, each(Exit.all))
+    expect saved_points() == [points([(0, 0)]), points([(1, 0), (1, 1)])]
+    expect read_file("fence/problem-outside-001.json") == older
+    expect said.contains("problem-outside-001.json")
+  })
+}
+
+test "quitting with no change mends a problem.json that was cut short or deleted" with scenarios {
+  scenarios.run(main, autostart: false, () => {
+    first = start()
+    first.type_text(" l q")
+    expect first.wait_for_exit(2s) == 0
+    whole = read_file("fence/problem.json") else panic("it wasn't saved")
+
+    second = start()
+    remains: Text? = each(some("{whole.first_bytes(100)}"), none)
+    if remains is some(text) {
+      write_file("fence/problem.json", text)
+    } else {
+      scenarios.remove_file("fence/problem.json")
+    }
+
+    _ = end(second, :quit)
+    expect read_file("fence/problem-outside-001.json") == remains
+    third = start()
+    press(third, "", "Pen (0, 0) at p1")
+    press(third, "\t", "Pen (1, 0) at p2")
   })
 }
 
