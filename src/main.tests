@@ -239,6 +239,72 @@ test "quitting with no change mends a problem.json that was cut short or deleted
   })
 }
 
+test "however it ends, the folder has my problem and the outside version" with scenarios {
+  // What an earlier run drew, if there was one, and then what this one does.
+  (earlier, keys) =
+    each(("", " "), ("", " u"), ("", "p\x1b[B \x1bl"), (" l ", ""), (" u", ""), (" ", "cvlvkv\rv"))
+  (meddling, exit) = (each(Meddling.all), each(Exit.all))
+  scenarios.run(main, autostart: false, () => {
+    first = start()
+    press(first, "{earlier}g777 777\r", "Pen (777, 777)")
+    _ = end(first, :quit)
+
+    sketcher = start()
+    press(sketcher, "{keys}g777 777\r", "Pen (777, 777)")
+    mine = read_file("fence/problem.json") else panic("it wasn't saved")
+    theirs: Text? = match meddling {
+      :leave_alone | :remove => none
+      :replace => `{"cases":[{"points":[{"x":5,"y":5}]}]}`
+      :damage => "{mine.first_bytes(100)}"
+    }
+
+    if theirs is some(text) { write_file("fence/problem.json", text) }
+    if meddling is :remove { scenarios.remove_file("fence/problem.json") }
+    write_count = scenarios.count_writes_containing(`"cases"`)
+
+    said = end(sketcher, exit)
+    scenarios.power_loss()
+    expect read_file("fence/problem.json") == mine
+    expect read_file("fence/problem-outside-001.json") == theirs
+    expect if theirs is none { said.is_empty() } else { said.contains("problem-outside-001.json") }
+    if meddling is :leave_alone {
+      expect scenarios.count_writes_containing(`"cases"`) == write_count
+    }
+  })
+}
+
+test "a new problem that was never changed writes nothing, however it ends" with scenarios {
+  theirs: Text? = each(none, some(`{"cases":[{"points":[{"x":5,"y":5}]}]}`))
+  scenarios.run(main, autostart: false, () => {
+    sketcher = start()
+    press(sketcher, "p\r-1e9 1e9\r\x1bg7 7\r", "Pen (7, 7)")
+    if theirs is some(text) { write_file("fence/problem.json", text) }
+
+    expect end(sketcher, each(Exit.all)).is_empty()
+    expect read_file("fence/problem.json") == theirs
+    expect read_file("fence/problem-outside-001.json") is none
+  })
+}
+
+test "a kill, a power cut or a bad disk on the way out loses no outside change" with scenarios {
+  pulled = `{"cases":[{"points":[{"x":5,"y":5},{"x":6,"y":6}]}]}`
+  scenarios.run(main, autostart: false, () => {
+    sketcher = start()
+    press(sketcher, " ", "at p1")
+    write_file("fence/problem.json", pulled)
+    var exit_code: Int? = none
+    simulate(() => {
+      sketcher.type_text("q")
+      exit_code = sketcher.wait_for_exit(10m)
+    })
+
+    expect exit_code != 0 or saved_points() == [points([(0, 0)])]
+    expect ["problem.json", "problem-outside-001.json"].any(
+      name => read_file("fence/{name}") == pulled
+    )
+  })
+}
+
 test "a file that isn't a problem is left alone" with scenarios {
   damaged = each(
     "shopping list",
