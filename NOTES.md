@@ -17,6 +17,7 @@
 9. Every variant but the enlarged one has exactly the near misses of its original. In a sheared one, any three vertices also make a triangle of the same area as before, running the same way round.
 10. A sheared variant has its original's coincidences, keeps the declared promises and stays within the limits.
 11. Rectilinear is reported broken just when some edge is neither horizontal nor vertical, however long the edge and however slight its slant.
+12. When the program ends with no failed save, the folder has all that I drew and finished, and keeps the outside version that was there, if any.
 
 ## Other rules that a user would notice
 
@@ -43,4 +44,5 @@
 - An unfinished polygon or move isn't saved. `q` refuses until it's finished or canceled, but Ctrl-C drops it.
 - A change is saved before it's shown. A save that fails is reported, and tried again every 200 ms and on the way out. If that last one fails, the problem is printed and the exit code is 1.
 - Only one copy of the program can have a folder open. A damaged problem.json is refused and left as it is.
-- problem.json is only loaded at the start. If something else changes it while it's open, the next save first copies that version to `problem-outside-001.json`, or the next free number, and says so until the program ends. The two aren't merged, and if I quit with no further change, the outside one stays in problem.json. One that lands during the save itself can still be lost.
+- problem.json is only loaded at the start. If something else changes it while it's open, the next save first copies that version to `problem-outside-001.json`, or the next free number, and says so until the program ends. The two aren't merged. One that lands during the save itself can still be lost.
+- Ending the program by `q`, Ctrl-C or a signal that lets it finish counts as one more save, even with no change. If that copies an outside version, a line on standard error names the copy. If the file already holds my problem, however it's spelled, nothing is written or said. A new problem that I never changed writes nothing, even if something else has made a problem.json meanwhile.

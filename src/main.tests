@@ -242,7 +242,7 @@ test "quitting with no change mends a problem.json that was cut short or deleted
 test "however it ends, the folder has my problem and the outside version" with scenarios {
   // What an earlier run drew, if there was one, and then what this one does.
   (earlier, keys) =
-    each(("", " "), ("", " u"), ("", "p\x1b[B \x1bl"), (" l ", ""), (" u", ""), (" ", "cvlvkv\rv"))
+    each(("", " "), ("", " u"), ("", "p\x1b[B \x1bl"), (" l ", ""), (" u", ""), (" ", "cvlvkv\r"))
   (meddling, exit) = (each(Meddling.all), each(Exit.all))
   scenarios.run(main, autostart: false, () => {
     first = start()
@@ -337,6 +337,49 @@ test "a failed save is shown, tried again, and printed as a last resort" with sc
     scenarios.set_disk_fault(:full)
     sketcher.type_text("g4321 0\r q")
     expect sketcher.wait_for_exit(2s) == 1 and sketcher.terminal_output().contains(`"x": 4321`)
+  })
+}
+
+test "a last save that fails prints my problem, and names any outside copy" with scenarios {
+  scenarios.run(main, autostart: false, () => {
+    sketcher = start()
+    press(sketcher, "g4321 0\r ", "at p1")
+    write_file("fence/problem.json", "theirs")
+
+    // The copy takes two syncs, and the save takes three more.
+    good_syncs = each(0..5)
+    scenarios.set_disk_fault(:error_after(good_syncs))
+    sketcher.type_text("q")
+    expect sketcher.wait_for_exit(2s) == 1 and sketcher.terminal_output().contains(`"x": 4321`)
+
+    is_named = sketcher.terminal_output().contains("kept as problem-outside-001.json")
+    expect is_named == (good_syncs >= 2)
+    expect read_file("fence/{if is_named { "problem-outside-001" } else { "problem" }}.json")
+      == "theirs"
+  })
+}
+
+test "after a failed save, ending writes nothing if the file has my problem" with scenarios {
+  scenarios.run(main, autostart: false, () => {
+    sketcher = start()
+    press(sketcher, " ", "at p1")
+    scenarios.set_disk_fault(:full)
+    press(sketcher, "l ", "Not saved")
+    press(sketcher, "uk", "Pen (1, 1)")
+    expect end(sketcher, :quit).is_empty() and saved_point_count() == 1
+  })
+}
+
+test "ending finishes a save whose last sync failed" with scenarios {
+  scenarios.run(main, autostart: false, () => {
+    sketcher = start()
+    scenarios.set_disk_fault(:error_after(1))
+    press(sketcher, " ", "Not saved")
+    expect saved_point_count() == 1
+    scenarios.set_disk_fault(:ok)
+    expect end(sketcher, :quit).is_empty()
+    scenarios.power_loss()
+    expect saved_point_count() == 1
   })
 }
 

@@ -15,15 +15,15 @@ pub fn reserve(folder: Path) -> io.Lock {
   io.lock("{folder}/", 0s)
 }
 
-// Only a missing file means a new problem. A damaged one fails, so that it's never saved over.
-pub fn load(folder: Path) -> Problem {
+// Returns none only if the file is missing. A damaged one fails, so that it's never saved over.
+pub fn load(folder: Path) -> Problem? {
   claim never uses files except [files.read]
   claim if succeeds {
-    read_if_there returned none
+    (result is none and read_if_there returned none)
       or any json.decode_saved<Problem>(_) returned decoded { result == decoded }
   }
 
-  saved = read_if_there("{folder}/problem.json") else return Problem {}
+  saved = try read_if_there("{folder}/problem.json")
   json.decode_saved<Problem>(saved)
 }
 
@@ -33,8 +33,20 @@ fn read_if_there(path: Path) -> List<u8>? {
   io.read(path) catch io.Error { reason: :missing, .. } { return none }
 }
 
-// The lock doesn't keep out an editor or git. So if the file isn't one of the `expected` problems,
-// it's copied first, and this returns the copy's name.
+// Whether problem.json has this problem, in any spelling.
+pub fn holds(folder: Path, problem: Problem) -> Bool {
+  claim never uses files except [files.read]
+  claim if succeeds and result {
+    any json.decode_saved<Problem>(_) returned decoded { decoded == problem }
+  }
+
+  read_if_there("{folder}/problem.json") is some(found) and is_one_of(found, [copy problem])
+}
+
+// Finishes a save that failed after its file had taken problem.json's place.
+pub fn sync(folder: Path) { io.sync_parent("{folder}/problem.json") }
+
+// Keeps any outside version first, and returns the name of its copy.
 pub fn save(folder: Path, problem: Problem, expected: [Problem]) -> Text? {
   claim if succeeds {
     any io.save(_, contents, _) returned _ { contents == problem.to_json().bytes }
@@ -44,13 +56,18 @@ pub fn save(folder: Path, problem: Problem, expected: [Problem]) -> Text? {
     read_if_there returned none or is_one_of returned true or set_aside returned _
   }
 
-  var copy_name: Text? = none
-  if read_if_there("{folder}/problem.json") is some(found) and not is_one_of(found, expected) {
-    copy_name = set_aside(folder, found)
-  }
-
+  copy_name = keep_outside_version(folder, expected)
   io.save("{folder}/problem.json", problem.to_json())
   copy_name
+}
+
+// The lock doesn't keep out an editor or git. So if the file isn't one of the `expected` problems,
+// this copies it, and returns the copy's name.
+pub fn keep_outside_version(folder: Path, expected: [Problem]) -> Text? {
+  claim never uses files except [files.read, io.save_new, io.sync_parent]
+
+  found = try read_if_there("{folder}/problem.json")
+  if is_one_of(found, expected) { none } else { set_aside(folder, found) }
 }
 
 fn is_one_of(contents: [u8], problems: [Problem]) -> Bool {
