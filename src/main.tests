@@ -383,6 +383,22 @@ test "ending finishes a save whose last sync failed" with scenarios {
   })
 }
 
+test "a second Ctrl-C or a late signal doesn't cut the last save short" with scenarios {
+  scenarios.run(main, autostart: false, () => {
+    sketcher = start()
+    press(sketcher, " ", "at p1")
+    write_file("fence/problem.json", "theirs")
+    scenarios.set_disk_fault(:slow(200ms))
+    sketcher.type_text("\x03")
+
+    // Once the screen has closed, the terminal sends Ctrl-C as a signal.
+    scenarios.wait(100ms)
+    sketcher.signal(each(:int, :term, :hup))
+    expect sketcher.wait_for_exit(6s) == 130
+    expect read_file("fence/problem.json") != "theirs" and saved_point_count() == 1
+  })
+}
+
 test "it says so if there's no terminal" with scenarios {
   scenarios.run(main, autostart: false, () => {
     result = run_command("fence")
