@@ -45,4 +45,4 @@
 - A change is saved before it's shown. A save that fails is reported, and tried again every 200 ms and on the way out. If that last one fails, the problem is printed and the exit code is 1.
 - Only one copy of the program can have a folder open. A damaged problem.json is refused and left as it is.
 - problem.json is only loaded at the start. If something else changes it while it's open, the next save first copies that version to `problem-outside-001.json`, or the next free number, and says so until the program ends. The two aren't merged. One that lands during the save itself can still be lost.
-- Ending the program by `q`, Ctrl-C or a signal that lets it finish counts as one more save, even with no change. If that copies an outside version, a line on standard error names the copy. If the file already holds my problem, however it's spelled, nothing is written or said. A new problem that I never changed writes nothing, even if something else has made a problem.json meanwhile.
+- Ending the program by `q`, Ctrl-C or a signal that lets it finish counts as one more save, even with no change. Ctrl-C, SIGTERM and SIGHUP are ignored during that save. If that copies an outside version, a line on standard error names the copy. If the file already holds my problem, however it's spelled, nothing is written or said. A new problem that I never changed writes nothing, even if something else has made a problem.json meanwhile.

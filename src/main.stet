@@ -5,6 +5,7 @@ import cli
 import io
 import json
 import screen_io { ScreenIo }
+import sockets
 import tasks
 import terminal
 import extra/term_ui as ui
@@ -121,8 +122,9 @@ fn run_screen(edit state: State, folder: Path) -> ui.Ending {
   ending
 }
 
+// The screen no longer catches signals, and a second Ctrl-C mustn't cut this save short.
 fn save_or_print(edit state: State, folder: Path) {
-  state.save_at_end(folder) catch e {
+  sockets.ignore_signals([:int, :term, :hup], () => state.save_at_end(folder)) catch e {
     Console.print(state.app.problem().to_json())
     fail Failure { message: "can't save the problem, so it's printed above: {e}" }
   }
