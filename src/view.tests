@@ -44,6 +44,24 @@ test "an unfinished polygon isn't closed early, or lost by quitting" {
   expect after("vlv\x1bq").0.mode is :quitting
 }
 
+fn question(corner_count: Size) -> Text {
+  "Drop {corner_count} corners? y drops them, any other key keeps them."
+}
+
+test "one Esc too many asks before it drops the corners" {
+  asked = "vllvkkvhhvg\x1b\x1b"
+  expect screen_after(asked).contains(question(4))
+  expect not screen_after("{asked}\x1b").contains("Drop")
+
+  kept = "{asked}\x1b\x1bl"
+  expect screen_after(kept).contains("Pen (0, 2)") and not screen_after(kept).contains("Drop")
+  expect places_after("{kept}\r") == [(0, 0), (2, 0), (2, 2), (0, 2)]
+}
+
+test "y drops the corners, and one corner or a move needs no question" {
+  expect after(each("vlv\x1byq", "v\x1bq", " ml\x1bq")).0.mode is :quitting
+}
+
 test "f brings the whole drawing into sight" {
   screen = screen_after(" g-1e18 1e18\r g1e18 -1e18\r g5e17 5e17\rf")
   expect ["p1", "p2", "p3"].all(label => screen.contains(label))
