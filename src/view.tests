@@ -1,6 +1,7 @@
 // These tests type into the view, with no terminal.
 import random
 import ./coincidences
+import ./geometry { Point }
 import ./near_misses
 import ./problem { Problem }
 import ./samples { Edit }
@@ -60,6 +61,47 @@ test "one Esc too many asks before it drops the corners" {
 
 test "y drops the corners, and one corner or a move needs no question" {
   expect after(each("vlv\x1byq", "v\x1bq", " ml\x1bq")).0.mode is :quitting
+}
+
+// Every printable key, and others that a terminal sends.
+fn any_key() -> List<Text> {
+  List.filled_by(95, i => "{Char(u8(' ' + i))}")
+    + ["\r", "\t", "\x1b", "\x7f", "\x19", "\x1b[A", "\x1b[1;2C", "\x1b[Z", "\x1b[3~", "\x1b[15~"]
+}
+
+fn corners_of(app: App) -> List<Point> {
+  if app.gesture is :outlining(corners) { copy corners } else { [] }
+}
+
+test "corners are only lost one at a time, or by a y that answers the question" (seed: u64) {
+  var app = App.new(Problem {}), session = ui.Session.new((80, 24)), rng = random.new(seed)
+  var screen = ""
+  common: List<Text> = ["v", "v", "l", "\x1b", "\x1b", "y"]
+  for _ in 0..30 {
+    keys = if rng.below(3) == 0 {
+      any_key().filter(key => key != "q" and key != "w")
+    } else {
+      copy common
+    }
+
+    key = keys[rng.below(keys.size)]
+    (placed, was_asked) = (corners_of(app), screen.contains(question(corners_of(app).size)))
+    session.send_keys(key, uses_alt: false)
+    screen =
+      session.render((edit provider) => with ui.View = edit provider { show(edit app) }).text()
+
+    is_closed = app.drawing().polygons.last()?.corners == placed
+    expect corners_of(app).size >= placed.size - 1 or is_closed or (was_asked and key == "y")
+  }
+}
+
+test "any other key only closes the question" {
+  drawing = "albvkvlv"
+  key = each(any_key().filter(key => key != "y"))
+  (before, frame) = after(drawing)
+  (app, later_frame) = after("{drawing}{each("\x1b", "z")}{key}")
+  expect corners_of(app) == corners_of(before) and app.mode is :drawing
+  expect later_frame.text() == frame.text()
 }
 
 test "f brings the whole drawing into sight" {
