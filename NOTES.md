@@ -42,6 +42,7 @@
 - Undo covers drawings, cases and rules, and lasts until the program ends. Moving the pen, the line or to another case isn't a step, so undo and redo first go to the case that they change.
 - A few hundred vertices is the size that matters, and at that size a change must feel immediate.
 - An unfinished polygon or move isn't saved. `q` refuses until it's finished or canceled, but Ctrl-C drops it.
+- With two or more corners placed, Esc or `z` asks before it drops them. Only a lowercase `y` does. Ctrl-C ends the program, and any other key or a paste only closes the question.
 - A change is saved before it's shown. A save that fails is reported, and tried again every 200 ms and on the way out. If that last one fails, the problem is printed and the exit code is 1.
 - Only one copy of the program can have a folder open. A damaged problem.json is refused and left as it is.
 - problem.json is only loaded at the start. If something else changes it while it's open, the next save first copies that version to `problem-outside-001.json`, or the next free number, and says so until the program ends. The two aren't merged. One that lands during the save itself can still be lost.

@@ -24,6 +24,7 @@ pub type Mode =
   | editing_rules(row: Size)
   | typing_limits
   | helping
+  | asking_to_drop(corner_count: Size)
   // These two are requests, which main and the view carry out at once.
   | exporting
   | quitting

@@ -7,6 +7,7 @@ test "whatever is done can be undone and redone" (commands: List<Command>) {
   }
 
   app.perform(:cancel)
+  app.answer_drop(true)
   for _ in commands { app.perform(:redo) }
   latest = copy app.problem()
   for _ in 0..=commands.size { app.perform(:undo) }

@@ -85,6 +85,14 @@ test "work outlasts Ctrl-C, a signal, a kill and a power cut" with scenarios {
   })
 }
 
+test "Ctrl-C ends the program while it asks about dropping corners" with scenarios {
+  scenarios.run(main, autostart: false, () => {
+    sketcher = start()
+    press(sketcher, " vlv\x1b", "Drop 2 corners?")
+    expect end(sketcher, :ctrl_c).is_empty() and saved_point_count() == 1
+  })
+}
+
 // Types the keys, and cuts the power the moment that the screen shows the text.
 fn press_and_cut_power(sketcher: HostProcess, keys: Str, expected: Str) {
   sketcher.type_text(keys)

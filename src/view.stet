@@ -21,6 +21,12 @@ const muted = Style { dim: true }
 // This runs again after every key, so it changes the state only inside a handler.
 pub fn show(edit app: App) {
   ui.intercept_keys(event => {
+    // Ctrl-C has to get through, to end the program.
+    if app.mode is :asking_to_drop(_) and event is not :key(:char('c'), :ctrl) {
+      app.answer_drop(event is :key(:char('y'), :plain))
+      return true
+    }
+
     if app.mode is not :drawing { return false }
     :key(key, mods) = event else return false
     app.perform(commands.for_key(key, mods) else return false)
@@ -38,7 +44,7 @@ pub fn show(edit app: App) {
   pen_lines(app)
   notice_line(app)
   match app.mode {
-    :drawing | :browsing(_) | :exporting => {}
+    :drawing | :browsing(_) | :asking_to_drop(_) | :exporting => {}
     :going_to => if prompt(edit app, "Go to", "x y, such as 1e9 -25") { app.go_to_entry() }
     :editing_rules(row) => rules_dialog(edit app, row)
     :typing_limits => if prompt(edit app, "Coordinate limits", "lowest highest, such as 0 1e9") {
@@ -130,6 +136,10 @@ fn notice_line(app: App) {
   if app.save_failure is some(reason) { ui.text("Not saved: {reason}", style: bad) }
   if app.outside_copy is some(name) {
     ui.text("An outside change to problem.json was moved to {name}", style: bad)
+  }
+
+  if app.mode is :asking_to_drop(count) {
+    return ui.text("Drop {count} corners? y drops them, any other key keeps them.", style: bad)
   }
 
   match app.notice {

@@ -42,7 +42,7 @@ test "Space draws a point, and v and Enter draw a polygon" {
 test "an unfinished polygon isn't closed early, or lost by quitting" {
   expect screen_after("vlv\r").contains("needs three corners")
   expect after("vlvq").0.mode is :drawing
-  expect after("vlv\x1bq").0.mode is :quitting
+  expect after("vlv\x1byq").0.mode is :quitting
 }
 
 fn question(corner_count: Size) -> Text {
