@@ -191,6 +191,21 @@ test "u takes back a corner of an unfinished polygon, or a whole change" {
   expect places_after(" l uuU") == [(0, 0)]
 }
 
+const three_undone = " l l l uuu"
+
+test "putting a vertex back or typing the same limits isn't a step" {
+  redone = "{three_undone}\tmmp\r-1e9 1e9\r\x1bUUU"
+  expect places_after(redone) == [(0, 0), (1, 0), (2, 0), (3, 0)]
+  expect places_after("{redone}uuuu") == []
+  expect screen_after("{redone}uuuuu").contains("There's nothing to undo.")
+}
+
+test "a real move is a step, and ends redo" {
+  moved = "{three_undone}\tmkm"
+  expect places_after(moved) == [(0, 1)] and places_after("{moved}u") == [(0, 0)]
+  expect screen_after("{moved}U").contains("There's nothing to redo")
+}
+
 test "the list of coincidences follows each change" {
   expect screen_after(triangle).contains("0 coincidences")
   expect screen_after("{triangle}eEN ").contains(each("Touch: p1 on A2-A3", "In line: A2 A3 p1"))
