@@ -92,6 +92,12 @@ pub type App {
   claim @findings == examine(@history.present.value)
   // So they say that it's valid just when it keeps all of the rules.
   claim rules.are_all_kept(@findings.verdicts) == @history.present.is_valid()
+  // Only a real change to the problem adds a step, or drops one that could be redone.
+  claim every method {
+    if @history.present.problem == old @history.present.problem {
+      identical(@history.steps(), (old @history).steps())
+    }
+  }
 
 const far = 10
 

@@ -1,7 +1,7 @@
 // Undo and redo. Versions are frozen, because the screen copies the whole state at each key.
 
 // A step keeps both of its ends, so amending the present can't change where it leads.
-data Step<T: Owned> { before: Frozen<T>, after: Frozen<T> }
+pub data Step<T: Owned> { before: Frozen<T>, after: Frozen<T> }
 
 pub type History<T: Owned> {
   pub readonly present: Frozen<T>,
@@ -10,7 +10,7 @@ pub type History<T: Owned> {
 }
 
 // Every step, oldest first. Undo and redo only move among them.
-spec fn History.steps(self) -> [Step<T>] { @past + @future.reversed() }
+pub spec fn History.steps(self) -> [Step<T>] { @past + @future.reversed() }
 
 pub fn History.new<T: Owned>(take first: T) -> History<T> { History { present: Frozen.of(first) } }
 
