@@ -18,6 +18,7 @@
 10. A sheared variant has its original's coincidences, keeps the declared promises and stays within the limits.
 11. Rectilinear is reported broken just when some edge is neither horizontal nor vertical, however long the edge and however slight its slant.
 12. When the program ends with no failed save, the folder has all that I drew and finished, and keeps the outside version that was there, if any.
+13. Nothing that I could redo is dropped, except by a real change to the problem.
 
 ## Other rules that a user would notice
 
@@ -39,7 +40,7 @@
 - An enlargement has no near misses. If its original has any, its line in the report says so.
 - An empty case, or one that the layout can't hold, gets no file. An invalid case gets no variants.
 - A new case goes last, and deleting one renumbers those after it. A problem always has a case.
-- Undo covers drawings, cases and rules, and lasts until the program ends. Moving the pen, the line or to another case isn't a step, so undo and redo first go to the case that they change.
+- Undo covers drawings, cases and rules, and lasts until the program ends. Moving the pen, the line or to another case isn't a step, so undo and redo first go to the case that they change. Nor is an action that leaves the problem exactly as it was.
 - A few hundred vertices is the size that matters, and at that size a change must feel immediate.
 - An unfinished polygon or move isn't saved. `q` refuses until it's finished or canceled, but Ctrl-C drops it.
 - With two or more corners placed, Esc or `z` asks before it drops them. Only a lowercase `y` does. Ctrl-C ends the program, and any other key or a paste only closes the question.

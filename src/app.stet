@@ -120,6 +120,8 @@ pub fn App.rules(self) -> read Rules { @history.present.problem.rules }
 fn App.revise(edit self, change: fn(edit Page)) {
   var page = copy @history.present.value
   change(edit page)
+  if page.problem == @problem() { return }
+
   @history.record(page)
   @findings = examine(@history.present.value)
 }

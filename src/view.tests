@@ -200,6 +200,10 @@ test "putting a vertex back or typing the same limits isn't a step" {
   expect screen_after("{redone}uuuuu").contains("There's nothing to undo.")
 }
 
+test "nor is reversing a polygon that's the same both ways" {
+  expect places_after("vlvv\r u\trU") == [(0, 0), (1, 0), (1, 0), (1, 0)]
+}
+
 test "a real move is a step, and ends redo" {
   moved = "{three_undone}\tmkm"
   expect places_after(moved) == [(0, 1)] and places_after("{moved}u") == [(0, 0)]
