@@ -4,6 +4,7 @@ import ./coincidences
 import ./geometry { Point }
 import ./near_misses
 import ./problem { Problem }
+import ./promises { Promise }
 import ./samples { Edit }
 
 // Returns the state and the screen after these keys are typed.
@@ -318,6 +319,37 @@ test "Rectilinear is checked after each change, and turning it on or off can be 
 test "Rectilinear is off in a new problem, and is listed last whenever it's turned on" {
   expect screen_after("p").contains("[ ] Rectilinear")
   expect verdicts_after("{change_rule(12)}{change_rule(11)}").contains("Points inside, Rectilinear")
+}
+
+// An editor on a terminal whose size the test chooses.
+type Editor { app: App = App.new(Problem {}), session: ui.Session }
+
+// Types the keys, and returns the screen.
+fn Editor.press(edit self, keys: Str) -> tui.Frame {
+  @session.send_keys(keys, uses_alt: false)
+  @session.render((edit provider) => with ui.View = edit provider { show(edit @app) })
+}
+
+const rule_titles: List<Text> =
+  ["Limits", "Layout"] + Promise.all.map(promise => "] {promise.title}")
+
+fn is_chosen_in_sight(frame: tui.Frame, row: Size) -> Bool {
+  ui.highlighted_text(frame).contains("{rule_titles[row]} ")
+}
+
+test "the chosen rule is in sight in a short terminal, going down and up" {
+  var editor = Editor { session: ui.Session.new((80, each(12, 5))) }
+  expect is_chosen_in_sight(editor.press("p"), 0)
+  for row in 1..=12 { expect is_chosen_in_sight(editor.press("\x1b[B"), row) }
+  expect editor.press(" ").text().contains("[x] Rectilinear")
+  for row in reverse 0..12 { expect is_chosen_in_sight(editor.press("\x1b[A"), row) }
+}
+
+test "the chosen rule stays in sight when the terminal shrinks" {
+  var editor = Editor { session: ui.Session.new((80, 24)) }
+  expect is_chosen_in_sight(editor.press("p\x1b[F"), 12)
+  editor.session.resize((80, 10))
+  expect is_chosen_in_sight(editor.press(""), 12)
 }
 
 test "the limits and the layout can be changed, and that can be undone" {
