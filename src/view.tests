@@ -352,6 +352,37 @@ test "the chosen rule stays in sight when the terminal shrinks" {
   expect is_chosen_in_sight(editor.press(""), 12)
 }
 
+test "a key only changes a rule whose row is chosen and in sight, at any size" (seed: u64) {
+  // Up, Down, Home, End, Page Up and Page Down come first.
+  keys: List<Text> = ["\x1b[A", "\x1b[B", "\x1b[H", "\x1b[F", "\x1b[5~", "\x1b[6~"]
+    + ["\x1b[A\x1b[A\x1b[A ", "\x1b[B\x1b[B\x1b[B ", "\t", " ", "\r", "\x1b", "p"]
+  var editor = Editor { session: ui.Session.new((80, 5)) }, rng = random.new(seed)
+  _ = editor.press("p")
+  for _ in 0..30 {
+    earlier = copy editor.app.rules()
+    is_resize = rng.below(4) == 0
+    if is_resize {
+      editor.session.resize((80 + rng.below(3) * 20, 5 + rng.below(13)))
+    }
+
+    frame = editor.press(if is_resize { "" } else { keys[rng.below(keys.size)] })
+    :editing_rules(row) = editor.app.mode else continue
+
+    expect is_chosen_in_sight(frame, row)
+    for i, rule in RuleRow.list() {
+      expect i == row or rule_text(editor.app.rules(), rule) == rule_text(earlier, rule)
+    }
+  }
+}
+
+test "the dialog shows every rule, and no more rows, where there's room" {
+  var editor = Editor { session: ui.Session.new((80, each(15, 24, 60))) }
+  lines = editor.press("p\x1b[F").text().lines().map(line => "{line}")
+  top = lines.find_where(line => line.contains("The problem's rules")) else panic("it isn't open")
+  for row, title in rule_titles { expect lines[top + 1 + row].contains(title) }
+  expect lines[top + 14].contains("╰{"─".repeat(62)}╯")
+}
+
 test "the limits and the layout can be changed, and that can be undone" {
   expect screen_after("{triangle}p\r0 7\r\x1b").contains("✗ Limits: A2 is outside")
   expect screen_after("{triangle}p\r7 0\r").contains("the lowest first")
