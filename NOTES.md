@@ -19,6 +19,7 @@
 11. Rectilinear is reported broken just when some edge is neither horizontal nor vertical, however long the edge and however slight its slant.
 12. When the program ends with no failed save, the folder has all that I drew and finished, and keeps the outside version that was there, if any.
 13. Nothing that I could redo is dropped, except by a real change to the problem.
+14. No key in the rules dialog changes a rule whose row is out of sight, at 80 by 5 or larger. The chosen row is always in sight.
 
 ## Other rules that a user would notice
 

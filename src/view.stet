@@ -168,18 +168,22 @@ fn help_dialog(edit app: App) {
 
 fn rules_dialog(edit app: App, row: Size) {
   rows = RuleRow.list()
-  ui.dialog("rules", "The problem's rules, for every case", width: :fixed(64), () => {
-    chosen = ui.list(
-      "rules",
-      rows.size,
-      row,
-      height: :fixed(rows.size),
-      i => ui.label(rule_text(app.rules(), rows[i])),
-    )
-    app.mode = :editing_rules(chosen)
-    if ui.is_pressed(:enter) or ui.is_pressed(:char(' ')) { app.change_rule(rows[chosen]) }
-    if ui.is_pressed(:escape) { app.open(:drawing) }
-  })
+
+  // The list fills the dialog, and scrolls if the screen cuts that short. A list with a height of
+  // its own would keep the chosen row in that height, and not on the screen.
+  height = ui.Length.at_most(rows.size + 2)
+  ui.dialog(
+    "rules",
+    "The problem's rules, for every case",
+    width: :fixed(64),
+    height: height,
+    () => {
+      chosen = ui.list("rules", rows.size, row, i => ui.label(rule_text(app.rules(), rows[i])))
+      app.mode = :editing_rules(chosen)
+      if ui.is_pressed(:enter) or ui.is_pressed(:char(' ')) { app.change_rule(rows[chosen]) }
+      if ui.is_pressed(:escape) { app.open(:drawing) }
+    },
+  )
 }
 
 fn rule_text(declared: Rules, row: RuleRow) -> Text {
