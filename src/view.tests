@@ -17,6 +17,15 @@ fn after(keys: Str) -> (App, tui.Frame) {
 
 fn screen_after(keys: Str) -> Text { after(keys).1.text() }
 
+// An editor on a terminal whose size the test chooses.
+type Editor { app: App = App.new(Problem {}), session: ui.Session }
+
+// Types the keys, and returns the screen.
+fn Editor.press(edit self, keys: Str) -> tui.Frame {
+  @session.send_keys(keys, uses_alt: false)
+  @session.render((edit provider) => with ui.View = edit provider { show(edit @app) })
+}
+
 test "letters and arrows move the pen by the zoom's step" {
   expect screen_after("llk").contains("Pen (2, 1)")
   expect screen_after("\x1b[D\x1b[1;2B").contains("Pen (-1, -10)")
@@ -26,6 +35,23 @@ test "letters and arrows move the pen by the zoom's step" {
 test "the pen goes to typed coordinates, and stops at the grid's edge" {
   screen = screen_after("g1e18 -7\rl")
   expect screen.contains("Pen (1000000000000000000, -7)") and screen.contains("leave the grid")
+}
+
+fn pen_row(frame: tui.Frame) -> Text {
+  "{frame.text().lines().first_where(line => line.starts_with("Pen")) else panic("it has no pen")}"
+}
+
+test "long coordinates leave the vertex's name whole, and shorten the step only if they must" {
+  var editor = Editor { session: ui.Session.new((80, 24)) }
+  _ = editor.press("g-1e18 -1e18\r ")
+  rows = List.filled_by(55, _ => pen_row(editor.press("-")))
+  expect rows.all(
+    row => row.starts_with("Pen (-1000000000000000000, -1000000000000000000) at p1  ")
+  )
+  expect rows[44].ends_with("step 500,000,000,000,000")
+  expect rows[45].ends_with("step 1e15") and rows[46].ends_with("step 2e15")
+  expect rows[54].ends_with("step 1e18")
+  expect pen_row(editor.press("g0 0\r")).ends_with("step 1,000,000,000,000,000,000")
 }
 
 test "a mistake at the prompt can be mended or abandoned" {
@@ -319,15 +345,6 @@ test "Rectilinear is checked after each change, and turning it on or off can be 
 test "Rectilinear is off in a new problem, and is listed last whenever it's turned on" {
   expect screen_after("p").contains("[ ] Rectilinear")
   expect verdicts_after("{change_rule(12)}{change_rule(11)}").contains("Points inside, Rectilinear")
-}
-
-// An editor on a terminal whose size the test chooses.
-type Editor { app: App = App.new(Problem {}), session: ui.Session }
-
-// Types the keys, and returns the screen.
-fn Editor.press(edit self, keys: Str) -> tui.Frame {
-  @session.send_keys(keys, uses_alt: false)
-  @session.render((edit provider) => with ui.View = edit provider { show(edit @app) })
 }
 
 const rule_titles: List<Text> =
