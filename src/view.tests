@@ -6,6 +6,7 @@ import ./near_misses
 import ./problem { Problem }
 import ./promises { Promise }
 import ./samples { Edit }
+import ./typed
 
 // Returns the state and the screen after these keys are typed.
 fn after(keys: Str) -> (App, tui.Frame) {
@@ -52,6 +53,27 @@ test "long coordinates leave the vertex's name whole, and shorten the step only 
   expect rows[45].ends_with("step 1e15") and rows[46].ends_with("step 2e15")
   expect rows[54].ends_with("step 1e18")
   expect pen_row(editor.press("g0 0\r")).ends_with("step 1,000,000,000,000,000,000")
+}
+
+test "the pen's row is whole for any length of place, name, zoom and width from 80" {
+  var editor = Editor { session: ui.Session.new((each(80, 87), 5)) }
+  (x, y) = (-geometry.grid_edge, -(10.pow(each(7..=18))))
+  (keys, name) = each(("", ""), (" ", " at p1"), ("vvvvvvvvvv\r", " at A10"))
+  pen = "Pen ({x}, {y}){name}"
+  _ = editor.press("g{x} {y}\r{keys}{"-".repeat(30)}")
+  for _ in 30..55 {
+    frame = editor.press("-")
+    (gap, rest) = (pen_row(frame).strip_prefix(pen) else panic("it's cut")).cut_text("step ")
+    written = rest else panic("it has no step")
+    expect gap.size >= 2 and gap.is_blank()
+
+    step = editor.app.camera.step()
+    if "{pen}  step {step.with_commas()}".size <= frame.columns {
+      expect written == step.with_commas()
+    } else {
+      expect written.find('e') == 1 and typed.pair("{written} 0") == (step, 0)
+    }
+  }
 }
 
 test "a mistake at the prompt can be mended or abandoned" {
