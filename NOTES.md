@@ -33,6 +33,7 @@
 - A vertex and an edge make a near miss when the vertex is on the nearest track to the edge's line, on either side. The whole line counts, and so do the corners of the edge's own polygon. An edge of no length has none.
 - Near misses aren't coincidences. In the list and the report they come after all of those, each pair once, by edge and then by vertex, with the corners before the points.
 - The counts of coincidences and of near misses are both readable at 80 by 24. If many rules are broken, their messages are cut short to leave room for the counts and two rows of the list.
+- At 80 columns or more, the pen's coordinates and its vertex's name are whole, with at least two spaces before the step. The step has commas unless that wouldn't fit, and is then written as I'd type it, as in `step 1e17`.
 - While I browse, a highlight leaves the vertices' names whole. Enter on a near miss puts the pen on its vertex, and lays the line along its edge.
 - Left and right are as seen from the line's start, looking toward its end. A jump goes on from the spot on the line that's nearest to the pen.
 - A reflected polygon keeps its first corner and lists the rest in reverse, so that it still runs the same way round. The report names coincidences and near misses as they are in the original.

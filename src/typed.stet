@@ -1,4 +1,4 @@
-// Reads the numbers that the user types at a prompt.
+// Numbers as the user types them at a prompt.
 import ./geometry { Coordinate }
 
 // Reads a whole number such as -25, or 1e9 for a billion.
@@ -16,6 +16,14 @@ pub fn pair(text: Str) -> (Coordinate, Coordinate)? {
   (try coordinate(first), try coordinate(second))
 }
 
+// The shortest way to type a number, such as 2e15.
+pub fn shortest(number: Int) -> Text {
+  var digits = number, zeros = 0
+  while digits != 0 and digits % 10 == 0 { (digits, zeros) = (digits / 10, zeros + 1) }
+  if zeros >= 3 { "{digits}e{zeros}" } else { "{number}" }
+}
+
+expect [0, 5, 200, -1000, 25_000].map(n => shortest(n)) == ["0", "5", "200", "-1e3", "25e3"]
 expect pair("3 -4") == (3, -4)
 expect pair(" -1e18,25e2 ") == (-geometry.grid_edge, 2500)
 

@@ -6,6 +6,7 @@ import ./camera { Area }
 import ./commands
 import ./plot
 import ./rules { Rules }
+import ./typed
 
 // "Near miss: p2 right of A1-A2" just fits on one row, beside the borders and the scroll bar.
 const side_columns = 31
@@ -102,12 +103,18 @@ fn finding_list(edit app: App) {
 
 fn pen_lines(app: App) {
   vertex = if app.vertex_at_pen() is some(found) { " at {found.label()}" } else { "" }
-  ui.row(style: Style { reverse: true }, () => {
-    ui.label("Pen {app.pen.label()}{vertex}", width: :fill)
-    ui.label("step {app.camera.step().with_commas()}")
-  })
+  pen = "Pen {app.pen.label()}{vertex}"
+  ui.with_size(height: :fixed(1), (columns, _) => ui.row(style: Style { reverse: true }, () => {
+    ui.label(pen, width: :fill)
+    ui.label(step_text(app.camera.step(), columns - pen.size))
+  }))
 
   ui.text(line_status(app))
+}
+
+fn step_text(step: Int, room: Int) -> Text {
+  in_full = "  step {step.with_commas()}"
+  if in_full.size <= room { in_full } else { "  step {typed.shortest(step)}" }
 }
 
 // The verdict comes first, since long coordinates can fill the row.

@@ -6,7 +6,6 @@ import ./near_misses
 import ./problem { Problem }
 import ./promises { Promise }
 import ./samples { Edit }
-import ./typed
 
 // Returns the state and the screen after these keys are typed.
 fn after(keys: Str) -> (App, tui.Frame) {
