@@ -281,6 +281,17 @@ test "however it ends, the folder has my problem and the outside version" with s
   })
 }
 
+test "ending leaves a file alone if it has my problem in another spelling" with scenarios {
+  respelled = `{"cases":[{"points":[{"y":0,"x":0}]}]}`
+  scenarios.run(main, autostart: false, () => {
+    sketcher = start()
+    press(sketcher, " ", "at p1")
+    write_file("fence/problem.json", respelled)
+    expect end(sketcher, :quit).is_empty() and read_file("fence/problem.json") == respelled
+    expect read_file("fence/problem-outside-001.json") is none
+  })
+}
+
 test "a new problem that was never changed writes nothing, however it ends" with scenarios {
   theirs: Text? = each(none, some(`{"cases":[{"points":[{"x":5,"y":5}]}]}`))
   scenarios.run(main, autostart: false, () => {
