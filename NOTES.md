@@ -2,7 +2,8 @@
 
 ## Open questions about the spec
 
-- Is it right that Rectilinear costs a case its sheared variants? The ticket says that a case that keeps it is exported like any other valid case, but a shear slants level and upright edges, and rules 6 and 10 forbid such a valid test. For now that shear is left out, and the report says why. It isn't put in invalid/ either.
+- Should `z` ask before it drops corners, as Esc does? The ticket only names Esc, but `z` is the same command and loses the same work. For now it asks.
+- Does "no key changes a rule whose row is out of sight" cover `u` and `U`? They undo and redo a change to the rules with the dialog closed. For now they still do, and rule 14 is only about the dialog.
 
 ## Rules that must always hold
 
@@ -37,7 +38,7 @@
 - While I browse, a highlight leaves the vertices' names whole. Enter on a near miss puts the pen on its vertex, and lays the line along its edge.
 - Left and right are as seen from the line's start, looking toward its end. A jump goes on from the spot on the line that's nearest to the pen.
 - A reflected polygon keeps its first corner and lists the rest in reverse, so that it still runs the same way round. The report names coincidences and near misses as they are in the original.
-- A variant is left out if it would be the same as an earlier file of its case, and an enlargement if it can't at least double. A shear is left out if all of the vertices are on one line of its diagonal's direction, as a single place is, if no k fits, or if Rectilinear is promised and the shear would slant an edge. The report says which it was. A shear that slants no edge, as when there are only points, is still exported.
+- A variant is left out if it would be the same as an earlier file of its case, and an enlargement if it can't at least double. A shear is left out if all of the vertices are on one line of its diagonal's direction, as a single place is, if no k fits, or if Rectilinear is promised and the shear would slant an edge. The report says which it was. One that would break Rectilinear doesn't go in invalid/ either. A shear that slants no edge, as when there are only points, is still exported.
 - A shear's k is the largest whole number, 1 or more, for which the result's width and height both fit in the limits. It's centered as an enlargement is, with an odd unit of margin on the high side. Corners and points keep their order.
 - An enlargement has no near misses. If its original has any, its line in the report says so.
 - An empty case, or one that the layout can't hold, gets no file. An invalid case gets no variants.
