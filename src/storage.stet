@@ -44,7 +44,11 @@ pub fn holds(folder: Path, problem: Problem) -> Bool {
 }
 
 // Finishes a save that failed after its file had taken problem.json's place.
-pub fn sync(folder: Path) { io.sync_parent("{folder}/problem.json") }
+pub fn sync(folder: Path) {
+  claim never uses files except [io.sync_parent]
+
+  io.sync_parent("{folder}/problem.json")
+}
 
 // Keeps any outside version first, and returns the name of its copy.
 pub fn save(folder: Path, problem: Problem, expected: [Problem]) -> Text? {
