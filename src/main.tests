@@ -8,6 +8,7 @@ import server/scenarios {
 }
 import ./drawing { Drawing }
 import ./geometry { Point }
+import ./keyboard
 import ./samples { Edit, points }
 
 fn screen(sketcher: HostProcess) -> Text {
@@ -114,13 +115,9 @@ test "a change is saved before the export that has it" with scenarios {
 
 test "whatever the screen has shown is on the disk" (edits: [Edit; 8]) with scenarios {
   keys = " {edits.map(each => each.keys).join("")}g777 777\r"
-  var shown = App.new(Problem {}), session = ui.Session.new((80, 24))
-  session.send_keys(keys, uses_alt: false)
-  _ = session.render((edit provider) => with ui.View = edit provider { view.show(edit shown) })
-
   scenarios.run(main, autostart: false, () => {
     press_and_cut_power(start(), keys, "Pen (777, 777)")
-    expect saved_problem() == shown.problem()
+    expect saved_problem() == keyboard.app_after(keys).problem()
   })
 }
 

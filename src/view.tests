@@ -2,29 +2,10 @@
 import random
 import ./coincidences
 import ./geometry { Point }
+import ./keyboard { Editor, app_after, frame_after, screen_after }
 import ./near_misses
-import ./problem { Problem }
 import ./promises { Promise }
 import ./samples { Edit }
-
-// Returns the state and the screen after these keys are typed.
-fn after(keys: Str) -> (App, tui.Frame) {
-  var app = App.new(Problem {}), session = ui.Session.new((80, 24))
-  session.send_keys(keys, uses_alt: false)
-  frame = session.render((edit provider) => with ui.View = edit provider { show(edit app) })
-  (app, frame)
-}
-
-fn screen_after(keys: Str) -> Text { after(keys).1.text() }
-
-// An editor on a terminal whose size the test chooses.
-type Editor { app: App = App.new(Problem {}), session: ui.Session }
-
-// Types the keys, and returns the screen.
-fn Editor.press(edit self, keys: Str) -> tui.Frame {
-  @session.send_keys(keys, uses_alt: false)
-  @session.render((edit provider) => with ui.View = edit provider { show(edit @app) })
-}
 
 test "letters and arrows move the pen by the zoom's step" {
   expect screen_after("llk").contains("Pen (2, 1)")
@@ -42,7 +23,7 @@ fn pen_row(frame: tui.Frame) -> Text {
 }
 
 test "long coordinates leave the vertex's name whole, and shorten the step only if they must" {
-  var editor = Editor { session: ui.Session.new((80, 24)) }
+  var editor = Editor()
   _ = editor.press("g-1e18 -1e18\r ")
   rows = List.filled_by(55, _ => pen_row(editor.press("-")))
   expect rows.all(
@@ -55,7 +36,7 @@ test "long coordinates leave the vertex's name whole, and shorten the step only 
 }
 
 test "the pen's row is whole for any length of place, name, zoom and width from 80" {
-  var editor = Editor { session: ui.Session.new((each(80, 87), 5)) }
+  var editor = Editor(each(80, 87), 5)
   (x, y) = (-geometry.grid_edge, -(10.pow(each(7..=18))))
   (keys, name) = each(("", ""), (" ", " at p1"), ("vvvvvvvvvv\r", " at A10"))
   pen = "Pen ({x}, {y}){name}"
@@ -82,15 +63,15 @@ test "a mistake at the prompt can be mended or abandoned" {
 }
 
 test "Space draws a point, and v and Enter draw a polygon" {
-  (app, frame) = after("vllllvkkkv\rhhh j")
-  expect app.drawing().places().map(place => (place.x, place.y)) == [(0, 0), (4, 0), (4, 3), (1, 3)]
-  expect ["■A1", "■A2", "■A3", "●p1"].all(label => frame.text().contains(label))
+  keys = "vllllvkkkv\rhhh j"
+  expect places_after(keys) == [(0, 0), (4, 0), (4, 3), (1, 3)]
+  expect screen_after(keys).contains(each("■A1", "■A2", "■A3", "●p1"))
 }
 
 test "an unfinished polygon isn't closed early, or lost by quitting" {
   expect screen_after("vlv\r").contains("needs three corners")
-  expect after("vlvq").0.mode is :drawing
-  expect after("vlv\x1byq").0.mode is :quitting
+  expect app_after("vlvq").mode is :drawing
+  expect app_after("vlv\x1byq").mode is :quitting
 }
 
 fn question(corner_count: Size) -> Text {
@@ -108,7 +89,7 @@ test "one Esc too many asks before it drops the corners" {
 }
 
 test "y drops the corners, and one corner or a move needs no question" {
-  expect after(each("vlv\x1byq", "v\x1bq", " ml\x1bq")).0.mode is :quitting
+  expect app_after(each("vlv\x1byq", "v\x1bq", " ml\x1bq")).mode is :quitting
 }
 
 // Every printable key, and others that a terminal sends.
@@ -122,8 +103,7 @@ fn corners_of(app: App) -> List<Point> {
 }
 
 test "corners are only lost one at a time, or by a y that answers the question" (seed: u64) {
-  var app = App.new(Problem {}), session = ui.Session.new((80, 24)), rng = random.new(seed)
-  var screen = ""
+  var editor = Editor(), rng = random.new(seed), screen = ""
   common: List<Text> = ["v", "v", "l", "\x1b", "\x1b", "y"]
   for _ in 0..30 {
     keys = if rng.below(3) == 0 {
@@ -133,23 +113,22 @@ test "corners are only lost one at a time, or by a y that answers the question" 
     }
 
     key = keys[rng.below(keys.size)]
-    (placed, was_asked) = (corners_of(app), screen.contains(question(corners_of(app).size)))
-    session.send_keys(key, uses_alt: false)
-    screen =
-      session.render((edit provider) => with ui.View = edit provider { show(edit app) }).text()
+    placed = corners_of(editor.app)
+    was_asked = screen.contains(question(placed.size))
+    screen = editor.press(key).text()
 
-    is_closed = app.drawing().polygons.last()?.corners == placed
-    expect corners_of(app).size >= placed.size - 1 or is_closed or (was_asked and key == "y")
+    is_closed = editor.app.drawing().polygons.last()?.corners == placed
+    expect corners_of(editor.app).size >= placed.size - 1 or is_closed or (was_asked and key == "y")
   }
 }
 
 test "any other key only closes the question" {
-  drawing = "albvkvlv"
+  var editor = Editor()
+  screen = editor.press("albvkvlv").text()
+  placed = corners_of(editor.app)
   key = each(any_key().filter(key => key != "y"))
-  (before, frame) = after(drawing)
-  (app, later_frame) = after("{drawing}{each("\x1b", "z")}{key}")
-  expect corners_of(app) == corners_of(before) and app.mode is :drawing
-  expect later_frame.text() == frame.text()
+  expect editor.press("{each("\x1b", "z")}{key}").text() == screen
+  expect corners_of(editor.app) == placed and editor.app.mode is :drawing
 }
 
 test "f brings the whole drawing into sight" {
@@ -163,15 +142,14 @@ test "a step and a step back return the pen, though the line's description takes
 }
 
 test "moving the pen never changes its step, at any size" (seed: u64) {
-  var app = App.new(Problem {}), rng = random.new(seed)
-  var session = ui.Session.new((60 + rng.below(40), 12 + rng.below(12)))
+  var rng = random.new(seed)
+  var editor = Editor(60 + rng.below(40), 12 + rng.below(12))
   ends = List.filled_by(4, _ => rng.below(2_000_000_000) - 1_000_000_000)
   moves = List.filled_by(3, _ => "{"hjklHJKL".char_list()[rng.below(8)]}")
   var steps = Set<Int>()
   for keys in ["g{ends[0]} {ends[1]}\r ag{ends[2]} {ends[3]}\r bf"] + moves {
-    session.send_keys(keys, uses_alt: false)
-    _ = session.render((edit provider) => with ui.View = edit provider { show(edit app) })
-    steps.add(app.camera.step())
+    _ = editor.press(keys)
+    steps.add(editor.app.camera.step())
   }
 
   expect steps.size == 1
@@ -214,7 +192,7 @@ test "e chooses the edge that leaves the pen, and then the others" {
 }
 
 fn places_after(keys: Str) -> List<(Int, Int)> {
-  after(keys).0.drawing().places().map(place => (Int(place.x), Int(place.y)))
+  app_after(keys).drawing().places().map(place => (Int(place.x), Int(place.y)))
 }
 
 test "a vertex can be moved, or left where it was" {
@@ -298,7 +276,7 @@ test "the near misses follow each change" {
 
 // The dots of the highlighted edges.
 fn highlighted_dots(keys: Str) -> Text {
-  runs = after(keys).1.runs().flat_map(row => row.filter(run => run.style.color == :yellow))
+  runs = frame_after(keys).runs().flat_map(row => row.filter(run => run.style.color == :yellow))
   runs.map(run => run.text).join("").replace("◆", "")
 }
 
@@ -360,7 +338,7 @@ test "Rectilinear is checked after each change, and turning it on or off can be 
   expect screen_after(moved).contains("NOT VALID")
   expect verdicts_after(moved).contains("✗ Rectilinear: A4-A5 is slanted")
   expect screen_after("{moved}{change_rule(12)}").contains(": Valid")
-  expect after("{room}u").0.rules().promises.is_empty()
+  expect app_after("{room}u").rules().promises.is_empty()
 }
 
 test "Rectilinear is off in a new problem, and is listed last whenever it's turned on" {
@@ -376,7 +354,7 @@ fn is_chosen_in_sight(frame: tui.Frame, row: Size) -> Bool {
 }
 
 test "the chosen rule is in sight in a short terminal, going down and up" {
-  var editor = Editor { session: ui.Session.new((80, each(12, 5))) }
+  var editor = Editor(80, each(12, 5))
   expect is_chosen_in_sight(editor.press("p"), 0)
   for row in 1..=12 { expect is_chosen_in_sight(editor.press("\x1b[B"), row) }
   expect editor.press(" ").text().contains("[x] Rectilinear")
@@ -384,7 +362,7 @@ test "the chosen rule is in sight in a short terminal, going down and up" {
 }
 
 test "the chosen rule stays in sight when the terminal shrinks" {
-  var editor = Editor { session: ui.Session.new((80, 24)) }
+  var editor = Editor()
   expect is_chosen_in_sight(editor.press("p\x1b[F"), 12)
   editor.session.resize((80, 10))
   expect is_chosen_in_sight(editor.press(""), 12)
@@ -394,7 +372,7 @@ test "a key only changes a rule whose row is chosen and in sight, at any size" (
   // Up, Down, Home, End, Page Up and Page Down come first.
   keys: List<Text> = ["\x1b[A", "\x1b[B", "\x1b[H", "\x1b[F", "\x1b[5~", "\x1b[6~"]
     + ["\x1b[A\x1b[A\x1b[A ", "\x1b[B\x1b[B\x1b[B ", "\t", " ", "\r", "\x1b", "p"]
-  var editor = Editor { session: ui.Session.new((80, 5)) }, rng = random.new(seed)
+  var editor = Editor(80, 5), rng = random.new(seed)
   _ = editor.press("p")
   for _ in 0..30 {
     earlier = copy editor.app.rules()
@@ -414,7 +392,7 @@ test "a key only changes a rule whose row is chosen and in sight, at any size" (
 }
 
 test "the dialog shows every rule, and no more rows, where there's room" {
-  var editor = Editor { session: ui.Session.new((80, each(15, 24, 60))) }
+  var editor = Editor(80, each(15, 24, 60))
   lines = editor.press("p\x1b[F").text().lines().map(line => "{line}")
   top = lines.find_where(line => line.contains("The problem's rules")) else panic("it isn't open")
   for row, title in rule_titles { expect lines[top + 1 + row].contains(title) }
@@ -452,21 +430,17 @@ test "no keys make the view panic, at any size" (choices: List<u8>, columns: u8,
       .filter(command => command is not :quit | :export)
       .map(command => "{command.letter}")
     + ["\r", "\x1b", "\x1b[A", "\x1b[B", "\t", "g-1e18 1e18\r", "1e18 1e18\r", "--------", triangle]
-  var app = App.new(Problem {}), session = ui.Session.new((columns % 100, rows % 30))
-  for choice in choices.first_items(40) {
-    session.send_keys(keys[choice % keys.size], uses_alt: false)
-    _ = session.render((edit provider) => with ui.View = edit provider { show(edit app) })
-  }
+  var editor = Editor(columns % 100, rows % 30)
+  for choice in choices.first_items(40) { _ = editor.press(keys[choice % keys.size]) }
 }
 
 test "the panels describe the case that's on the screen, after every kind of change" (seed: u64) {
   set_time_limit(120s)
-  var app = App.new(Problem {}), session = ui.Session.new((80, 60)), rng = random.new(seed)
+  var editor = Editor(80, 60), rng = random.new(seed)
   keys = Edit.all.map(each => "{each.keys}") + ["u", change_rule(3), change_rule(6), "o\r"]
   for _ in 0..30 {
-    session.send_keys("{keys[rng.below(keys.size)]}", uses_alt: false)
-    screen =
-      session.render((edit provider) => with ui.View = edit provider { show(edit app) }).text()
+    screen = editor.press(keys[rng.below(keys.size)]).text()
+    app = editor.app
 
     breaches = app.rules().judge(app.drawing()).filter(verdict => verdict.breach is not none)
     verdict = if breaches.is_empty() { "Valid" } else { "NOT VALID" }
