@@ -8,8 +8,8 @@ import server/scenarios {
 }
 import ./drawing { Drawing }
 import ./geometry { Point }
-import ./keyboard
-import ./samples { Edit, points }
+import ./keyboard { Edit, change_rule, ctrl_c, esc, set_limits }
+import ./samples { points }
 
 fn screen(sketcher: HostProcess) -> Text {
   var pane = tui.Pane.new(80, 24, 0)
@@ -56,7 +56,7 @@ test "a problem from before Rectilinear opens with it off, and can save it" with
     press(first, "p", "[ ] {row}")
     expect screen(first).lines().last_where(line => line.contains("[ ]"))?.contains(row) == true
 
-    press(first, "\x1b[F \x1b", "NOT VALID")
+    press(first, "{keyboard.end} {esc}", "NOT VALID")
     scenarios.wait(1s)
     first.type_text("q")
     expect first.wait_for_exit(2s) == 0
@@ -70,7 +70,7 @@ test "a problem from before Rectilinear opens with it off, and can save it" with
 test "work outlasts Ctrl-C, a signal, a kill and a power cut" with scenarios {
   scenarios.run(main, autostart: false, () => {
     interrupted = start()
-    interrupted.type_text(" \x03")
+    interrupted.type_text(" {ctrl_c}")
     expect interrupted.wait_for_exit(2s) == 130 and saved_point_count() == 1
 
     stopped = start()
@@ -89,7 +89,7 @@ test "work outlasts Ctrl-C, a signal, a kill and a power cut" with scenarios {
 test "Ctrl-C ends the program while it asks about dropping corners" with scenarios {
   scenarios.run(main, autostart: false, () => {
     sketcher = start()
-    press(sketcher, " vlv\x1b", "Drop 2 corners?")
+    press(sketcher, " vlv{esc}", "Drop 2 corners?")
     expect end(sketcher, :ctrl_c).is_empty() and saved_point_count() == 1
   })
 }
@@ -195,7 +195,7 @@ table Exit | code: Int {
 fn end(sketcher: HostProcess, exit: Exit) -> Text {
   match exit {
     :quit => sketcher.type_text("q")
-    :ctrl_c => sketcher.type_text("\x03")
+    :ctrl_c => sketcher.type_text(ctrl_c)
     :sigterm => sketcher.signal(:term)
     :sighup => sketcher.signal(:hup)
   }
@@ -246,8 +246,14 @@ test "quitting with no change mends a problem.json that was cut short or deleted
 
 test "however it ends, the folder has my problem and the outside version" with scenarios {
   // What an earlier run drew, if there was one, and then what this one does.
-  (earlier, keys) =
-    each(("", " "), ("", " u"), ("", "p\x1b[B \x1bl"), (" l ", ""), (" u", ""), (" ", "cvlvkv\r"))
+  (earlier, keys) = each(
+    ("", " "),
+    ("", " u"),
+    ("", "{change_rule("Layout")}l"),
+    (" l ", ""),
+    (" u", ""),
+    (" ", "cvlvkv\r"),
+  )
   (meddling, exit) = (each(Meddling.all), each(Exit.all))
   scenarios.run(main, autostart: false, () => {
     first = start()
@@ -293,7 +299,7 @@ test "a new problem that was never changed writes nothing, however it ends" with
   theirs: Text? = each(none, some(`{"cases":[{"points":[{"x":5,"y":5}]}]}`))
   scenarios.run(main, autostart: false, () => {
     sketcher = start()
-    press(sketcher, "p\r-1e9 1e9\r\x1bg7 7\r", "Pen (7, 7)")
+    press(sketcher, "{set_limits("-1e9 1e9")}g7 7\r", "Pen (7, 7)")
     if theirs is some(text) { write_file("fence/problem.json", text) }
 
     expect end(sketcher, each(Exit.all)).is_empty()
@@ -405,7 +411,7 @@ test "a second Ctrl-C or a late signal doesn't cut the last save short" with sce
     press(sketcher, " ", "at p1")
     write_file("fence/problem.json", "theirs")
     scenarios.set_disk_fault(:slow(200ms))
-    sketcher.type_text("\x03")
+    sketcher.type_text(ctrl_c)
 
     // Once the screen has closed, the terminal sends Ctrl-C as a signal.
     scenarios.wait(100ms)
@@ -428,8 +434,7 @@ test "an export files each case by its verdict, and leaves earlier exports alone
     press(sketcher, " l l w", "Wrote export-001: 8 valid tests, 0 invalid")
     write_file("fence/export-001/valid/01-original.out", "YES")
 
-    // This promises that no three are in line.
-    press(sketcher, "p\x1b[B\x1b[B\x1b[B \x1b", "Pen (2, 0)")
+    press(sketcher, change_rule("No three in line"), "Pen (2, 0)")
     scenarios.wait(1s)
     press(sketcher, "w", "Wrote export-002: 0 valid tests, 1 invalid")
 
@@ -518,7 +523,7 @@ test "the terminal is put back after q, Ctrl-C and SIGTERM"
       Terminal = FakeTerminal.new() {
   // If the key or the signal were lost, the program would rightly keep running.
   run_as_written()
-  (key, code) = each(("q", 0), ("\x03", 130), ("", 130))
+  (key, code) = each(("q", 0), (ctrl_c, 130), ("", 130))
   if key.is_empty() { Signals.after(1s, :term) } else { Stdin.after(1s, key) }
   expect main() == code and Terminal.mode is :normal
   expect (Signals.exit_signal == :term) == key.is_empty()

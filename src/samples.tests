@@ -1,4 +1,4 @@
-// Drawings and keys for the tests.
+// Drawings for the tests.
 import random
 import ./drawing { Drawing, Polygon }
 import ./geometry { Coordinate, Point, grid_edge }
@@ -80,26 +80,4 @@ pub fn Sliver.drawing(self) -> Drawing {
   }
 
   drawing
-}
-
-// Keys that change the drawing, the case or the rules, in each way that there is.
-pub table Edit   | keys: Str {
-  point_right    | "l "
-  point_above    | "k "
-  triangle       | "vg8 0\rvg0 6\rv\r"
-  move_vertex    | "\tmk\r"
-  insert_corner  | "eni"
-  delete_vertex  | "\tx"
-  delete_polygon | "\tX"
-  reverse        | "\tr"
-  undo           | "u"
-  redo           | "U"
-  next_case      | "."
-  previous_case  | ","
-  new_case       | "c"
-  copy_case      | "C"
-  delete_case    | "D"
-  limits         | "p\r0 7\r\x1b"
-  layout         | "p\x1b[B \x1b"
-  promise        | "p\x1b[B\x1b[B \x1b"
 }

@@ -2,14 +2,15 @@
 import random
 import ./coincidences
 import ./geometry { Point }
-import ./keyboard { Editor, app_after, frame_after, screen_after }
+import ./keyboard {
+  Edit, Editor, app_after, change_rule, down, end, esc, frame_after, home, left, page_down, page_up,
+  rule_titles, screen_after, set_limits, shift_down, shift_right, shift_tab, up,
+}
 import ./near_misses
-import ./promises { Promise }
-import ./samples { Edit }
 
 test "letters and arrows move the pen by the zoom's step" {
   expect screen_after("llk").contains("Pen (2, 1)")
-  expect screen_after("\x1b[D\x1b[1;2B").contains("Pen (-1, -10)")
+  expect screen_after("{left}{shift_down}").contains("Pen (-1, -10)")
   expect screen_after("l----l").contains(each("Pen (11, 0)", "step 10\n"))
 }
 
@@ -59,7 +60,7 @@ test "the pen's row is whole for any length of place, name, zoom and width from 
 test "a mistake at the prompt can be mended or abandoned" {
   expect screen_after("g5\r").contains("Type two whole numbers")
   expect screen_after("g5\r 6\r").contains("Pen (5, 6)")
-  expect screen_after("g5 6\x1bl").contains("Pen (1, 0)")
+  expect screen_after("g5 6{esc}l").contains("Pen (1, 0)")
 }
 
 test "Space draws a point, and v and Enter draw a polygon" {
@@ -71,7 +72,7 @@ test "Space draws a point, and v and Enter draw a polygon" {
 test "an unfinished polygon isn't closed early, or lost by quitting" {
   expect screen_after("vlv\r").contains("needs three corners")
   expect app_after("vlvq").mode is :drawing
-  expect app_after("vlv\x1byq").mode is :quitting
+  expect app_after("vlv{esc}yq").mode is :quitting
 }
 
 fn question(corner_count: Size) -> Text {
@@ -79,23 +80,23 @@ fn question(corner_count: Size) -> Text {
 }
 
 test "one Esc too many asks before it drops the corners" {
-  asked = "vllvkkvhhvg\x1b\x1b"
+  asked = "vllvkkvhhvg{esc}{esc}"
   expect screen_after(asked).contains(question(4))
-  expect not screen_after("{asked}\x1b").contains("Drop")
+  expect not screen_after("{asked}{esc}").contains("Drop")
 
-  kept = "{asked}\x1b\x1bl"
+  kept = "{asked}{esc}{esc}l"
   expect screen_after(kept).contains("Pen (0, 2)") and not screen_after(kept).contains("Drop")
   expect places_after("{kept}\r") == [(0, 0), (2, 0), (2, 2), (0, 2)]
 }
 
 test "y drops the corners, and one corner or a move needs no question" {
-  expect app_after(each("vlv\x1byq", "v\x1bq", " ml\x1bq")).mode is :quitting
+  expect app_after(each("vlv{esc}yq", "v{esc}q", " ml{esc}q")).mode is :quitting
 }
 
 // Every printable key, and others that a terminal sends.
 fn any_key() -> List<Text> {
   List.filled_by(95, i => "{Char(u8(' ' + i))}")
-    + ["\r", "\t", "\x1b", "\x7f", "\x19", "\x1b[A", "\x1b[1;2C", "\x1b[Z", "\x1b[3~", "\x1b[15~"]
+    + ["\r", "\t", esc, "\x7f", "\x19", up, shift_right, shift_tab, "\x1b[3~", "\x1b[15~"]
 }
 
 fn corners_of(app: App) -> List<Point> {
@@ -104,7 +105,7 @@ fn corners_of(app: App) -> List<Point> {
 
 test "corners are only lost one at a time, or by a y that answers the question" (seed: u64) {
   var editor = Editor(), rng = random.new(seed), screen = ""
-  common: List<Text> = ["v", "v", "l", "\x1b", "\x1b", "y"]
+  common: List<Text> = ["v", "v", "l", esc, esc, "y"]
   for _ in 0..30 {
     keys = if rng.below(3) == 0 {
       any_key().filter(key => key != "q" and key != "w")
@@ -127,7 +128,7 @@ test "any other key only closes the question" {
   screen = editor.press("albvkvlv").text()
   placed = corners_of(editor.app)
   key = each(any_key().filter(key => key != "y"))
-  expect editor.press("{each("\x1b", "z")}{key}").text() == screen
+  expect editor.press("{each(esc, "z")}{key}").text() == screen
   expect corners_of(editor.app) == placed and editor.app.mode is :drawing
 }
 
@@ -172,7 +173,7 @@ test "the pen jumps along a pinned line, and barely misses it on either side" {
 }
 
 test "a jump needs a line, and stays within the limits" {
-  expect screen_after(each("n", "abn", "alb\x1bn")).contains("Choose a line first")
+  expect screen_after(each("n", "abn", "alb{esc}n")).contains("Choose a line first")
   screen = screen_after("ag1e9 1\rbn")
   expect screen.contains("Pen (1000000000, 1)") and screen.contains("within the limits")
 }
@@ -181,7 +182,7 @@ const triangle = "vg8 0\rvg0 6\rv\r"
 
 test "Tab visits each vertex, even where two are in one place" {
   expect screen_after("{triangle} \t").contains("Pen (0, 0) at A1")
-  expect screen_after("{triangle} \x1b[Z").contains("Pen (0, 6) at A3")
+  expect screen_after("{triangle} {shift_tab}").contains("Pen (0, 6) at A3")
   expect screen_after("{triangle} \t\t\t\t").contains("Pen (0, 6) at p1")
 }
 
@@ -197,7 +198,7 @@ fn places_after(keys: Str) -> List<(Int, Int)> {
 
 test "a vertex can be moved, or left where it was" {
   expect places_after("{triangle}mll\r") == [(0, 0), (8, 0), (2, 6)]
-  expect places_after("{triangle}mll\x1b") == [(0, 0), (8, 0), (0, 6)]
+  expect places_after("{triangle}mll{esc}") == [(0, 0), (8, 0), (0, 6)]
 }
 
 test "a corner can be put exactly on an edge, and deleted again" {
@@ -220,7 +221,7 @@ test "u takes back a corner of an unfinished polygon, or a whole change" {
 const three_undone = " l l l uuu"
 
 test "putting a vertex back or typing the same limits isn't a step" {
-  redone = "{three_undone}\tmmp\r-1e9 1e9\r\x1bUUU"
+  redone = "{three_undone}\tmm{set_limits("-1e9 1e9")}UUU"
   expect places_after(redone) == [(0, 0), (1, 0), (2, 0), (3, 0)]
   expect places_after("{redone}uuuu") == []
   expect screen_after("{redone}uuuuu").contains("There's nothing to undo.")
@@ -244,16 +245,16 @@ test "the list of coincidences follows each change" {
 }
 
 test "a coincidence can be highlighted and visited" {
-  expect screen_after("{triangle}eEN lfo\x1b[B").count("◆") == 3
-  expect screen_after("{triangle}eEN o\x1b[B\r").contains("Pen (8, 0) at A2")
-  expect screen_after("{triangle}eEN o\x1bl").contains("Pen (5, 3)")
+  expect screen_after("{triangle}eEN lfo{down}").count("◆") == 3
+  expect screen_after("{triangle}eEN o{down}\r").contains("Pen (8, 0) at A2")
+  expect screen_after("{triangle}eEN o{esc}l").contains("Pen (5, 3)")
 }
 
 // A triangle with p1 on its first edge, and p2 barely right of it.
 const grazed = "vg10 6\rvg-2 7\rv\rg5 3\r g7 4\r "
 
 test "a highlight leaves the vertices' names whole" {
-  browsing = screen_after("{grazed}fo{"\x1b[B".repeat(each(0..3))}")
+  browsing = screen_after("{grazed}fo{down.repeat(each(0..3))}")
   for name in ["A1", "A2", "A3", "p1", "p2"] {
     expect ["■", "●", "◆"].any(glyph => browsing.contains("{glyph}{name}"))
   }
@@ -281,12 +282,12 @@ fn highlighted_dots(keys: Str) -> Text {
 }
 
 test "a near miss can be highlighted and visited" {
-  browsing = "{grazed}g0 3\rfo\x1b[B\x1b[B"
+  browsing = "{grazed}g0 3\rfo{down}{down}"
   expect screen_after(browsing).count("◆") == 1 and screen_after(browsing).contains("◆p2")
 
   // The list's first entry is a touch on the same edge.
   dots = highlighted_dots(browsing)
-  expect not dots.is_empty() and dots == highlighted_dots("{browsing}\x1b[H")
+  expect not dots.is_empty() and dots == highlighted_dots("{browsing}{home}")
 
   visited = screen_after("{browsing}\r")
   expect visited.contains("Pen (7, 4) at p2") and visited.contains("Barely right of the line A1-A2")
@@ -294,7 +295,7 @@ test "a near miss can be highlighted and visited" {
 
 test "o needs a coincidence or a near miss" {
   expect screen_after("{triangle}o").contains("There are no coincidences or near misses.")
-  expect screen_after("vlvhkv\ro\x1b[B\r").contains(each("at A1", "Barely left of the line A2-A3"))
+  expect screen_after("vlvhkv\ro{down}\r").contains(each("at A1", "Barely left of the line A2-A3"))
 }
 
 test "Enter on a coincidence leaves the line alone" {
@@ -303,22 +304,19 @@ test "Enter on a coincidence leaves the line alone" {
 
 test "both counts and the chosen entry are in sight, even with every rule broken" {
   tangled = "vg10 6\rvg10 0\rvg0 6\rv\rvlvkv\r  g5 3\r g7e9 4\r "
-  broken = List.filled_by(12, row => change_rule(row + 1)).join("")
+  broken = rule_titles[1..].map(title => change_rule(title)).join("")
   long_line = each("", "g-1e18 -1e18\rag1e18 -7\rbg-1e18 1e18\r")
-  screen = screen_after("{tangled}{broken}{long_line}o\x1b[F")
+  screen = screen_after("{tangled}{broken}{long_line}o{end}")
   expect screen.count("✗") == 13
   expect screen.contains(" 9 coincidences ") and screen.contains(" 11 near misses ")
   expect screen.contains("Near miss: B2 left of B3-B1")
 }
 
-// Opens the rules, changes the one that's so many rows down, and closes them.
-fn change_rule(row: Size) -> Text { "p{"\x1b[B".repeat(row)} \x1b" }
-
 test "a declared promise is checked after each change" {
-  strict = "{triangle}{change_rule(6)}"
+  strict = "{triangle}{change_rule("Strictly convex")}"
   expect screen_after(strict).contains(each("Valid", "Strictly"))
   expect screen_after("{strict}eENi").contains(each("NOT VALID", "✗ Strictly convex: A3 is"))
-  expect not screen_after("{strict}eENi{change_rule(6)}").contains("NOT VALID")
+  expect not screen_after("{strict}eENi{change_rule("Strictly convex")}").contains("NOT VALID")
 }
 
 // The words in the top panel, however they're wrapped.
@@ -328,50 +326,53 @@ fn verdicts_after(keys: Str) -> Text {
 }
 
 test "Rectilinear is checked after each change, and turning it on or off can be undone" {
-  room = "p\r0 6\r\x1bvg6 0\rvg6 2\rvg2 2\rvg2 5\rvg0 5\rv\rg1 3\r {change_rule(12)}"
+  room =
+    "{set_limits("0 6")}vg6 0\rvg6 2\rvg2 2\rvg2 5\rvg0 5\rv\rg1 3\r {change_rule("Rectilinear")}"
   moved = "{room}g2 2\rml\r"
-  for keys in [room, "{moved}u", "{room}{change_rule(12)}u"] {
+  for keys in [room, "{moved}u", "{room}{change_rule("Rectilinear")}u"] {
     expect screen_after(keys).contains(": Valid")
     expect verdicts_after(keys).contains("✓ Limits, Layout, Rectilinear")
   }
 
   expect screen_after(moved).contains("NOT VALID")
   expect verdicts_after(moved).contains("✗ Rectilinear: A4-A5 is slanted")
-  expect screen_after("{moved}{change_rule(12)}").contains(": Valid")
+  expect screen_after("{moved}{change_rule("Rectilinear")}").contains(": Valid")
   expect app_after("{room}u").rules().promises.is_empty()
 }
 
 test "Rectilinear is off in a new problem, and is listed last whenever it's turned on" {
   expect screen_after("p").contains("[ ] Rectilinear")
-  expect verdicts_after("{change_rule(12)}{change_rule(11)}").contains("Points inside, Rectilinear")
+  expect verdicts_after("{change_rule("Rectilinear")}{change_rule("Points inside")}")
+    .contains("Points inside, Rectilinear")
 }
 
-const rule_titles: List<Text> =
-  ["Limits", "Layout"] + Promise.all.map(promise => "] {promise.title}")
+// How a rule's row begins. A promise's title follows its check box.
+fn row_start(title: Str) -> Text {
+  if title is "Limits" | "Layout" { "{title} " } else { "] {title} " }
+}
 
-fn is_chosen_in_sight(frame: tui.Frame, row: Size) -> Bool {
-  ui.highlighted_text(frame).contains("{rule_titles[row]} ")
+fn is_chosen_in_sight(frame: tui.Frame, title: Str) -> Bool {
+  ui.highlighted_text(frame).contains(row_start(title))
 }
 
 test "the chosen rule is in sight in a short terminal, going down and up" {
   var editor = Editor(80, each(12, 5))
-  expect is_chosen_in_sight(editor.press("p"), 0)
-  for row in 1..=12 { expect is_chosen_in_sight(editor.press("\x1b[B"), row) }
+  expect is_chosen_in_sight(editor.press("p"), "Limits")
+  for title in rule_titles[1..] { expect is_chosen_in_sight(editor.press(down), title) }
   expect editor.press(" ").text().contains("[x] Rectilinear")
-  for row in reverse 0..12 { expect is_chosen_in_sight(editor.press("\x1b[A"), row) }
+  for title in rule_titles.reversed()[1..] { expect is_chosen_in_sight(editor.press(up), title) }
 }
 
 test "the chosen rule stays in sight when the terminal shrinks" {
   var editor = Editor()
-  expect is_chosen_in_sight(editor.press("p\x1b[F"), 12)
+  expect is_chosen_in_sight(editor.press("p{end}"), "Rectilinear")
   editor.session.resize((80, 10))
-  expect is_chosen_in_sight(editor.press(""), 12)
+  expect is_chosen_in_sight(editor.press(""), "Rectilinear")
 }
 
 test "a key only changes a rule whose row is chosen and in sight, at any size" (seed: u64) {
-  // Up, Down, Home, End, Page Up and Page Down come first.
-  keys: List<Text> = ["\x1b[A", "\x1b[B", "\x1b[H", "\x1b[F", "\x1b[5~", "\x1b[6~"]
-    + ["\x1b[A\x1b[A\x1b[A ", "\x1b[B\x1b[B\x1b[B ", "\t", " ", "\r", "\x1b", "p"]
+  keys: List<Text> = [up, down, home, end, page_up, page_down]
+    + ["{up.repeat(3)} ", "{down.repeat(3)} ", "\t", " ", "\r", esc, "p"]
   var editor = Editor(80, 5), rng = random.new(seed)
   _ = editor.press("p")
   for _ in 0..30 {
@@ -384,7 +385,7 @@ test "a key only changes a rule whose row is chosen and in sight, at any size" (
     frame = editor.press(if is_resize { "" } else { keys[rng.below(keys.size)] })
     :editing_rules(row) = editor.app.mode else continue
 
-    expect is_chosen_in_sight(frame, row)
+    expect is_chosen_in_sight(frame, rule_titles[row])
     for i, rule in RuleRow.list() {
       expect i == row or rule_text(editor.app.rules(), rule) == rule_text(earlier, rule)
     }
@@ -393,17 +394,17 @@ test "a key only changes a rule whose row is chosen and in sight, at any size" (
 
 test "the dialog shows every rule, and no more rows, where there's room" {
   var editor = Editor(80, each(15, 24, 60))
-  lines = editor.press("p\x1b[F").text().lines().map(line => "{line}")
+  lines = editor.press("p{end}").text().lines().map(line => "{line}")
   top = lines.find_where(line => line.contains("The problem's rules")) else panic("it isn't open")
-  for row, title in rule_titles { expect lines[top + 1 + row].contains(title) }
-  expect lines[top + 14].contains("╰{"─".repeat(62)}╯")
+  for row, title in rule_titles { expect lines[top + 1 + row].contains(row_start(title)) }
+  expect lines[top + 1 + rule_titles.size].contains("╰{"─".repeat(62)}╯")
 }
 
 test "the limits and the layout can be changed, and that can be undone" {
-  expect screen_after("{triangle}p\r0 7\r\x1b").contains("✗ Limits: A2 is outside")
+  expect screen_after("{triangle}{set_limits("0 7")}").contains("✗ Limits: A2 is outside")
   expect screen_after("{triangle}p\r7 0\r").contains("the lowest first")
-  expect not screen_after("{triangle}p\r0 7\r\x1bu").contains("NOT VALID")
-  expect screen_after(change_rule(1)).contains("✗ Layout: needs exactly")
+  expect not screen_after("{triangle}{set_limits("0 7")}u").contains("NOT VALID")
+  expect screen_after(change_rule("Layout")).contains("✗ Layout: needs exactly")
 }
 
 test "cases are added, copied, chosen and deleted" {
@@ -429,7 +430,7 @@ test "no keys make the view panic, at any size" (choices: List<u8>, columns: u8,
   keys = commands.Command.all
       .filter(command => command is not :quit | :export)
       .map(command => "{command.letter}")
-    + ["\r", "\x1b", "\x1b[A", "\x1b[B", "\t", "g-1e18 1e18\r", "1e18 1e18\r", "--------", triangle]
+    + ["\r", esc, up, down, "\t", "g-1e18 1e18\r", "1e18 1e18\r", "--------", triangle]
   var editor = Editor(columns % 100, rows % 30)
   for choice in choices.first_items(40) { _ = editor.press(keys[choice % keys.size]) }
 }
@@ -437,7 +438,8 @@ test "no keys make the view panic, at any size" (choices: List<u8>, columns: u8,
 test "the panels describe the case that's on the screen, after every kind of change" (seed: u64) {
   set_time_limit(120s)
   var editor = Editor(80, 60), rng = random.new(seed)
-  keys = Edit.all.map(each => "{each.keys}") + ["u", change_rule(3), change_rule(6), "o\r"]
+  keys = Edit.all.map(each => each.keys)
+    + ["u", change_rule("No three in line"), change_rule("Strictly convex"), "o\r"]
   for _ in 0..30 {
     screen = editor.press(keys[rng.below(keys.size)]).text()
     app = editor.app
