@@ -1,4 +1,5 @@
-// These tests type into the view, with no terminal.
+// These tests type into the view, with no terminal. What several subjects need comes first, and
+// each subject begins with its own helpers.
 import random
 import ./coincidences
 import ./geometry { Point }
@@ -7,6 +8,21 @@ import ./keyboard {
   rule_titles, screen_after, set_limits, shift_down, shift_right, shift_tab, up,
 }
 import ./near_misses
+
+const triangle = "vg8 0\rvg0 6\rv\r"
+
+// A triangle with p1 on its first edge, and p2 barely right of it.
+const grazed = "vg10 6\rvg-2 7\rv\rg5 3\r g7 4\r "
+
+fn places_after(keys: Str) -> List<(Int, Int)> {
+  app_after(keys).drawing().places().map(place => (Int(place.x), Int(place.y)))
+}
+
+// ---- The pen and the zoom ----
+
+fn pen_row(frame: tui.Frame) -> Text {
+  "{frame.text().lines().first_where(line => line.starts_with("Pen")) else panic("it has no pen")}"
+}
 
 test "letters and arrows move the pen by the zoom's step" {
   expect screen_after("llk").contains("Pen (2, 1)")
@@ -19,8 +35,44 @@ test "the pen goes to typed coordinates, and stops at the grid's edge" {
   expect screen.contains("Pen (1000000000000000000, -7)") and screen.contains("leave the grid")
 }
 
-fn pen_row(frame: tui.Frame) -> Text {
-  "{frame.text().lines().first_where(line => line.starts_with("Pen")) else panic("it has no pen")}"
+test "a mistake at the prompt can be mended or abandoned" {
+  expect screen_after("g5\r").contains("Type two whole numbers")
+  expect screen_after("g5\r 6\r").contains("Pen (5, 6)")
+  expect screen_after("g5 6{esc}l").contains("Pen (1, 0)")
+}
+
+test "Tab visits each vertex, even where two are in one place" {
+  expect screen_after("{triangle} \t").contains("Pen (0, 0) at A1")
+  expect screen_after("{triangle} {shift_tab}").contains("Pen (0, 6) at A3")
+  expect screen_after("{triangle} \t\t\t\t").contains("Pen (0, 6) at p1")
+}
+
+test "a step and a step back return the pen, though the line's description takes another row" {
+  fitted = "g-1e8 -1e9\r ag-9e8 1e9\r bf"
+  expect screen_after("{fitted}hl").contains("Pen (-900000000, 1000000000) at p2")
+}
+
+test "moving the pen never changes its step, at any size" (seed: u64) {
+  var rng = random.new(seed)
+  var editor = Editor(60 + rng.below(40), 12 + rng.below(12))
+  ends = List.filled_by(4, _ => rng.below(2_000_000_000) - 1_000_000_000)
+  moves = List.filled_by(3, _ => "{"hjklHJKL".char_list()[rng.below(8)]}")
+  var steps = Set<Int>()
+  for keys in ["g{ends[0]} {ends[1]}\r ag{ends[2]} {ends[3]}\r bf"] + moves {
+    _ = editor.press(keys)
+    steps.add(editor.app.camera.step())
+  }
+
+  expect steps.size == 1
+}
+
+test "f brings the whole drawing into sight" {
+  screen = screen_after(" g-1e18 1e18\r g1e18 -1e18\r g5e17 5e17\rf")
+  expect ["p1", "p2", "p3"].all(label => screen.contains(label))
+}
+
+test "f leaves room for the labels" {
+  expect screen_after(" g12 0\r f").contains(each("p1", "●p2"))
 }
 
 test "long coordinates leave the vertex's name whole, and shorten the step only if they must" {
@@ -57,104 +109,7 @@ test "the pen's row is whole for any length of place, name, zoom and width from 
   }
 }
 
-test "a mistake at the prompt can be mended or abandoned" {
-  expect screen_after("g5\r").contains("Type two whole numbers")
-  expect screen_after("g5\r 6\r").contains("Pen (5, 6)")
-  expect screen_after("g5 6{esc}l").contains("Pen (1, 0)")
-}
-
-test "Space draws a point, and v and Enter draw a polygon" {
-  keys = "vllllvkkkv\rhhh j"
-  expect places_after(keys) == [(0, 0), (4, 0), (4, 3), (1, 3)]
-  expect screen_after(keys).contains(each("■A1", "■A2", "■A3", "●p1"))
-}
-
-test "an unfinished polygon isn't closed early, or lost by quitting" {
-  expect screen_after("vlv\r").contains("needs three corners")
-  expect app_after("vlvq").mode is :drawing
-  expect app_after("vlv{esc}yq").mode is :quitting
-}
-
-fn question(corner_count: Size) -> Text {
-  "Drop {corner_count} corners? y drops them, any other key keeps them."
-}
-
-test "one Esc too many asks before it drops the corners" {
-  asked = "vllvkkvhhvg{esc}{esc}"
-  expect screen_after(asked).contains(question(4))
-  expect not screen_after("{asked}{esc}").contains("Drop")
-
-  kept = "{asked}{esc}{esc}l"
-  expect screen_after(kept).contains("Pen (0, 2)") and not screen_after(kept).contains("Drop")
-  expect places_after("{kept}\r") == [(0, 0), (2, 0), (2, 2), (0, 2)]
-}
-
-test "y drops the corners, and one corner or a move needs no question" {
-  expect app_after(each("vlv{esc}yq", "v{esc}q", " ml{esc}q")).mode is :quitting
-}
-
-// Every printable key, and others that a terminal sends.
-fn any_key() -> List<Text> {
-  List.filled_by(95, i => "{Char(u8(' ' + i))}")
-    + ["\r", "\t", esc, "\x7f", "\x19", up, shift_right, shift_tab, "\x1b[3~", "\x1b[15~"]
-}
-
-fn corners_of(app: App) -> List<Point> {
-  if app.gesture is :outlining(corners) { copy corners } else { [] }
-}
-
-test "corners are only lost one at a time, or by a y that answers the question" (seed: u64) {
-  var editor = Editor(), rng = random.new(seed), screen = ""
-  common: List<Text> = ["v", "v", "l", esc, esc, "y"]
-  for _ in 0..30 {
-    keys = if rng.below(3) == 0 {
-      any_key().filter(key => key != "q" and key != "w")
-    } else {
-      copy common
-    }
-
-    key = keys[rng.below(keys.size)]
-    placed = corners_of(editor.app)
-    was_asked = screen.contains(question(placed.size))
-    screen = editor.press(key).text()
-
-    is_closed = editor.app.drawing().polygons.last()?.corners == placed
-    expect corners_of(editor.app).size >= placed.size - 1 or is_closed or (was_asked and key == "y")
-  }
-}
-
-test "any other key only closes the question" {
-  var editor = Editor()
-  screen = editor.press("albvkvlv").text()
-  placed = corners_of(editor.app)
-  key = each(any_key().filter(key => key != "y"))
-  expect editor.press("{each(esc, "z")}{key}").text() == screen
-  expect corners_of(editor.app) == placed and editor.app.mode is :drawing
-}
-
-test "f brings the whole drawing into sight" {
-  screen = screen_after(" g-1e18 1e18\r g1e18 -1e18\r g5e17 5e17\rf")
-  expect ["p1", "p2", "p3"].all(label => screen.contains(label))
-}
-
-test "a step and a step back return the pen, though the line's description takes another row" {
-  fitted = "g-1e8 -1e9\r ag-9e8 1e9\r bf"
-  expect screen_after("{fitted}hl").contains("Pen (-900000000, 1000000000) at p2")
-}
-
-test "moving the pen never changes its step, at any size" (seed: u64) {
-  var rng = random.new(seed)
-  var editor = Editor(60 + rng.below(40), 12 + rng.below(12))
-  ends = List.filled_by(4, _ => rng.below(2_000_000_000) - 1_000_000_000)
-  moves = List.filled_by(3, _ => "{"hjklHJKL".char_list()[rng.below(8)]}")
-  var steps = Set<Int>()
-  for keys in ["g{ends[0]} {ends[1]}\r ag{ends[2]} {ends[3]}\r bf"] + moves {
-    _ = editor.press(keys)
-    steps.add(editor.app.camera.step())
-  }
-
-  expect steps.size == 1
-}
+// ---- The line and the jumps ----
 
 test "the pen jumps along a pinned line, and barely misses it on either side" {
   pinned = "ag10 6\rbg0 0\r"
@@ -178,22 +133,18 @@ test "a jump needs a line, and stays within the limits" {
   expect screen.contains("Pen (1000000000, 1)") and screen.contains("within the limits")
 }
 
-const triangle = "vg8 0\rvg0 6\rv\r"
-
-test "Tab visits each vertex, even where two are in one place" {
-  expect screen_after("{triangle} \t").contains("Pen (0, 0) at A1")
-  expect screen_after("{triangle} {shift_tab}").contains("Pen (0, 6) at A3")
-  expect screen_after("{triangle} \t\t\t\t").contains("Pen (0, 6) at p1")
-}
-
 test "e chooses the edge that leaves the pen, and then the others" {
   expect screen_after("{triangle}e").contains("Exactly on the line A3-A1")
   expect screen_after("{triangle}ee").contains("the line A1-A2")
   expect screen_after("{triangle}eEN").contains("Pen (4, 3)")
 }
 
-fn places_after(keys: Str) -> List<(Int, Int)> {
-  app_after(keys).drawing().places().map(place => (Int(place.x), Int(place.y)))
+// ---- Drawing and editing ----
+
+test "Space draws a point, and v and Enter draw a polygon" {
+  keys = "vllllvkkkv\rhhh j"
+  expect places_after(keys) == [(0, 0), (4, 0), (4, 3), (1, 3)]
+  expect screen_after(keys).contains(each("■A1", "■A2", "■A3", "●p1"))
 }
 
 test "a vertex can be moved, or left where it was" {
@@ -212,13 +163,93 @@ test "r turns a polygon the other way round" {
   expect places_after("{triangle}r") == [(0, 0), (0, 6), (8, 0)]
 }
 
+test "cases are added, copied, chosen and deleted" {
+  expect screen_after(" c").contains("Case 2 of 2") and places_after(" c") == []
+  expect places_after(" Cl ") == [(0, 0), (1, 0)] and places_after(" Cl ,") == [(0, 0)]
+  expect places_after(" cl .D") == [(1, 0)] and places_after(" cl .Du") == [(0, 0)]
+  expect screen_after("D").contains("needs a case")
+}
+
+// ---- An unfinished polygon ----
+
+fn question(corner_count: Size) -> Text {
+  "Drop {corner_count} corners? y drops them, any other key keeps them."
+}
+
+// Every printable key, and others that a terminal sends.
+fn any_key() -> List<Text> {
+  List.filled_by(95, i => "{Char(u8(' ' + i))}")
+    + ["\r", "\t", esc, "\x7f", "\x19", up, shift_right, shift_tab, "\x1b[3~", "\x1b[15~"]
+}
+
+fn corners_of(app: App) -> List<Point> {
+  if app.gesture is :outlining(corners) { copy corners } else { [] }
+}
+
+test "an unfinished polygon isn't closed early, or lost by quitting" {
+  expect screen_after("vlv\r").contains("needs three corners")
+  expect app_after("vlvq").mode is :drawing
+  expect app_after("vlv{esc}yq").mode is :quitting
+}
+
+test "one Esc too many asks before it drops the corners" {
+  asked = "vllvkkvhhvg{esc}{esc}"
+  expect screen_after(asked).contains(question(4))
+  expect not screen_after("{asked}{esc}").contains("Drop")
+
+  kept = "{asked}{esc}{esc}l"
+  expect screen_after(kept).contains("Pen (0, 2)") and not screen_after(kept).contains("Drop")
+  expect places_after("{kept}\r") == [(0, 0), (2, 0), (2, 2), (0, 2)]
+}
+
+test "y drops the corners, and one corner or a move needs no question" {
+  expect app_after(each("vlv{esc}yq", "v{esc}q", " ml{esc}q")).mode is :quitting
+}
+
+test "any other key only closes the question" {
+  var editor = Editor()
+  screen = editor.press("albvkvlv").text()
+  placed = corners_of(editor.app)
+  key = each(any_key().filter(key => key != "y"))
+  expect editor.press("{each(esc, "z")}{key}").text() == screen
+  expect corners_of(editor.app) == placed and editor.app.mode is :drawing
+}
+
+test "corners are only lost one at a time, or by a y that answers the question" (seed: u64) {
+  var editor = Editor(), rng = random.new(seed), screen = ""
+  common: List<Text> = ["v", "v", "l", esc, esc, "y"]
+  for _ in 0..30 {
+    keys = if rng.below(3) == 0 {
+      any_key().filter(key => key != "q" and key != "w")
+    } else {
+      copy common
+    }
+
+    key = keys[rng.below(keys.size)]
+    placed = corners_of(editor.app)
+    was_asked = screen.contains(question(placed.size))
+    screen = editor.press(key).text()
+
+    is_closed = editor.app.drawing().polygons.last()?.corners == placed
+    expect corners_of(editor.app).size >= placed.size - 1 or is_closed or (was_asked and key == "y")
+  }
+}
+
+// ---- Undo and redo ----
+
+const three_undone = " l l l uuu"
+
 test "u takes back a corner of an unfinished polygon, or a whole change" {
   expect places_after("vlvlvukv\r") == [(0, 0), (1, 0), (2, 1)]
   expect places_after("{triangle}Xu") == places_after(triangle)
   expect places_after(" l uuU") == [(0, 0)]
 }
 
-const three_undone = " l l l uuu"
+test "a real move is a step, and ends redo" {
+  moved = "{three_undone}\tmkm"
+  expect places_after(moved) == [(0, 1)] and places_after("{moved}u") == [(0, 0)]
+  expect screen_after("{moved}U").contains("There's nothing to redo")
+}
 
 test "putting a vertex back or typing the same limits isn't a step" {
   redone = "{three_undone}\tmm{set_limits("-1e9 1e9")}UUU"
@@ -231,10 +262,20 @@ test "nor is reversing a polygon that's the same both ways" {
   expect places_after("vlvv\r u\trU") == [(0, 0), (1, 0), (1, 0), (1, 0)]
 }
 
-test "a real move is a step, and ends redo" {
-  moved = "{three_undone}\tmkm"
-  expect places_after(moved) == [(0, 1)] and places_after("{moved}u") == [(0, 0)]
-  expect screen_after("{moved}U").contains("There's nothing to redo")
+test "undo goes to the case that it changes" {
+  expect screen_after(" cg1e9 5\r l ,u").contains(each("Case 2 of 2", "Pen (1000000000, 5)"))
+}
+
+test "undo and redo go to the case that they change, after a look at another" {
+  expect screen_after(each(" c l u,Uu", " c l ,uU")).contains("Case 2 of 2")
+}
+
+// ---- The list of coincidences and near misses ----
+
+// The dots of the highlighted edges.
+fn highlighted_dots(keys: Str) -> Text {
+  runs = frame_after(keys).runs().flat_map(row => row.filter(run => run.style.color == :yellow))
+  runs.map(run => run.text).join("").replace("◆", "")
 }
 
 test "the list of coincidences follows each change" {
@@ -242,22 +283,6 @@ test "the list of coincidences follows each change" {
   expect screen_after("{triangle}eEN ").contains(each("Touch: p1 on A2-A3", "In line: A2 A3 p1"))
   expect screen_after("{triangle}eEN u").contains("0 coincidences")
   expect screen_after("{triangle}eEN uU").contains("2 coincidences")
-}
-
-test "a coincidence can be highlighted and visited" {
-  expect screen_after("{triangle}eEN lfo{down}").count("◆") == 3
-  expect screen_after("{triangle}eEN o{down}\r").contains("Pen (8, 0) at A2")
-  expect screen_after("{triangle}eEN o{esc}l").contains("Pen (5, 3)")
-}
-
-// A triangle with p1 on its first edge, and p2 barely right of it.
-const grazed = "vg10 6\rvg-2 7\rv\rg5 3\r g7 4\r "
-
-test "a highlight leaves the vertices' names whole" {
-  browsing = screen_after("{grazed}fo{down.repeat(each(0..3))}")
-  for name in ["A1", "A2", "A3", "p1", "p2"] {
-    expect ["■", "●", "◆"].any(glyph => browsing.contains("{glyph}{name}"))
-  }
 }
 
 test "near misses are listed after the coincidences, and counted apart" {
@@ -275,10 +300,19 @@ test "the near misses follow each change" {
   expect screen_after("{grazed}mj\ru").contains(each(" 1 near miss ", "p2 right of A1-A2"))
 }
 
-// The dots of the highlighted edges.
-fn highlighted_dots(keys: Str) -> Text {
-  runs = frame_after(keys).runs().flat_map(row => row.filter(run => run.style.color == :yellow))
-  runs.map(run => run.text).join("").replace("◆", "")
+test "o needs a coincidence or a near miss" {
+  expect screen_after("{triangle}o").contains("There are no coincidences or near misses.")
+  expect screen_after("vlvhkv\ro{down}\r").contains(each("at A1", "Barely left of the line A2-A3"))
+}
+
+test "a coincidence can be highlighted and visited" {
+  expect screen_after("{triangle}eEN lfo{down}").count("◆") == 3
+  expect screen_after("{triangle}eEN o{down}\r").contains("Pen (8, 0) at A2")
+  expect screen_after("{triangle}eEN o{esc}l").contains("Pen (5, 3)")
+}
+
+test "Enter on a coincidence leaves the line alone" {
+  expect screen_after("{grazed}o\r").contains(each("Pen (5, 3) at p1", "No line yet"))
 }
 
 test "a near miss can be highlighted and visited" {
@@ -293,13 +327,11 @@ test "a near miss can be highlighted and visited" {
   expect visited.contains("Pen (7, 4) at p2") and visited.contains("Barely right of the line A1-A2")
 }
 
-test "o needs a coincidence or a near miss" {
-  expect screen_after("{triangle}o").contains("There are no coincidences or near misses.")
-  expect screen_after("vlvhkv\ro{down}\r").contains(each("at A1", "Barely left of the line A2-A3"))
-}
-
-test "Enter on a coincidence leaves the line alone" {
-  expect screen_after("{grazed}o\r").contains(each("Pen (5, 3) at p1", "No line yet"))
+test "a highlight leaves the vertices' names whole" {
+  browsing = screen_after("{grazed}fo{down.repeat(each(0..3))}")
+  for name in ["A1", "A2", "A3", "p1", "p2"] {
+    expect ["■", "●", "◆"].any(glyph => browsing.contains("{glyph}{name}"))
+  }
 }
 
 test "both counts and the chosen entry are in sight, even with every rule broken" {
@@ -312,17 +344,26 @@ test "both counts and the chosen entry are in sight, even with every rule broken
   expect screen.contains("Near miss: B2 left of B3-B1")
 }
 
-test "a declared promise is checked after each change" {
-  strict = "{triangle}{change_rule("Strictly convex")}"
-  expect screen_after(strict).contains(each("Valid", "Strictly"))
-  expect screen_after("{strict}eENi").contains(each("NOT VALID", "✗ Strictly convex: A3 is"))
-  expect not screen_after("{strict}eENi{change_rule("Strictly convex")}").contains("NOT VALID")
-}
+// ---- The rules and the verdicts ----
 
 // The words in the top panel, however they're wrapped.
 fn verdicts_after(keys: Str) -> Text {
   rows = screen_after(keys).lines().filter_map(line => line.split_text("│").get(1))
   rows.join(" ").words().list().join(" ")
+}
+
+test "the limits and the layout can be changed, and that can be undone" {
+  expect screen_after("{triangle}{set_limits("0 7")}").contains("✗ Limits: A2 is outside")
+  expect screen_after("{triangle}p\r7 0\r").contains("the lowest first")
+  expect not screen_after("{triangle}{set_limits("0 7")}u").contains("NOT VALID")
+  expect screen_after(change_rule("Layout")).contains("✗ Layout: needs exactly")
+}
+
+test "a declared promise is checked after each change" {
+  strict = "{triangle}{change_rule("Strictly convex")}"
+  expect screen_after(strict).contains(each("Valid", "Strictly"))
+  expect screen_after("{strict}eENi").contains(each("NOT VALID", "✗ Strictly convex: A3 is"))
+  expect not screen_after("{strict}eENi{change_rule("Strictly convex")}").contains("NOT VALID")
 }
 
 test "Rectilinear is checked after each change, and turning it on or off can be undone" {
@@ -346,6 +387,8 @@ test "Rectilinear is off in a new problem, and is listed last whenever it's turn
     .contains("Points inside, Rectilinear")
 }
 
+// ---- The rules dialog ----
+
 // How a rule's row begins. A promise's title follows its check box.
 fn row_start(title: Str) -> Text {
   if title is "Limits" | "Layout" { "{title} " } else { "] {title} " }
@@ -353,6 +396,14 @@ fn row_start(title: Str) -> Text {
 
 fn is_chosen_in_sight(frame: tui.Frame, title: Str) -> Bool {
   ui.highlighted_text(frame).contains(row_start(title))
+}
+
+test "the dialog shows every rule, and no more rows, where there's room" {
+  var editor = Editor(80, each(15, 24, 60))
+  lines = editor.press("p{end}").text().lines().map(line => "{line}")
+  top = lines.find_where(line => line.contains("The problem's rules")) else panic("it isn't open")
+  for row, title in rule_titles { expect lines[top + 1 + row].contains(row_start(title)) }
+  expect lines[top + 1 + rule_titles.size].contains("╰{"─".repeat(62)}╯")
 }
 
 test "the chosen rule is in sight in a short terminal, going down and up" {
@@ -392,47 +443,10 @@ test "a key only changes a rule whose row is chosen and in sight, at any size" (
   }
 }
 
-test "the dialog shows every rule, and no more rows, where there's room" {
-  var editor = Editor(80, each(15, 24, 60))
-  lines = editor.press("p{end}").text().lines().map(line => "{line}")
-  top = lines.find_where(line => line.contains("The problem's rules")) else panic("it isn't open")
-  for row, title in rule_titles { expect lines[top + 1 + row].contains(row_start(title)) }
-  expect lines[top + 1 + rule_titles.size].contains("╰{"─".repeat(62)}╯")
-}
-
-test "the limits and the layout can be changed, and that can be undone" {
-  expect screen_after("{triangle}{set_limits("0 7")}").contains("✗ Limits: A2 is outside")
-  expect screen_after("{triangle}p\r7 0\r").contains("the lowest first")
-  expect not screen_after("{triangle}{set_limits("0 7")}u").contains("NOT VALID")
-  expect screen_after(change_rule("Layout")).contains("✗ Layout: needs exactly")
-}
-
-test "cases are added, copied, chosen and deleted" {
-  expect screen_after(" c").contains("Case 2 of 2") and places_after(" c") == []
-  expect places_after(" Cl ") == [(0, 0), (1, 0)] and places_after(" Cl ,") == [(0, 0)]
-  expect places_after(" cl .D") == [(1, 0)] and places_after(" cl .Du") == [(0, 0)]
-  expect screen_after("D").contains("needs a case")
-}
-
-test "undo goes to the case that it changes" {
-  expect screen_after(" cg1e9 5\r l ,u").contains(each("Case 2 of 2", "Pen (1000000000, 5)"))
-}
-
-test "undo and redo go to the case that they change, after a look at another" {
-  expect screen_after(each(" c l u,Uu", " c l ,uU")).contains("Case 2 of 2")
-}
+// ---- The whole screen ----
 
 test "? shows the keys" {
   expect screen_after("?").contains("barely missing it on the right")
-}
-
-test "no keys make the view panic, at any size" (choices: List<u8>, columns: u8, rows: u8) {
-  keys = commands.Command.all
-      .filter(command => command is not :quit | :export)
-      .map(command => "{command.letter}")
-    + ["\r", esc, up, down, "\t", "g-1e18 1e18\r", "1e18 1e18\r", "--------", triangle]
-  var editor = Editor(columns % 100, rows % 30)
-  for choice in choices.first_items(40) { _ = editor.press(keys[choice % keys.size]) }
 }
 
 test "the panels describe the case that's on the screen, after every kind of change" (seed: u64) {
@@ -459,6 +473,11 @@ test "the panels describe the case that's on the screen, after every kind of cha
   }
 }
 
-test "f leaves room for the labels" {
-  expect screen_after(" g12 0\r f").contains(each("p1", "●p2"))
+test "no keys make the view panic, at any size" (choices: List<u8>, columns: u8, rows: u8) {
+  keys = commands.Command.all
+      .filter(command => command is not :quit | :export)
+      .map(command => "{command.letter}")
+    + ["\r", esc, up, down, "\t", "g-1e18 1e18\r", "1e18 1e18\r", "--------", triangle]
+  var editor = Editor(columns % 100, rows % 30)
+  for choice in choices.first_items(40) { _ = editor.press(keys[choice % keys.size]) }
 }
