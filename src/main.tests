@@ -11,6 +11,17 @@ import ./geometry { Point }
 import ./keyboard { Edit, change_rule, ctrl_c, esc, set_limits }
 import ./samples { points }
 
+const problem_file = "fence/problem.json"
+const first_copy = "fence/problem-outside-001.json"
+
+// A problem as something else might write it, with one point in each case.
+fn outside_problem(places: [(Int, Int)]) -> Text {
+  cases = places.map(((x, y)) => "\{\"points\":[\{\"y\":{y},\"x\":{x}}]}")
+  "\{\"cases\":[{cases.join(",")}]}"
+}
+
+const pulled = outside_problem([(5, 5), (6, 6)])
+
 fn screen(sketcher: HostProcess) -> Text {
   var pane = tui.Pane.new(80, 24, 0)
   _ = pane.push(sketcher.terminal_output().bytes)
@@ -30,7 +41,7 @@ fn start() -> HostProcess {
 }
 
 fn saved_problem() -> Problem {
-  text = read_file("fence/problem.json") else return Problem {}
+  text = read_file(problem_file) else return Problem {}
   json.try_decode<Problem>(text) else panic("the file is damaged")
 }
 
@@ -50,7 +61,7 @@ test "a problem from before Rectilinear opens with it off, and can save it" with
     + `"cases":[{"points":[],"polygons":[{"corners":[{"x":0,"y":0},{"x":4,"y":0},{"x":4,"y":3}]}]}]}`
   row = "Rectilinear       every edge is horizontal or vertical"
   scenarios.run(main, autostart: false, () => {
-    write_file("fence/problem.json", earlier)
+    write_file(problem_file, earlier)
     first = start()
     expect screen(first).contains(": Valid")
     press(first, "p", "[ ] {row}")
@@ -131,14 +142,13 @@ test "a second copy can't open the same problem" with scenarios {
 }
 
 test "a drawing that's put in problem.json while it's open isn't lost" with scenarios {
-  pulled = `{"cases":[{"points":[{"x":5,"y":5}]},{"points":[{"x":6,"y":6}]}]}`
   scenarios.run(main, autostart: false, () => {
     sketcher = start()
     press(sketcher, " ", "at p1")
-    write_file("fence/problem.json", pulled)
+    write_file(problem_file, pulled)
     press(sketcher, "l ", "at p2")
     expect saved_point_count() == 2 and scenarios.count_files_containing(pulled) == 1
-    expect read_file("fence/problem-outside-001.json") == pulled
+    expect read_file(first_copy) == pulled
     press(sketcher, "l ", each("at p3", "was moved to problem-outside-001.json"))
   })
 }
@@ -158,14 +168,12 @@ test "what others write is kept once, and nothing else is copied" (rounds: [Roun
     for i, round in rounds {
       match round.meddling {
         :leave_alone => {}
-        :remove => if i > 0 { scenarios.remove_file("fence/problem.json") }
-        :replace => theirs.push(`{"cases":[{"points":[{"y":9,"x":` + "{i}}]}]}")
+        :remove => if i > 0 { scenarios.remove_file(problem_file) }
+        :replace => theirs.push(outside_problem([(i, 9)]))
         :damage => theirs.push("<<<<<<< \"cases\" {i}")
       }
 
-      if round.meddling is :replace | :damage {
-        write_file("fence/problem.json", theirs[theirs.size - 1])
-      }
+      if round.meddling is :replace | :damage { write_file(problem_file, theirs[theirs.size - 1]) }
 
       if round.good_writes is some(count) {
         scenarios.set_disk_fault(:error_after(count), optional: true)
@@ -210,13 +218,13 @@ test "ending saves my problem over an older one that was put back, and keeps tha
   scenarios.run(main, autostart: false, () => {
     sketcher = start()
     press(sketcher, " ", "at p1")
-    older = read_file("fence/problem.json") else panic("it wasn't saved")
+    older = read_file(problem_file) else panic("it wasn't saved")
     press(sketcher, "cl k ", "at p2")
-    write_file("fence/problem.json", older)
+    write_file(problem_file, older)
 
     said = end(sketcher, each(Exit.all))
     expect saved_points() == [points([(0, 0)]), points([(1, 0), (1, 1)])]
-    expect read_file("fence/problem-outside-001.json") == older
+    expect read_file(first_copy) == older
     expect said.contains("problem-outside-001.json")
   })
 }
@@ -226,18 +234,18 @@ test "quitting with no change mends a problem.json that was cut short or deleted
     first = start()
     first.type_text(" l q")
     expect first.wait_for_exit(2s) == 0
-    whole = read_file("fence/problem.json") else panic("it wasn't saved")
+    whole = read_file(problem_file) else panic("it wasn't saved")
 
     second = start()
     remains: Text? = each(some("{whole.first_bytes(100)}"), none)
     if remains is some(text) {
-      write_file("fence/problem.json", text)
+      write_file(problem_file, text)
     } else {
-      scenarios.remove_file("fence/problem.json")
+      scenarios.remove_file(problem_file)
     }
 
     _ = end(second, :quit)
-    expect read_file("fence/problem-outside-001.json") == remains
+    expect read_file(first_copy) == remains
     third = start()
     press(third, "", "Pen (0, 0) at p1")
     press(third, "\t", "Pen (1, 0) at p2")
@@ -262,21 +270,21 @@ test "however it ends, the folder has my problem and the outside version" with s
 
     sketcher = start()
     press(sketcher, "{keys}g777 777\r", "Pen (777, 777)")
-    mine = read_file("fence/problem.json") else panic("it wasn't saved")
+    mine = read_file(problem_file) else panic("it wasn't saved")
     theirs: Text? = match meddling {
       :leave_alone | :remove => none
-      :replace => `{"cases":[{"points":[{"x":5,"y":5}]}]}`
+      :replace => pulled
       :damage => "{mine.first_bytes(100)}"
     }
 
-    if theirs is some(text) { write_file("fence/problem.json", text) }
-    if meddling is :remove { scenarios.remove_file("fence/problem.json") }
+    if theirs is some(text) { write_file(problem_file, text) }
+    if meddling is :remove { scenarios.remove_file(problem_file) }
     write_count = scenarios.count_writes_containing(`"cases"`)
 
     said = end(sketcher, exit)
     scenarios.power_loss()
-    expect read_file("fence/problem.json") == mine
-    expect read_file("fence/problem-outside-001.json") == theirs
+    expect read_file(problem_file) == mine
+    expect read_file(first_copy) == theirs
     expect if theirs is none { said.is_empty() } else { said.contains("problem-outside-001.json") }
     if meddling is :leave_alone {
       expect scenarios.count_writes_containing(`"cases"`) == write_count
@@ -285,45 +293,44 @@ test "however it ends, the folder has my problem and the outside version" with s
 }
 
 test "ending leaves a file alone if it has my problem in another spelling" with scenarios {
-  respelled = `{"cases":[{"points":[{"y":0,"x":0}]}]}`
+  respelled = outside_problem([(0, 0)])
   scenarios.run(main, autostart: false, () => {
     sketcher = start()
     press(sketcher, " ", "at p1")
-    write_file("fence/problem.json", respelled)
-    expect end(sketcher, :quit).is_empty() and read_file("fence/problem.json") == respelled
-    expect read_file("fence/problem-outside-001.json") is none
+    write_file(problem_file, respelled)
+    expect end(sketcher, :quit).is_empty() and read_file(problem_file) == respelled
+    expect read_file(first_copy) is none
   })
 }
 
 test "a new problem that was never changed writes nothing, however it ends" with scenarios {
-  theirs: Text? = each(none, some(`{"cases":[{"points":[{"x":5,"y":5}]}]}`))
+  theirs: Text? = each(none, some(pulled))
   scenarios.run(main, autostart: false, () => {
     sketcher = start()
     press(sketcher, "{set_limits("-1e9 1e9")}g7 7\r", "Pen (7, 7)")
-    if theirs is some(text) { write_file("fence/problem.json", text) }
+    if theirs is some(text) { write_file(problem_file, text) }
 
     expect end(sketcher, each(Exit.all)).is_empty()
-    expect read_file("fence/problem.json") == theirs
-    expect read_file("fence/problem-outside-001.json") is none
+    expect read_file(problem_file) == theirs
+    expect read_file(first_copy) is none
   })
 }
 
-test "a kill, a power cut or a bad disk on the way out loses no outside change" with scenarios {
-  pulled = `{"cases":[{"points":[{"x":5,"y":5},{"x":6,"y":6}]}]}`
+test "a kill, a power cut or a bad disk at any write loses no outside change" with scenarios {
+  // The outside change is found by an ordinary save, or else by the last one.
+  (drawn_before, drawn_after) = each(("", " "), (" ", ""))
   scenarios.run(main, autostart: false, () => {
     sketcher = start()
-    press(sketcher, " ", "at p1")
-    write_file("fence/problem.json", pulled)
+    if not drawn_before.is_empty() { press(sketcher, drawn_before, "at p1") }
+    write_file(problem_file, pulled)
     var exit_code: Int? = none
     simulate(() => {
-      sketcher.type_text("q")
+      sketcher.type_text("{drawn_after}q")
       exit_code = sketcher.wait_for_exit(10m)
     })
 
     expect exit_code != 0 or saved_points() == [points([(0, 0)])]
-    expect ["problem.json", "problem-outside-001.json"].any(
-      name => read_file("fence/{name}") == pulled
-    )
+    expect read_file(problem_file) == pulled or read_file(first_copy) == pulled
   })
 }
 
@@ -338,10 +345,10 @@ test "a file that isn't a problem is left alone" with scenarios {
   )
 
   scenarios.run(main, autostart: false, () => {
-    write_file("fence/problem.json", damaged)
+    write_file(problem_file, damaged)
     result = run_command("fence")
     expect result.exit_code == 1 and result.stderr.contains("problem.json isn't valid")
-    expect read_file("fence/problem.json") == damaged
+    expect read_file(problem_file) == damaged
   })
 }
 
@@ -366,7 +373,7 @@ test "a last save that fails prints my problem, and names any outside copy" with
   scenarios.run(main, autostart: false, () => {
     sketcher = start()
     press(sketcher, "g4321 0\r ", "at p1")
-    write_file("fence/problem.json", "theirs")
+    write_file(problem_file, "theirs")
 
     // The copy takes two syncs, and the save takes three more.
     good_syncs = each(0..5)
@@ -376,8 +383,7 @@ test "a last save that fails prints my problem, and names any outside copy" with
 
     is_named = sketcher.terminal_output().contains("kept as problem-outside-001.json")
     expect is_named == (good_syncs >= 2)
-    expect read_file("fence/{if is_named { "problem-outside-001" } else { "problem" }}.json")
-      == "theirs"
+    expect read_file(if is_named { first_copy } else { problem_file }) == "theirs"
   })
 }
 
@@ -409,7 +415,7 @@ test "a second Ctrl-C or a late signal doesn't cut the last save short" with sce
   scenarios.run(main, autostart: false, () => {
     sketcher = start()
     press(sketcher, " ", "at p1")
-    write_file("fence/problem.json", "theirs")
+    write_file(problem_file, "theirs")
     scenarios.set_disk_fault(:slow(200ms))
     sketcher.type_text(ctrl_c)
 
@@ -417,7 +423,7 @@ test "a second Ctrl-C or a late signal doesn't cut the last save short" with sce
     scenarios.wait(100ms)
     sketcher.signal(each(:int, :term, :hup))
     expect sketcher.wait_for_exit(6s) == 130
-    expect read_file("fence/problem.json") != "theirs" and saved_point_count() == 1
+    expect read_file(problem_file) != "theirs" and saved_point_count() == 1
   })
 }
 
@@ -489,22 +495,6 @@ test "a kill, a power cut or a bad disk at any write loses nothing that was save
 
     is_in_place = later.files().any(((path, _)) => read_file("fence/export-002/{path}") is not none)
     expect count_intact("export-002", later) == if is_in_place { later.files().size } else { 0 }
-  })
-}
-
-test "a kill, a power cut or a bad disk at any write loses no outside change" with scenarios {
-  pulled = `{"cases":[{"points":[{"x":5,"y":5},{"x":6,"y":6}]}]}`
-  scenarios.run(main, autostart: false, () => {
-    sketcher = start()
-    write_file("fence/problem.json", pulled)
-    simulate(() => {
-      sketcher.type_text(" q")
-      _ = sketcher.wait_for_exit(10m)
-    })
-
-    expect ["problem.json", "problem-outside-001.json"].any(
-      name => read_file("fence/{name}") == pulled
-    )
   })
 }
 
