@@ -1,4 +1,5 @@
-// These tests run the real main on a simulated machine, where waiting takes no time.
+// These tests run the real main on a simulated machine, where waiting takes no time. What several
+// subjects need comes first, and each subject begins with its own helpers.
 import sockets { FakeSignals }
 import system { FakeDisk, FakeEnv, FakeLog, FakeStdin, FakeStdout }
 import unix { FakeTerminal }
@@ -14,13 +15,11 @@ import ./samples { points }
 const problem_file = "fence/problem.json"
 const first_copy = "fence/problem-outside-001.json"
 
-// A problem as something else might write it, with one point in each case.
-fn outside_problem(places: [(Int, Int)]) -> Text {
-  cases = places.map(((x, y)) => "\{\"points\":[\{\"y\":{y},\"x\":{x}}]}")
-  "\{\"cases\":[{cases.join(",")}]}"
+fn start() -> HostProcess {
+  sketcher = start_command("fence", has_terminal: true)
+  expect becomes_true(2s, () => screen(sketcher).contains("Pen"))
+  sketcher
 }
-
-const pulled = outside_problem([(5, 5), (6, 6)])
 
 fn screen(sketcher: HostProcess) -> Text {
   var pane = tui.Pane.new(80, 24, 0)
@@ -34,10 +33,36 @@ fn press(sketcher: HostProcess, keys: Str, expected: Str) {
   expect becomes_true(2s, () => screen(sketcher).contains(expected))
 }
 
-fn start() -> HostProcess {
-  sketcher = start_command("fence", has_terminal: true)
-  expect becomes_true(2s, () => screen(sketcher).contains("Pen"))
-  sketcher
+// Types the keys, and cuts the power the moment that the screen shows the text.
+fn press_and_cut_power(sketcher: HostProcess, keys: Str, expected: Str) {
+  sketcher.type_text(keys)
+  for _ in 0..2000 {
+    if screen(sketcher).contains(expected) { return scenarios.power_loss() }
+    scenarios.wait(1ms)
+  }
+
+  panic("it never showed {expected}")
+}
+
+// The ways to end the program that let it save, and the exit code of each.
+table Exit | code: Int {
+  quit     | 0
+  ctrl_c   | 130
+  sigterm  | 143
+  sighup   | 129
+}
+
+// Ends the program, and returns the text that it leaves on the terminal once its screen has closed.
+fn end(sketcher: HostProcess, exit: Exit) -> Text {
+  match exit {
+    :quit => sketcher.type_text("q")
+    :ctrl_c => sketcher.type_text(ctrl_c)
+    :sigterm => sketcher.signal(:term)
+    :sighup => sketcher.signal(:hup)
+  }
+
+  expect sketcher.wait_for_exit(6s) == exit.code
+  screen(sketcher).trim()
 }
 
 fn saved_problem() -> Problem {
@@ -45,7 +70,22 @@ fn saved_problem() -> Problem {
   json.try_decode<Problem>(text) else panic("the file is damaged")
 }
 
+fn saved_points() -> List<List<Point>> { saved_problem().cases.map(case => copy case.points) }
+
 fn saved_point_count() -> Size { saved_problem().cases[0].points.size }
+
+// A problem as something else might write it, with one point in each case.
+fn outside_problem(places: [(Int, Int)]) -> Text {
+  cases = places.map(((x, y)) => "\{\"points\":[\{\"y\":{y},\"x\":{x}}]}")
+  "\{\"cases\":[{cases.join(",")}]}"
+}
+
+const pulled = outside_problem([(5, 5), (6, 6)])
+
+// What something else may do to problem.json between two of the user's changes.
+type Meddling = leave_alone | replace | damage | remove
+
+// ---- Starting, and the terminal ----
 
 test "a problem is saved at once on quitting, and opens with all of it in sight" with scenarios {
   scenarios.run(main, autostart: false, () => {
@@ -78,6 +118,74 @@ test "a problem from before Rectilinear opens with it off, and can save it" with
   })
 }
 
+test "a file that isn't a problem is left alone" with scenarios {
+  damaged = each(
+    "shopping list",
+    `{"cases":[]}`,
+    `{"cases":[{"points":[{"x":1000000000000000001,"y":0}]}]}`,
+    `{"cases":[{"polygons":[{"corners":[]}]}]}`,
+    `{"rules":{"limits":{"low":1,"high":0}}}`,
+    `{"rules":{"promises":["round"]}}`,
+  )
+
+  scenarios.run(main, autostart: false, () => {
+    write_file(problem_file, damaged)
+    result = run_command("fence")
+    expect result.exit_code == 1 and result.stderr.contains("problem.json isn't valid")
+    expect read_file(problem_file) == damaged
+  })
+}
+
+test "a second copy can't open the same problem" with scenarios {
+  scenarios.run(main, autostart: false, () => {
+    first = start()
+    second = run_command("fence", has_terminal: true)
+    expect second.exit_code == 1 and (second.stdout + second.stderr).contains("open in another")
+    press(first, " ", "at p1")
+  })
+}
+
+test "it says so if there's no terminal" with scenarios {
+  scenarios.run(main, autostart: false, () => {
+    result = run_command("fence")
+    expect result.exit_code == 1 and result.stderr.contains("can't use the terminal")
+  })
+}
+
+test "the terminal is put back after q, Ctrl-C and SIGTERM"
+    with Env = FakeEnv { vars: Map(), arguments: ["fence"] },
+      Fs, Disk, FileInfo, FileControl = FakeDisk.new(),
+      Log = FakeLog.new(),
+      Signals = FakeSignals.new(),
+      Stdin = FakeStdin { input: [], stays_open: true },
+      Stdout, Console = FakeStdout.new(),
+      Terminal = FakeTerminal.new() {
+  // If the key or the signal were lost, the program would rightly keep running.
+  run_as_written()
+  (key, code) = each(("q", 0), (ctrl_c, 130), ("", 130))
+  if key.is_empty() { Signals.after(1s, :term) } else { Stdin.after(1s, key) }
+  expect main() == code and Terminal.mode is :normal
+  expect (Signals.exit_signal == :term) == key.is_empty()
+}
+
+test "Ctrl-C ends the program while it asks about dropping corners" with scenarios {
+  scenarios.run(main, autostart: false, () => {
+    sketcher = start()
+    press(sketcher, " vlv{esc}", "Drop 2 corners?")
+    expect end(sketcher, :ctrl_c).is_empty() and saved_point_count() == 1
+  })
+}
+
+// ---- Saving each change ----
+
+test "whatever the screen has shown is on the disk" (edits: [Edit; 8]) with scenarios {
+  keys = " {edits.map(each => each.keys).join("")}g777 777\r"
+  scenarios.run(main, autostart: false, () => {
+    press_and_cut_power(start(), keys, "Pen (777, 777)")
+    expect saved_problem() == keyboard.app_after(keys).problem()
+  })
+}
+
 test "work outlasts Ctrl-C, a signal, a kill and a power cut" with scenarios {
   scenarios.run(main, autostart: false, () => {
     interrupted = start()
@@ -97,49 +205,28 @@ test "work outlasts Ctrl-C, a signal, a kill and a power cut" with scenarios {
   })
 }
 
-test "Ctrl-C ends the program while it asks about dropping corners" with scenarios {
+test "a failed save is shown, tried again, and printed as a last resort" with scenarios {
   scenarios.run(main, autostart: false, () => {
     sketcher = start()
-    press(sketcher, " vlv{esc}", "Drop 2 corners?")
-    expect end(sketcher, :ctrl_c).is_empty() and saved_point_count() == 1
+    scenarios.set_disk_fault(:full)
+    press(sketcher, " ", "Not saved")
+    scenarios.set_disk_fault(:ok)
+    expect becomes_true(
+      2s,
+      () => saved_point_count() == 1 and not screen(sketcher).contains("Not saved"),
+    )
+
+    scenarios.set_disk_fault(:full)
+    sketcher.type_text("g4321 0\r q")
+    expect sketcher.wait_for_exit(2s) == 1 and sketcher.terminal_output().contains(`"x": 4321`)
   })
 }
 
-// Types the keys, and cuts the power the moment that the screen shows the text.
-fn press_and_cut_power(sketcher: HostProcess, keys: Str, expected: Str) {
-  sketcher.type_text(keys)
-  for _ in 0..2000 {
-    if screen(sketcher).contains(expected) { return scenarios.power_loss() }
-    scenarios.wait(1ms)
-  }
+// ---- Outside changes to problem.json ----
 
-  panic("it never showed {expected}")
-}
-
-test "a change is saved before the export that has it" with scenarios {
-  scenarios.run(main, autostart: false, () => {
-    press_and_cut_power(start(), " w", "Wrote export-001")
-    expect read_file("fence/export-001/valid/01-original.in") == "0\n1\n0 0\n"
-    expect saved_point_count() == 1
-  })
-}
-
-test "whatever the screen has shown is on the disk" (edits: [Edit; 8]) with scenarios {
-  keys = " {edits.map(each => each.keys).join("")}g777 777\r"
-  scenarios.run(main, autostart: false, () => {
-    press_and_cut_power(start(), keys, "Pen (777, 777)")
-    expect saved_problem() == keyboard.app_after(keys).problem()
-  })
-}
-
-test "a second copy can't open the same problem" with scenarios {
-  scenarios.run(main, autostart: false, () => {
-    first = start()
-    second = run_command("fence", has_terminal: true)
-    expect second.exit_code == 1 and (second.stdout + second.stderr).contains("open in another")
-    press(first, " ", "at p1")
-  })
-}
+// One change, and how many of its save's writes work if the disk fails for a while.
+data Round { meddling: Meddling, good_writes: WriteCount? }
+type WriteCount = Int where 0 <= it <= 15
 
 test "a drawing that's put in problem.json while it's open isn't lost" with scenarios {
   scenarios.run(main, autostart: false, () => {
@@ -152,13 +239,6 @@ test "a drawing that's put in problem.json while it's open isn't lost" with scen
     press(sketcher, "l ", each("at p3", "was moved to problem-outside-001.json"))
   })
 }
-
-// What something else may do to problem.json between two of the user's changes.
-type Meddling = leave_alone | replace | damage | remove
-
-// One change, and how many of its save's writes work if the disk fails for a while.
-data Round { meddling: Meddling, good_writes: WriteCount? }
-type WriteCount = Int where 0 <= it <= 15
 
 test "what others write is kept once, and nothing else is copied" (rounds: [Round; 4])
     with scenarios {
@@ -191,28 +271,25 @@ test "what others write is kept once, and nothing else is copied" (rounds: [Roun
   })
 }
 
-// The ways to end the program that let it save, and the exit code of each.
-table Exit | code: Int {
-  quit     | 0
-  ctrl_c   | 130
-  sigterm  | 143
-  sighup   | 129
+test "a kill, a power cut or a bad disk at any write loses no outside change" with scenarios {
+  // The outside change is found by an ordinary save, or else by the last one.
+  (drawn_before, drawn_after) = each(("", " "), (" ", ""))
+  scenarios.run(main, autostart: false, () => {
+    sketcher = start()
+    if not drawn_before.is_empty() { press(sketcher, drawn_before, "at p1") }
+    write_file(problem_file, pulled)
+    var exit_code: Int? = none
+    simulate(() => {
+      sketcher.type_text("{drawn_after}q")
+      exit_code = sketcher.wait_for_exit(10m)
+    })
+
+    expect exit_code != 0 or saved_points() == [points([(0, 0)])]
+    expect read_file(problem_file) == pulled or read_file(first_copy) == pulled
+  })
 }
 
-// Ends the program, and returns the text that it leaves on the terminal once its screen has closed.
-fn end(sketcher: HostProcess, exit: Exit) -> Text {
-  match exit {
-    :quit => sketcher.type_text("q")
-    :ctrl_c => sketcher.type_text(ctrl_c)
-    :sigterm => sketcher.signal(:term)
-    :sighup => sketcher.signal(:hup)
-  }
-
-  expect sketcher.wait_for_exit(6s) == exit.code
-  screen(sketcher).trim()
-}
-
-fn saved_points() -> List<List<Point>> { saved_problem().cases.map(case => copy case.points) }
+// ---- The last save ----
 
 test "ending saves my problem over an older one that was put back, and keeps that" with scenarios {
   scenarios.run(main, autostart: false, () => {
@@ -316,59 +393,6 @@ test "a new problem that was never changed writes nothing, however it ends" with
   })
 }
 
-test "a kill, a power cut or a bad disk at any write loses no outside change" with scenarios {
-  // The outside change is found by an ordinary save, or else by the last one.
-  (drawn_before, drawn_after) = each(("", " "), (" ", ""))
-  scenarios.run(main, autostart: false, () => {
-    sketcher = start()
-    if not drawn_before.is_empty() { press(sketcher, drawn_before, "at p1") }
-    write_file(problem_file, pulled)
-    var exit_code: Int? = none
-    simulate(() => {
-      sketcher.type_text("{drawn_after}q")
-      exit_code = sketcher.wait_for_exit(10m)
-    })
-
-    expect exit_code != 0 or saved_points() == [points([(0, 0)])]
-    expect read_file(problem_file) == pulled or read_file(first_copy) == pulled
-  })
-}
-
-test "a file that isn't a problem is left alone" with scenarios {
-  damaged = each(
-    "shopping list",
-    `{"cases":[]}`,
-    `{"cases":[{"points":[{"x":1000000000000000001,"y":0}]}]}`,
-    `{"cases":[{"polygons":[{"corners":[]}]}]}`,
-    `{"rules":{"limits":{"low":1,"high":0}}}`,
-    `{"rules":{"promises":["round"]}}`,
-  )
-
-  scenarios.run(main, autostart: false, () => {
-    write_file(problem_file, damaged)
-    result = run_command("fence")
-    expect result.exit_code == 1 and result.stderr.contains("problem.json isn't valid")
-    expect read_file(problem_file) == damaged
-  })
-}
-
-test "a failed save is shown, tried again, and printed as a last resort" with scenarios {
-  scenarios.run(main, autostart: false, () => {
-    sketcher = start()
-    scenarios.set_disk_fault(:full)
-    press(sketcher, " ", "Not saved")
-    scenarios.set_disk_fault(:ok)
-    expect becomes_true(
-      2s,
-      () => saved_point_count() == 1 and not screen(sketcher).contains("Not saved"),
-    )
-
-    scenarios.set_disk_fault(:full)
-    sketcher.type_text("g4321 0\r q")
-    expect sketcher.wait_for_exit(2s) == 1 and sketcher.terminal_output().contains(`"x": 4321`)
-  })
-}
-
 test "a last save that fails prints my problem, and names any outside copy" with scenarios {
   scenarios.run(main, autostart: false, () => {
     sketcher = start()
@@ -427,11 +451,16 @@ test "a second Ctrl-C or a late signal doesn't cut the last save short" with sce
   })
 }
 
-test "it says so if there's no terminal" with scenarios {
-  scenarios.run(main, autostart: false, () => {
-    result = run_command("fence")
-    expect result.exit_code == 1 and result.stderr.contains("can't use the terminal")
-  })
+// ---- Exporting ----
+
+fn export_of_points(count: Size) -> Export {
+  drawing = Drawing { points: List.filled_by(count, x => Point { x, y: 0 }) }
+  Export.of(Problem { cases: [Frozen.of(drawing)] })
+}
+
+// How many of the export's files are in this folder, with just the right contents.
+fn count_intact(folder: Str, export: Export) -> Size {
+  export.files().count(((path, text)) => read_file("fence/{folder}/{path}") == text)
 }
 
 test "an export files each case by its verdict, and leaves earlier exports alone" with scenarios {
@@ -449,6 +478,14 @@ test "an export files each case by its verdict, and leaves earlier exports alone
     expect read_file("fence/export-001/valid/01-original.out") == "YES"
     expect read_file("fence/export-002/valid/01-original.in") is none
     expect read_file("fence/export-002/invalid/01.in") == contents
+  })
+}
+
+test "a change is saved before the export that has it" with scenarios {
+  scenarios.run(main, autostart: false, () => {
+    press_and_cut_power(start(), " w", "Wrote export-001")
+    expect read_file("fence/export-001/valid/01-original.in") == "0\n1\n0 0\n"
+    expect saved_point_count() == 1
   })
 }
 
@@ -471,11 +508,6 @@ test "an export that fails is whole or missing, and can be tried again" with sce
   })
 }
 
-// How many of the export's files are in this folder, with just the right contents.
-fn count_intact(folder: Str, export: Export) -> Size {
-  export.files().count(((path, text)) => read_file("fence/{folder}/{path}") == text)
-}
-
 test "a kill, a power cut or a bad disk at any write loses nothing that was saved" with scenarios {
   scenarios.run(main, autostart: false, () => {
     first = start()
@@ -496,25 +528,4 @@ test "a kill, a power cut or a bad disk at any write loses nothing that was save
     is_in_place = later.files().any(((path, _)) => read_file("fence/export-002/{path}") is not none)
     expect count_intact("export-002", later) == if is_in_place { later.files().size } else { 0 }
   })
-}
-
-fn export_of_points(count: Size) -> Export {
-  drawing = Drawing { points: List.filled_by(count, x => Point { x, y: 0 }) }
-  Export.of(Problem { cases: [Frozen.of(drawing)] })
-}
-
-test "the terminal is put back after q, Ctrl-C and SIGTERM"
-    with Env = FakeEnv { vars: Map(), arguments: ["fence"] },
-      Fs, Disk, FileInfo, FileControl = FakeDisk.new(),
-      Log = FakeLog.new(),
-      Signals = FakeSignals.new(),
-      Stdin = FakeStdin { input: [], stays_open: true },
-      Stdout, Console = FakeStdout.new(),
-      Terminal = FakeTerminal.new() {
-  // If the key or the signal were lost, the program would rightly keep running.
-  run_as_written()
-  (key, code) = each(("q", 0), (ctrl_c, 130), ("", 130))
-  if key.is_empty() { Signals.after(1s, :term) } else { Stdin.after(1s, key) }
-  expect main() == code and Terminal.mode is :normal
-  expect (Signals.exit_signal == :term) == key.is_empty()
 }
