@@ -145,7 +145,7 @@ test "the list is the same as the model's" (crowded: Crowded) {
   expect labels(drawing).sorted() == modeled_labels(drawing)
 }
 
-test "it's the same for huge slivers and near misses" (sliver: Sliver) {
+test "it's the same for huge slivers, nudged or not" (sliver: Sliver) {
   drawing = sliver.drawing()
   expect labels(drawing).sorted() == modeled_labels(drawing)
 }

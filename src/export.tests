@@ -1,5 +1,5 @@
 import ./geometry { Coordinate, Limits, grid_edge }
-import ./samples { Crowded, points, polygon, square }
+import ./samples { Crowded, grazed, points, polygon, square, whole_grid }
 
 fn export_of(declared: Rules, cases: [Drawing]) -> Export {
   Export.of(Problem { rules: declared, cases: cases.map(case => Frozen.of(case)) })
@@ -44,11 +44,6 @@ test "each case is valid, invalid or left out, and the report says why" {
     Case 04: left out, because it's empty
 
     """
-}
-
-// A triangle with p1 on its first edge, and p2 barely right of it.
-fn grazed() -> Drawing {
-  Drawing { polygons: [polygon([(0, 0), (10, 6), (-2, 7)])], points: points([(5, 3), (7, 4)]) }
 }
 
 test "the report has the near misses last, and says that an enlargement loses them" {
@@ -120,7 +115,7 @@ test "the report says why a shear is left out" {
     points: points([(1, 1), (grid_edge - 1, grid_edge - 2), (2, 2)]),
   }
 
-  expect shear_lines(huge, Limits { low: -grid_edge, high: grid_edge }) == [
+  expect shear_lines(huge, whole_grid) == [
     "no sheared-rising variant: no shear of 1 or more fits in the limits",
     "no sheared-falling variant: no shear of 1 or more fits in the limits",
   ]

@@ -1,6 +1,5 @@
 import ./geometry { Coordinate, grid_edge, origin }
-
-const whole_grid = Limits { low: -grid_edge, high: grid_edge }
+import ./samples { whole_grid }
 
 fn guide_to(x: Coordinate, y: Coordinate) -> Guide {
   Guide.through(origin, Point { x, y }) else panic("it isn't the origin")

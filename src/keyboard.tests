@@ -2,6 +2,7 @@
 import extra/term_ui as ui
 import extra/tui
 import ./app { App }
+import ./drawing { Drawing }
 import ./problem { Problem }
 import ./view
 
@@ -46,6 +47,18 @@ pub const end = "\x1b[F"
 pub const page_up = "\x1b[5~"
 pub const page_down = "\x1b[6~"
 pub const ctrl_c = "\x03"
+
+// The keys that draw the polygons, and then the points.
+pub fn draw(drawing: Drawing) -> Text {
+  var keys = ""
+  for polygon in drawing.polygons {
+    for corner in polygon.corners { keys.add("g{corner.x} {corner.y}\rv") }
+    keys.add("\r")
+  }
+
+  for point in drawing.points { keys.add("g{point.x} {point.y}\r ") }
+  keys
+}
 
 // The rows of the rules dialog, from the top.
 pub const rule_titles: List<Text> = [

@@ -1,15 +1,13 @@
 import big { Integer }
 import ./drawing { Polygon }
 import ./geometry { Point, grid_edge }
-import ./samples { Crowded, Sliver, points, polygon, square }
+import ./samples { Crowded, Sliver, grazed, points, polygon, square }
 
 fn labels(drawing: Drawing) -> List<Text> { find_all(drawing).map(miss => miss.label()) }
 
 test "a point beside an edge is a near miss, and one on it or further off isn't" {
-  polygons = [polygon([(0, 0), (10, 6), (-2, 7)])]
-  expect labels(Drawing { polygons, points: points([(5, 3), (7, 4)]) })
-    == ["Near miss: p2 right of A1-A2"]
-  expect labels(Drawing { polygons, points: points([(5, 3), (7, 3)]) }) == []
+  expect labels(grazed()) == ["Near miss: p2 right of A1-A2"]
+  expect labels(Drawing { ..grazed(), points: points([(5, 3), (7, 3)]) }) == []
 }
 
 test "the line counts beyond the edge's ends" {

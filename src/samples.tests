@@ -1,7 +1,9 @@
 // Drawings for the tests.
 import random
 import ./drawing { Drawing, Polygon }
-import ./geometry { Coordinate, Point, grid_edge }
+import ./geometry { Coordinate, Limits, Point, grid_edge }
+
+pub const whole_grid = Limits { low: -grid_edge, high: grid_edge }
 
 pub fn points(places: [(Coordinate, Coordinate)]) -> List<Point> {
   places.map(((x, y)) => Point { x, y })
@@ -13,6 +15,11 @@ pub fn polygon(corners: [(Coordinate, Coordinate)]) -> Polygon {
 
 pub fn square(low: Coordinate, high: Coordinate) -> Polygon {
   polygon([(low, low), (high, low), (high, high), (low, high)])
+}
+
+// A triangle with p1 on its first edge, and p2 barely right of it.
+pub fn grazed() -> Drawing {
+  Drawing { polygons: [polygon([(0, 0), (10, 6), (-2, 7)])], points: points([(5, 3), (7, 4)]) }
 }
 
 // A drawing to generate. Its grid is 5 by 5, so that coincidences are common, and a seed spreads

@@ -1,12 +1,11 @@
 import ./geometry { grid_edge }
-import ./samples { Crowded, points }
+import ./samples { Crowded, points, whole_grid }
 
 fn factors(places: [Point], limits: Limits) -> List<Int?> {
   Diagonal.all.map(diagonal => largest(diagonal, places, limits)?.factor)
 }
 
 test "the factor can be nearly twice as large as the grid is wide" {
-  whole_grid = Limits { low: -grid_edge, high: grid_edge }
   expect factors(points([(0, 0), (1, 0), (0, 1)]), whole_grid) == [grid_edge - 1, 2 * grid_edge - 1]
   expect factors(points([(-grid_edge, -grid_edge), (grid_edge - 1, grid_edge)]), whole_grid)
     == [4 * grid_edge - 1, none]

@@ -2,7 +2,7 @@ import ./coincidences
 import ./geometry { Coordinate, grid_edge }
 import ./near_misses
 import ./promises { Promise }
-import ./samples { Crowded, Sliver, points, polygon }
+import ./samples { Crowded, Sliver, grazed, points, polygon, whole_grid }
 
 fn varied(drawing: Drawing, variation: Variation, limits: Limits) -> Drawing? {
   variant_of(drawing, variation, limits)?.drawing
@@ -38,12 +38,7 @@ fn places_of(drawing: Drawing, variation: Variation, limits: Limits) -> List<Poi
 }
 
 test "a sheared variant is centered, and keeps the order of its corners and points" {
-  drawing = Drawing {
-    polygons: [polygon([(0, 0), (10, 6), (-2, 7)])],
-    points: points([(5, 3), (7, 4)]),
-  }
-
-  limits = Limits { low: -100, high: 100 }
+  (drawing, limits) = (grazed(), Limits { low: -100, high: 100 })
   expect places_of(drawing, :sheared_rising, limits)
     == points([(31, 28), (97, 90), (-97, -91), (64, 59), (80, 74)])
   expect places_of(drawing, :sheared_falling, limits)
@@ -57,10 +52,10 @@ test "a sheared variant is centered, and keeps the order of its corners and poin
 test "the least triangle is sheared across the whole grid, wherever it was" {
   (x, y) = each((0, 0), (grid_edge - 1, -grid_edge), (-grid_edge, -grid_edge))
   drawing = Drawing { polygons: [polygon([(x, y), (x + 1, y), (x, y + 1)])] }
-  (far, limits) = (grid_edge, Limits { low: -grid_edge, high: grid_edge })
-  expect places_of(drawing, :sheared_rising, limits)
+  far = grid_edge
+  expect places_of(drawing, :sheared_rising, whole_grid)
     == points([(-1, -1), (far - 1, far - 2), (-far, 1 - far)])
-  expect places_of(drawing, :sheared_falling, limits)
+  expect places_of(drawing, :sheared_falling, whole_grid)
     == points([(-far, far - 1), (far, -far), (far - 1, 1 - far)])
 }
 
@@ -96,7 +91,7 @@ test "a variant has its original's coincidences, and keeps and breaks the same p
   crowded: Crowded,
 ) {
   drawing = crowded.drawing()
-  for limits in [Limits { low: -2, high: 11 }, Limits { low: -grid_edge, high: grid_edge }] {
+  for limits in [Limits { low: -2, high: 11 }, whole_grid] {
     for variation in Variation.all {
       variant = variant_of(drawing, variation, limits) else continue
       expect summary(variant.drawing, variant.transform.warp.reflects()) == summary(drawing, false)
@@ -110,11 +105,10 @@ test "a variant has its original's coincidences, and keeps and breaks the same p
   }
 }
 
-test "a sliver's variants have its coincidences, and its near misses still miss" (sliver: Sliver) {
+test "a sliver's variants have its coincidences, and no others" (sliver: Sliver) {
   drawing = sliver.drawing()
   for variation in Variation.all {
-    variant =
-      variant_of(drawing, variation, Limits { low: -grid_edge, high: grid_edge }) else continue
+    variant = variant_of(drawing, variation, whole_grid) else continue
     expect summary(variant.drawing, variant.transform.warp.reflects()) == summary(drawing, false)
   }
 }
@@ -139,8 +133,7 @@ test "an enlargement has no near misses, and each other variant has its original
 ) {
   for drawing in [sliver.crowded.drawing(), sliver.drawing()] {
     for variation in Variation.all {
-      variant =
-        variant_of(drawing, variation, Limits { low: -grid_edge, high: grid_edge }) else continue
+      variant = variant_of(drawing, variation, whole_grid) else continue
       expect miss_summary(variant.drawing, variant.transform.warp.reflects())
         == if variation is :enlarged { [] } else { miss_summary(drawing, false) }
     }
@@ -148,5 +141,5 @@ test "an enlargement has no near misses, and each other variant has its original
 }
 
 test "no variation overflows" (places: List<Point>, variation: Variation) {
-  _ = variant_of(Drawing { points: places }, variation, Limits { low: -grid_edge, high: grid_edge })
+  _ = variant_of(Drawing { points: places }, variation, whole_grid)
 }

@@ -8,11 +8,12 @@ import ./keyboard {
   rule_titles, screen_after, set_limits, shift_down, shift_right, shift_tab, up,
 }
 import ./near_misses
+import ./samples
 
 const triangle = "vg8 0\rvg0 6\rv\r"
 
 // A triangle with p1 on its first edge, and p2 barely right of it.
-const grazed = "vg10 6\rvg-2 7\rv\rg5 3\r g7 4\r "
+const grazed = keyboard.draw(samples.grazed())
 
 fn places_after(keys: Str) -> List<(Int, Int)> {
   app_after(keys).drawing().places().map(place => (Int(place.x), Int(place.y)))
