@@ -48,6 +48,8 @@ pub const page_up = "\x1b[5~"
 pub const page_down = "\x1b[6~"
 pub const ctrl_c = "\x03"
 
+pub fn paste(text: Str) -> Text { "\x1b[200~{text}\x1b[201~" }
+
 // The keys that draw the polygons, and then the points.
 pub fn draw(drawing: Drawing) -> Text {
   var keys = ""

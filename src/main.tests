@@ -240,6 +240,25 @@ test "a drawing that's put in problem.json while it's open isn't lost" with scen
   })
 }
 
+test "an outside version that comes back gets no second copy" with scenarios {
+  scenarios.run(main, autostart: false, () => {
+    sketcher = start()
+    press(sketcher, " ", "at p1")
+    write_file(problem_file, "first")
+    press(sketcher, "l ", "at p2")
+    write_file(problem_file, "second")
+    press(sketcher, "l ", "An outside change to problem.json was moved to problem-outside-002.json")
+    write_file(problem_file, "first")
+
+    expect end(sketcher, :quit)
+      == "sketcher: an outside change to problem.json was kept as problem-outside-001.json"
+    expect read_file(first_copy) == "first"
+    expect read_file("fence/problem-outside-002.json") == "second"
+    expect read_file("fence/problem-outside-003.json") is none
+    expect saved_points() == [points([(0, 0), (1, 0), (2, 0)])]
+  })
+}
+
 test "what others write is kept once, and nothing else is copied" (rounds: [Round; 4])
     with scenarios {
   scenarios.run(main, autostart: false, () => {
@@ -478,6 +497,55 @@ test "an export files each case by its verdict, and leaves earlier exports alone
     expect read_file("fence/export-001/valid/01-original.out") == "YES"
     expect read_file("fence/export-002/valid/01-original.in") is none
     expect read_file("fence/export-002/invalid/01.in") == contents
+  })
+}
+
+test "an export takes the number after the highest, and a lone point has five variants"
+    with scenarios {
+  scenarios.run(main, autostart: false, () => {
+    scenarios.main_host().edit_disk(disk => {
+      for name in ["fence", "fence/export-007", "fence/export-old"] { disk.folders[name] = true }
+    })
+
+    press(
+      start(),
+      "{set_limits("0 10")}g3 4\r w",
+      "Wrote export-008: 6 valid tests, 0 invalid, 0 left out. See its report.txt.",
+    )
+
+    for (word, place) in [
+      ("shifted-high", "10 10"),
+      ("shifted-low", "0 0"),
+      ("reflected-x", "7 4"),
+      ("reflected-y", "3 6"),
+      ("reflected-diagonal", "4 3"),
+    ] {
+      expect read_file("fence/export-008/valid/01-{word}.in") == "0\n1\n{place}\n"
+    }
+
+    report = read_file("fence/export-008/report.txt") else panic("it has no report")
+    for line in [
+      "no enlarged variant: it's in one place, or over half as large as the limits",
+      "no sheared-rising variant: its vertices are all on one rising diagonal",
+      "no sheared-falling variant: its vertices are all on one falling diagonal",
+    ] {
+      expect report.contains("  {line}\n")
+    }
+  })
+}
+
+test "each odd unit of margin goes on the high side" with scenarios {
+  scenarios.run(main, autostart: false, () => {
+    press(start(), "{set_limits("0 9")} g2 1\r w", "Wrote export-001")
+    report = read_file("fence/export-001/report.txt") else panic("it has no report")
+    for (word, note, places) in [
+      ("enlarged", "4 times as large", "0 2\n8 6"),
+      ("sheared-rising", "sheared by 7", "0 0\n9 8"),
+      ("sheared-falling", "sheared by 2", "0 7\n8 2"),
+    ] {
+      expect report.contains("  valid/01-{word}.in, {note}\n")
+      expect read_file("fence/export-001/valid/01-{word}.in") == "0\n2\n{places}\n"
+    }
   })
 }
 

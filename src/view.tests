@@ -2,6 +2,7 @@
 // each subject begins with its own helpers.
 import random
 import ./coincidences
+import ./drawing { Drawing }
 import ./geometry { Point }
 import ./keyboard {
   Edit, Editor, app_after, change_rule, down, end, esc, frame_after, home, left, page_down, page_up,
@@ -31,6 +32,12 @@ test "letters and arrows move the pen by the zoom's step" {
   expect screen_after("l----l").contains(each("Pen (11, 0)", "step 10\n"))
 }
 
+test "= zooms in, as + does" {
+  var editor = Editor()
+  expect pen_row(editor.press("  ll--")).ends_with("step 2")
+  expect pen_row(editor.press("=")).ends_with("step 1")
+}
+
 test "the pen goes to typed coordinates, and stops at the grid's edge" {
   screen = screen_after("g1e18 -7\rl")
   expect screen.contains("Pen (1000000000000000000, -7)") and screen.contains("leave the grid")
@@ -40,6 +47,19 @@ test "a mistake at the prompt can be mended or abandoned" {
   expect screen_after("g5\r").contains("Type two whole numbers")
   expect screen_after("g5\r 6\r").contains("Pen (5, 6)")
   expect screen_after("g5 6{esc}l").contains("Pen (1, 0)")
+}
+
+test "a refused entry stays at its prompt, and Esc leaves everything as it was" {
+  var editor = Editor()
+  screen = editor.press("g1 2 3\r").text()
+  expect editor.app.mode is :going_to and screen.contains("1 2 3")
+  expect screen.contains("Type two whole numbers from -1e18 to 1e18.")
+  expect editor.press(esc).text() == screen_after("")
+
+  refused = editor.press("p\r5 4\r").text()
+  expect refused.contains("Type two whole numbers from -1e18 to 1e18, the lowest first.")
+  expect editor.press(esc).text().contains("Limits  -1000000000 to 1000000000")
+  expect editor.press("{esc}u").text().contains("There's nothing to undo.")
 }
 
 test "Tab visits each vertex, even where two are in one place" {
@@ -148,6 +168,8 @@ test "Space draws a point, and v and Enter draw a polygon" {
   expect screen_after(keys).contains(each("■A1", "■A2", "■A3", "●p1"))
 }
 
+test "two points in one place have their own mark" { expect screen_after("  ll").contains("◎p1+") }
+
 test "a vertex can be moved, or left where it was" {
   expect places_after("{triangle}mll\r") == [(0, 0), (8, 0), (2, 6)]
   expect places_after("{triangle}mll{esc}") == [(0, 0), (8, 0), (0, 6)]
@@ -169,6 +191,25 @@ test "cases are added, copied, chosen and deleted" {
   expect places_after(" Cl ") == [(0, 0), (1, 0)] and places_after(" Cl ,") == [(0, 0)]
   expect places_after(" cl .D") == [(1, 0)] and places_after(" cl .Du") == [(0, 0)]
   expect screen_after("D").contains("needs a case")
+}
+
+test "each refusal has its own message, which the next command clears" {
+  var editor = Editor()
+  for (keys, message) in [
+    ("\t", "Nothing has been drawn yet."),
+    ("e", "There are no polygons yet."),
+    ("x", "There's no vertex under the pen. Tab goes to one."),
+    ("\r", "Press v at each corner of a polygon, and then Enter."),
+    (" X", "That isn't a polygon's corner."),
+    ("i", "First press e to choose the edge to split."),
+    ("lvc", "First press Enter to finish, or Esc to cancel."),
+  ] {
+    expect editor.press(keys).text().contains(message)
+  }
+
+  expect not editor.press("l").text().contains("First press")
+  expect editor.app.problem().cases.size == 1
+  expect editor.app.drawing() == Drawing { points: samples.points([(0, 0)]) }
 }
 
 // ---- An unfinished polygon ----
@@ -214,6 +255,17 @@ test "any other key only closes the question" {
   key = each(any_key().filter(key => key != "y"))
   expect editor.press("{each(esc, "z")}{key}").text() == screen
   expect corners_of(editor.app) == placed and editor.app.mode is :drawing
+}
+
+test "the question counts the corners that are left, and a paste or a Y only closes it" {
+  var editor = Editor()
+  expect editor.press("vlvkv??{esc}").text().contains(question(3))
+  expect not editor.press(keyboard.paste("y")).text().contains("Drop")
+  expect editor.press("uz").text().contains(question(2))
+  expect not editor.press("Y").text().contains("Drop")
+
+  _ = editor.press("kv\r")
+  expect editor.app.drawing() == Drawing { polygons: [samples.polygon([(0, 0), (1, 0), (1, 2)])] }
 }
 
 test "corners are only lost one at a time, or by a y that answers the question" (seed: u64) {
