@@ -10,6 +10,7 @@ import server/scenarios {
 import ./drawing { Drawing }
 import ./geometry { Point }
 import ./keyboard { Edit, change_rule, ctrl_c, esc, set_limits }
+import ./problem { Problem }
 import ./samples { points }
 
 const problem_file = "fence/problem.json"
@@ -418,11 +419,14 @@ test "a last save that fails prints my problem, and names any outside copy" with
     press(sketcher, "g4321 0\r ", "at p1")
     write_file(problem_file, "theirs")
 
-    // The copy takes two syncs, and the save takes three more.
+    // The copy takes two syncs, and the save takes two more.
     good_syncs = each(0..5)
-    scenarios.set_disk_fault(:error_after(good_syncs))
+    is_saved = good_syncs == 4
+    scenarios.set_disk_fault(:error_after(good_syncs), optional: is_saved)
     sketcher.type_text("q")
-    expect sketcher.wait_for_exit(2s) == 1 and sketcher.terminal_output().contains(`"x": 4321`)
+    expect sketcher.wait_for_exit(2s) == if is_saved { 0 } else { 1 }
+    expect sketcher.terminal_output().contains(`"x": 4321`) == not is_saved
+    if is_saved { expect saved_points() == [points([(4321, 0)])] }
 
     is_named = sketcher.terminal_output().contains("kept as problem-outside-001.json")
     expect is_named == (good_syncs >= 2)

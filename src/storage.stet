@@ -6,6 +6,41 @@ import system
 import ./export { Export }
 import ./problem { Problem }
 
+// What this program has left in problem.json. Something else may have changed the file since.
+pub type OnDisk =
+  // There was no file at the start, and no save has been tried.
+  | never_saved
+  // The problem that was last read or saved.
+  | saved(Problem)
+  // The last save failed. It may have taken effect first, so the file may have any of these.
+  | one_of(List<Problem>)
+
+// Whether this problem has yet to be saved. A new one needs no file until it's changed.
+pub fn OnDisk.is_behind(self, problem: Problem) -> Bool {
+  match self {
+    :never_saved => problem != Problem {}
+    :saved(saved) => problem != saved
+    :one_of(_) => true
+  }
+}
+
+pub fn OnDisk.after_failed_save(self, problem: Problem) -> OnDisk {
+  var versions = @own_versions()
+  versions.push_unique(problem)
+  :one_of(versions)
+}
+
+// The problems that a save may replace without keeping a copy.
+fn OnDisk.own_versions(self) -> List<Problem> {
+  match self {
+    :never_saved => [Problem {}]
+    :saved(saved) => [saved]
+    :one_of(versions) => versions
+  }
+}
+
+fn problem_file(folder: Path) -> Path { "{folder}/problem.json" }
+
 // Makes the folder if it's missing, and keeps other copies of the program out until the lock is
 // dropped, since each would save over the other's work.
 pub fn reserve(folder: Path) -> io.Lock {
@@ -15,7 +50,8 @@ pub fn reserve(folder: Path) -> io.Lock {
   io.lock("{folder}/", 0s)
 }
 
-// Returns none only if the file is missing. A damaged one fails, so that it's never saved over.
+// Returns none only if the file is missing. A damaged one fails, so that the program doesn't start.
+// One that's damaged later is an outside version, which `save` copies and then replaces.
 pub fn load(folder: Path) -> Problem? {
   claim never uses files except [files.read]
   claim if succeeds {
@@ -23,7 +59,7 @@ pub fn load(folder: Path) -> Problem? {
       or any json.decode_saved<Problem>(_) returned decoded { result == decoded }
   }
 
-  saved = try read_if_there("{folder}/problem.json")
+  saved = try read_if_there(problem_file(folder))
   json.decode_saved<Problem>(saved)
 }
 
@@ -33,53 +69,71 @@ fn read_if_there(path: Path) -> List<u8>? {
   io.read(path) catch io.Error { reason: :missing, .. } { return none }
 }
 
-// Whether problem.json has this problem, in any spelling.
-pub fn holds(folder: Path, problem: Problem) -> Bool {
-  claim never uses files except [files.read]
-  claim if succeeds and result {
-    any json.decode_saved<Problem>(_) returned decoded { decoded == problem }
-  }
+// Why a save is made: the problem has changed, or the program is ending.
+pub type Occasion = change | ending
 
-  read_if_there("{folder}/problem.json") is some(found) and is_one_of(found, [copy problem])
-}
-
-// Finishes a save that failed after its file had taken problem.json's place.
-pub fn sync(folder: Path) {
-  claim never uses files except [io.sync_parent]
-
-  io.sync_parent("{folder}/problem.json")
-}
-
-// Keeps any outside version first, and returns the name of its copy.
-pub fn save(folder: Path, problem: Problem, expected: [Problem]) -> Text? {
+// Puts the problem in problem.json. The lock doesn't keep out an editor or git, so this first
+// copies any outside version, and returns the copy's name.
+pub fn save(folder: Path, problem: Problem, on_disk: OnDisk, occasion: Occasion) -> Text? {
+  claim never uses files except [files.read, set_aside, io.save, io.sync_parent]
   claim if succeeds {
-    any io.save(_, contents, _) returned _ { contents == problem.to_json().bytes }
+    (any io.save(_, contents, _) returned _ { contents == problem.to_json().bytes })
+      or (occasion is :ending
+        and any json.decode_saved<Problem>(_) returned decoded { decoded == problem })
   }
 
   claim before io.save(_, _, _) {
-    read_if_there returned none or is_one_of returned true or set_aside returned _
+    inspect returned :missing | :current | :earlier or set_aside returned _
   }
 
-  copy_name = keep_outside_version(folder, expected)
-  io.save("{folder}/problem.json", problem.to_json())
+  var copy_name: Text? = none
+  match inspect(folder, problem, on_disk) {
+    :current if occasion is :ending => {
+      // A save may have failed after its file took problem.json's place, and this finishes it.
+      if on_disk.is_behind(problem) { io.sync_parent(problem_file(folder)) }
+      return none
+    }
+    :outside(contents) => {
+      name = set_aside(folder, contents)
+      copy_name = name
+
+      // There's no screen left to name the copy, and it has to be named even if the save now fails.
+      if occasion is :ending {
+        Log.line("sketcher: an outside change to problem.json was kept as {name}")
+      }
+    }
+    :missing | :current | :earlier => {}
+  }
+
+  io.save(problem_file(folder), problem.to_json())
   copy_name
 }
 
-// The lock doesn't keep out an editor or git. So if the file isn't one of the `expected` problems,
-// this copies it, and returns the copy's name.
-pub fn keep_outside_version(folder: Path, expected: [Problem]) -> Text? {
-  claim never uses files except [files.read, io.save_new, io.sync_parent]
+// What a save finds in problem.json: nothing, the problem that it's saving, an earlier one of this
+// program's, or something else. How a problem is spelled makes no difference.
+type Found = missing | current | earlier | outside(contents: List<u8>)
 
-  found = try read_if_there("{folder}/problem.json")
-  if is_one_of(found, expected) { none } else { set_aside(folder, found) }
-}
+fn inspect(folder: Path, problem: Problem, on_disk: OnDisk) -> Found {
+  claim never uses files except [files.read]
+  claim if succeeds and result is :missing { read_if_there returned none }
+  claim if succeeds and result is :current {
+    any json.decode_saved<Problem>(_) returned decoded { decoded == problem }
+  }
 
-fn is_one_of(contents: [u8], problems: [Problem]) -> Bool {
-  problems.has(json.decode_saved<Problem>(contents) catch _ { return false })
+  claim if succeeds and result is :earlier {
+    any json.decode_saved<Problem>(_) returned decoded { on_disk.own_versions().has(decoded) }
+  }
+
+  contents = read_if_there(problem_file(folder)) else return :missing
+  found = json.decode_saved<Problem>(contents) catch _ { return :outside(contents) }
+  if found == problem { return :current }
+  if on_disk.own_versions().has(found) { :earlier } else { :outside(contents) }
 }
 
 // Returns the name of a file that has the contents. A save that's tried again finds the same one.
 fn set_aside(folder: Path, contents: [u8]) -> Text {
+  claim never uses files except [files.read, io.save_new, io.sync_parent]
+
   var number = 1
   loop {
     name = "problem-outside-{number.zero_pad(3)}.json"
