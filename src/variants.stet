@@ -99,12 +99,11 @@ fn enlargement(box: Extent, limits: Limits) -> Transform? {
 
   (width, height) = (box.high.x - box.low.x, box.high.y - box.low.y)
   if width == 0 and height == 0 { return none }
-  room = limits.high - limits.low
-  scale = room / max(width, height)
+  scale = (limits.high - limits.low) / max(width, height)
   if scale < 2 { return none }
   target = Point {
-    x: limits.low + (room - scale * width) / 2,
-    y: limits.low + (room - scale * height) / 2,
+    x: centering([0, scale * width], limits),
+    y: centering([0, scale * height], limits),
   }
 
   Transform { anchor: box.low, target, scale }
