@@ -95,12 +95,10 @@ spec fn has_variant(
 
 // Whether Rectilinear is promised, and this variant is a shear that breaks it.
 spec fn is_slanting_shear(original: Drawing, variation: Variation, declared: Rules) -> Bool {
-  declared.promises.has(:rectilinear)
-    and variation is :sheared_rising | :sheared_falling
-    and any drawing: Drawing {
-      is_variant(drawing, original, variation, declared)
-        and not promises.is_kept(:rectilinear, drawing)
-    }
+  declared.promises.has(:rectilinear) and variation.is_shear() and any drawing: Drawing {
+    is_variant(drawing, original, variation, declared)
+      and not promises.is_kept(:rectilinear, drawing)
+  }
 }
 
 fn Export.add_case(edit self, case: Size) {
@@ -202,7 +200,7 @@ fn vary(declared: Rules, original: Drawing, variation: Variation, earlier: [Test
     return :same_as(twin)
   }
 
-  if variation.diagonal is not none
+  if variation.is_shear()
       and declared.promises.has(:rectilinear)
       and promises.breach(:rectilinear, variant.drawing) is not none {
     return :slanted

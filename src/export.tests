@@ -218,7 +218,7 @@ test "Rectilinear costs a valid case just the sheared files that have a slanted 
     declared = rectilinear_within(-2, high)
     wanted = export_of(Rules { ..declared, promises: [] }, cases).valid.filter(file => {
       sides = file.drawing.edges().map(edge => file.drawing.segment_of(edge))
-      file.variation?.diagonal is none
+      file.variation?.is_shear() != true
         or sides.all(side => side.from.x == side.to.x or side.from.y == side.to.y)
     })
 

@@ -25,6 +25,13 @@ pub table Variation  | word: Str            | diagonal: Diagonal? {
   sheared_falling    | "sheared-falling"    | :falling
 }
 
+pub fn Variation.is_shear(self) -> Bool {
+  // Claims use this too, so it's pinned down here.
+  claim result == (self is :sheared_rising | :sheared_falling)
+
+  @diagonal is not none
+}
+
 // Each of these takes the grid onto itself, and keeps areas.
 pub type Warp = unwarped | negate_x | negate_y | swap_axes | shear(Shear)
 

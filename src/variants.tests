@@ -97,7 +97,7 @@ test "a variant has its original's coincidences, and keeps and breaks the same p
       expect summary(variant.drawing, variant.transform.warp.reflects()) == summary(drawing, false)
       for promise in Promise.all {
         // A shear changes which edges are slanted. export.tests checks what's done about that.
-        if promise is :rectilinear and variation is :sheared_rising | :sheared_falling { continue }
+        if promise is :rectilinear and variation.is_shear() { continue }
         expect (promises.breach(promise, variant.drawing) is none)
           == (promises.breach(promise, drawing) is none)
       }

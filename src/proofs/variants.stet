@@ -145,16 +145,17 @@ proof fn keeps_slopes(
   new_b: Segment,
 ) {
   require transform.takes_segment(a, new_a), transform.takes_segment(b, new_b)
-  claim (slant(a, b) == 0) == (slant(new_a, new_b) == 0)
+  claim (direction_cross(a, b) == 0) == (direction_cross(new_a, new_b) == 0)
 
   moves_offset(transform, a.from, a.to, new_a.from, new_a.to)
   moves_offset(transform, b.from, b.to, new_b.from, new_b.to)
   warp_keeps_area(transform.warp, offset(a.from, a.to), offset(b.from, b.to))
-  prove slant(new_a, new_b)
-    == transform.scale * transform.scale * transform.warp.turned(slant(a, b))
+  prove direction_cross(new_a, new_b)
+    == transform.scale * transform.scale * transform.warp.turned(direction_cross(a, b))
 }
 
-spec fn slant(a: Segment, b: Segment) -> Int {
+// The cross product of the segments' directions, which is 0 if they run the same way.
+spec fn direction_cross(a: Segment, b: Segment) -> Int {
   (a.to.x - a.from.x) * (b.to.y - b.from.y) - (a.to.y - a.from.y) * (b.to.x - b.from.x)
 }
 

@@ -132,8 +132,7 @@ pub proof fn keeps_rectilinear(
   variation: Variation,
   limits: Limits,
 ) {
-  require variant.is_of(original, variation, limits),
-    variation is not :sheared_rising | :sheared_falling
+  require variant.is_of(original, variation, limits), not variation.is_shear()
   require promises.is_kept(:rectilinear, original)
   claim promises.is_kept(:rectilinear, variant.drawing)
 
@@ -153,8 +152,7 @@ pub proof fn shear_keeps_triangles(
   b: Vertex,
   c: Vertex,
 ) {
-  require variant.is_of(original, variation, limits),
-    variation is :sheared_rising | :sheared_falling
+  require variant.is_of(original, variation, limits), variation.is_shear()
   require original.has_vertex(a), original.has_vertex(b), original.has_vertex(c)
 
   spec image = variant.drawing
