@@ -70,7 +70,7 @@ spec fn Export.covers(self, case: Int) -> Bool {
   if not can_be_written(@problem.rules, drawing) { return true }
   if not @problem.rules.allow(drawing) { return has_original(@invalid, case) }
   has_original(@valid, case) and every variation: Variation {
-    has_variant(@valid, case, drawing, variation, @problem.rules)
+    accounts_for(@valid, case, drawing, variation, @problem.rules)
   }
 }
 
@@ -79,14 +79,14 @@ spec fn has_original(files: [TestFile], case: Int) -> Bool {
 }
 
 // Variants that come out the same share a file.
-spec fn has_variant(
+spec fn accounts_for(
   files: [TestFile],
   case: Int,
   original: Drawing,
   variation: Variation,
   declared: Rules,
 ) -> Bool {
-  not variants.has_variant(original, variation, declared.limits)
+  not variants.can_be_made(original, variation, declared.limits)
     or is_slanting_shear(original, variation, declared)
     or any file in files {
       file.case == case and is_variant(file.drawing, original, variation, declared)
@@ -148,7 +148,7 @@ fn family(problem: Problem, case: Size, has_near_misses: Bool) -> (List<TestFile
   claim has_original(result.0, case)
   claim every file in result.0 { problem.rules.allow(file.drawing) and file.is_from(problem) }
   claim every variation: Variation {
-    has_variant(result.0, case, problem.cases[case].value, variation, problem.rules)
+    accounts_for(result.0, case, problem.cases[case].value, variation, problem.rules)
   }
 
   original = problem.cases[case].value
@@ -160,7 +160,7 @@ fn family(problem: Problem, case: Size, has_near_misses: Bool) -> (List<TestFile
     }
 
     invariant every done in Variation.all[..at] {
-      has_variant(files, case, original, done, problem.rules)
+      accounts_for(files, case, original, done, problem.rules)
     }
 
     match vary(problem.rules, original, variation, files) {
@@ -191,7 +191,7 @@ fn vary(declared: Rules, original: Drawing, variation: Variation, earlier: [Test
       declared.allow(variant.drawing) and is_variant(variant.drawing, original, variation, declared)
     :same_as(twin) =>
       twin < earlier.size and is_variant(earlier[twin].drawing, original, variation, declared)
-    :impossible => not variants.has_variant(original, variation, declared.limits)
+    :impossible => not variants.can_be_made(original, variation, declared.limits)
     :slanted => is_slanting_shear(original, variation, declared)
   }
 

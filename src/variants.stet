@@ -46,7 +46,7 @@ pub data Variant { transform: Transform, drawing: Drawing }
 pub fn variant_of(drawing: Drawing, variation: Variation, limits: Limits) -> Variant? {
   proved require drawing.is_within(limits)
   claim never panics
-  claim (result is not none) == has_variant(drawing, variation, limits)
+  claim (result is not none) == can_be_made(drawing, variation, limits)
   claim if result is some(variant) { variant.is_of(drawing, variation, limits) }
 
   transform = try plan(variation, drawing.places(), limits)

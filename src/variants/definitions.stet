@@ -69,7 +69,7 @@ spec fn can_enlarge(places: [Point], scale: Int, limits: Limits) -> Bool {
   }
 }
 
-pub spec fn has_variant(original: Drawing, variation: Variation, limits: Limits) -> Bool {
+pub spec fn can_be_made(original: Drawing, variation: Variation, limits: Limits) -> Bool {
   can_carry_out(variation, original.all_places(), limits)
 }
 
