@@ -1,11 +1,15 @@
-// Decides which files an export has. There are no ports here.
+// Decides which files an export has, and export/report.stet puts that in words. There are no ports
+// here.
 import ./coincidences
 import ./drawing { Drawing }
-import ./near_misses
+import ./near_misses { NearMiss }
 import ./problem { Problem }
 import ./promises
-import ./rules { Rules }
+import ./rules { Rules, Verdict }
+import ./shears { Diagonal }
 import ./variants { Transform, Variant, Variation }
+
+part export/definitions, export/report
 
 // A case's own file, or a variant's. `case` is its position in the problem.
 pub data TestFile { case: Size, variation: Variation? = none, drawing: Drawing }
@@ -27,32 +31,6 @@ pub type Export {
   claim every file in @valid { file.is_from(@problem) }
   claim every file in @invalid { file.is_from(@problem) and file.variation is none }
 
-spec fn TestFile.is_from(self, problem: Problem) -> Bool {
-  if @case >= problem.cases.size { return false }
-  original = problem.cases[@case].value
-  can_be_written(problem.rules, original) and match @variation {
-    none => @drawing == original
-    some(variation) =>
-      problem.rules.allow(original) and is_variant(@drawing, original, variation, problem.rules)
-  }
-}
-
-spec fn can_be_written(declared: Rules, drawing: Drawing) -> Bool {
-  not drawing.all_places().is_empty() and declared.layout.fits(drawing)
-}
-
-spec fn is_variant(
-  drawing: Drawing,
-  original: Drawing,
-  variation: Variation,
-  declared: Rules,
-) -> Bool {
-  opaque
-  any transform: Transform {
-    Variant { transform, drawing }.is_of(original, variation, declared.limits)
-  }
-}
-
 pub fn Export.of(problem: Problem) -> Export {
   claim result.problem == problem
   claim every case in 0..problem.cases.size { result.covers(case) }
@@ -63,97 +41,68 @@ pub fn Export.of(problem: Problem) -> Export {
   export
 }
 
-// A case that can be written has its file, and if it's valid, so has each variant that it can have.
-spec fn Export.covers(self, case: Int) -> Bool {
-  if not (0 <= case < @problem.cases.size) { return false }
-  drawing = @problem.cases[case].value
-  if not can_be_written(@problem.rules, drawing) { return true }
-  if not @problem.rules.allow(drawing) { return has_original(@invalid, case) }
-  has_original(@valid, case) and every variation: Variation {
-    accounts_for(@valid, case, drawing, variation, @problem.rules)
-  }
-}
-
-spec fn has_original(files: [TestFile], case: Int) -> Bool {
-  any file in files { file.case == case and file.variation is none }
-}
-
-// Variants that come out the same share a file.
-spec fn accounts_for(
-  files: [TestFile],
-  case: Int,
-  original: Drawing,
-  variation: Variation,
-  declared: Rules,
-) -> Bool {
-  not variants.can_be_made(original, variation, declared.limits)
-    or is_slanting_shear(original, variation, declared)
-    or any file in files {
-      file.case == case and is_variant(file.drawing, original, variation, declared)
-    }
-}
-
-// Whether Rectilinear is promised, and this variant is a shear that breaks it.
-spec fn is_slanting_shear(original: Drawing, variation: Variation, declared: Rules) -> Bool {
-  declared.promises.has(:rectilinear) and variation.is_shear() and any drawing: Drawing {
-    is_variant(drawing, original, variation, declared)
-      and not promises.is_kept(:rectilinear, drawing)
-  }
-}
-
 fn Export.add_case(edit self, case: Size) {
   require case < @problem.cases.size
   claim @problem == old @problem
   claim (old @valid).is_prefix_of(@valid) and (old @invalid).is_prefix_of(@invalid)
   claim @covers(case)
 
-  (declared, drawing) = (@problem.rules, @problem.cases[case].value)
-  number = case_number(@problem, case)
-  if drawing.places().is_empty() { return @leave_out(number, "it's empty") }
-  if declared.layout.mismatch(drawing) is some(reason) {
-    return @leave_out(number, "the layout {reason}")
+  outcome = outcome_of(@problem, case)
+  report_case(edit @report, @problem, case, outcome)
+  match take outcome {
+    :valid(family) => @valid.append(family.files)
+    :invalid(file, _) => @invalid.push(file)
+    :empty | :misfit(_) => @left_out += 1
   }
+}
+
+// What becomes of a case.
+type Outcome =
+  | valid(Family)
+  | invalid(TestFile, List<Verdict>)
+  // These two get no file. A misfit is one that the layout can't hold.
+  | empty
+  | misfit(reason: Text)
+
+// A valid case's own file, then those of its variants, and what became of each variation.
+data Family { files: List<TestFile>, attempts: List<(Variation, Attempt)> }
+
+type Attempt = made(Variant) | left_out(Omission)
+
+// Every reason for which a valid case can lack a variant.
+type Omission =
+  | cannot_enlarge
+  | on_one_diagonal(Diagonal)
+  | no_shear_fits
+  // `twin` is the position of an earlier file in the family.
+  | same_as(twin: Size)
+  | breaks_rectilinear
+
+fn outcome_of(problem: Problem, case: Size) -> Outcome {
+  require case < problem.cases.size
+
+  (declared, drawing) = (problem.rules, problem.cases[case].value)
+  if drawing.places().is_empty() { return :empty }
+  if declared.layout.mismatch(drawing) is some(reason) { return :misfit(reason) }
 
   verdicts = declared.judge(drawing)
-  misses = near_misses.find_all(drawing)
-  if rules.are_all_kept(verdicts) {
-    (files, notes) = family(@problem, case, not misses.is_empty())
-    @report.add("Case {number}: valid\n{notes}")
-    @valid.append(files)
-  } else {
-    file = TestFile { case, drawing }
-    @report.add("Case {number}: NOT VALID\n  {file.invalid_path(@problem)}\n")
-    for verdict in verdicts {
-      if verdict.breach is not none { @report.add("  Breaks {verdict.label()}\n") }
-    }
-
-    @invalid.push(file)
-  }
-
-  for found in coincidences.find_all(drawing) { @report.add("  {found.label()}\n") }
-  for miss in misses { @report.add("  {miss.label()}\n") }
+  if rules.are_all_kept(verdicts) { return :valid(family_of(problem, case)) }
+  :invalid(TestFile { case, drawing }, verdicts)
 }
 
-fn Export.leave_out(edit self, number: Str, reason: Str) {
-  @report.add("Case {number}: left out, because {reason}\n")
-  @left_out += 1
-}
-
-// Returns a valid case's own file, and then one for each variant that's different. The text is
-// their lines of the report.
-fn family(problem: Problem, case: Size, has_near_misses: Bool) -> (List<TestFile>, Text) {
+fn family_of(problem: Problem, case: Size) -> Family {
   require case < problem.cases.size
   proved require problem.rules.allow(problem.cases[case].value)
   proved require can_be_written(problem.rules, problem.cases[case].value)
-  claim has_original(result.0, case)
-  claim every file in result.0 { problem.rules.allow(file.drawing) and file.is_from(problem) }
+  claim has_original(result.files, case)
+  claim every file in result.files { problem.rules.allow(file.drawing) and file.is_from(problem) }
   claim every variation: Variation {
-    accounts_for(result.0, case, problem.cases[case].value, variation, problem.rules)
+    accounts_for(result.files, case, problem.cases[case].value, variation, problem.rules)
   }
 
   original = problem.cases[case].value
   var files: List<TestFile> = [TestFile { case, drawing: original }]
-  var report = "  {files[0].valid_path(problem)}\n"
+  var attempts = List<(Variation, Attempt)>()
   for at, variation in Variation.all {
     invariant every file in files {
       file.case == case and problem.rules.allow(file.drawing) and file.is_from(problem)
@@ -163,59 +112,53 @@ fn family(problem: Problem, case: Size, has_near_misses: Bool) -> (List<TestFile
       accounts_for(files, case, original, done, problem.rules)
     }
 
-    match vary(problem.rules, original, variation, files) {
-      :impossible =>
-        report.add("  no {variation.word} variant: {variants.why_not(original, variation)}\n")
-      :slanted => report.add("  no {variation.word} variant: it would break Rectilinear\n")
-      :same_as(twin) => report.add(
-        "  no {variation.word} variant: it would be the same as {files[twin].name(problem)}\n"
-      )
-      :made(variant) => {
-        file = TestFile { case, variation, drawing: variant.drawing }
-        note = transform_note(variant.transform, has_near_misses)
-        report.add("  {file.valid_path(problem)}{note}\n")
-        files.push(file)
-      }
+    attempt = vary(problem.rules, original, variation, files)
+    if attempt is :made(variant) {
+      files.push(TestFile { case, variation, drawing: variant.drawing })
     }
+
+    attempts.push((variation, attempt))
   }
 
-  (files, report)
+  Family { files, attempts }
 }
 
-type Attempt = made(Variant) | same_as(earlier: Size) | impossible | slanted
-
+// Makes the variant, or says why it's left out.
 fn vary(declared: Rules, original: Drawing, variation: Variation, earlier: [TestFile]) -> Attempt {
   proved require declared.allow(original)
   claim match result {
     :made(variant) =>
       declared.allow(variant.drawing) and is_variant(variant.drawing, original, variation, declared)
-    :same_as(twin) =>
+    :left_out(:cannot_enlarge | :on_one_diagonal(_) | :no_shear_fits) =>
+      not variants.can_be_made(original, variation, declared.limits)
+    :left_out(:same_as(twin)) =>
       twin < earlier.size and is_variant(earlier[twin].drawing, original, variation, declared)
-    :impossible => not variants.can_be_made(original, variation, declared.limits)
-    :slanted => is_slanting_shear(original, variation, declared)
+    :left_out(:breaks_rectilinear) => is_slanting_shear(original, variation, declared)
   }
 
-  variant = variants.variant_of(original, variation, declared.limits) else return :impossible
+  variant = variants.variant_of(original, variation, declared.limits) else {
+    // A shift or a reflection can always be made, so this is a shear or the enlargement.
+    diagonal = variation.diagonal else return :left_out(:cannot_enlarge)
+    if diagonal.has_all(original.places()) { return :left_out(:on_one_diagonal(diagonal)) }
+    return :left_out(:no_shear_fits)
+  }
+
   if earlier.find_where(file => file.drawing == variant.drawing) is some(twin) {
-    return :same_as(twin)
+    return :left_out(:same_as(twin))
   }
 
+  // The other promises are about what touches, lines up, turns or lies inside, which every variant
+  // keeps. Only Rectilinear is about the edges' directions, and only a shear can slant an edge, as
+  // `keeps_rectilinear` proves. Even a shear may slant none, so its edges decide.
   if variation.is_shear()
       and declared.promises.has(:rectilinear)
       and promises.breach(:rectilinear, variant.drawing) is not none {
-    return :slanted
+    return :left_out(:breaks_rectilinear)
   }
 
-  // Apart from that, every promise survives a transform. This stops a later one that doesn't.
+  // So any other breach is a bug, as when a new promise or variation isn't allowed for above.
   if not rules.are_all_kept(declared.judge(variant.drawing)) { panic("a variant broke a promise") }
   :made(variant)
-}
-
-fn transform_note(transform: Transform, has_near_misses: Bool) -> Text {
-  if transform.warp is :shear(shear) { return ", sheared by {shear.factor}" }
-  if transform.scale == 1 { return "" }
-  loss = if has_near_misses { ", without its near misses" } else { "" }
-  ", {transform.scale} times as large{loss}"
 }
 
 // Numbers are padded, so that the files sort in the order of the cases.
@@ -225,15 +168,15 @@ fn case_number(problem: Problem, case: Size) -> Text {
   (case + 1).zero_pad(max("{problem.cases.size}".size, 2))
 }
 
-fn TestFile.name(self, problem: Problem) -> Text {
-  "{case_number(problem, @case)}-{@variation?.word else "original"}.in"
+fn valid_name(problem: Problem, case: Size, variation: Variation?) -> Text {
+  "{case_number(problem, case)}-{variation?.word else "original"}.in"
 }
 
-fn TestFile.valid_path(self, problem: Problem) -> Text { "valid/{@name(problem)}" }
-
-fn TestFile.invalid_path(self, problem: Problem) -> Text {
-  "invalid/{case_number(problem, @case)}.in"
+fn valid_path(problem: Problem, case: Size, variation: Variation?) -> Text {
+  "valid/{valid_name(problem, case, variation)}"
 }
+
+fn invalid_path(problem: Problem, case: Size) -> Text { "invalid/{case_number(problem, case)}.in" }
 
 // Each file's path within the export's folder, and its contents.
 pub fn Export.files(self) -> List<(Text, Text)> {
@@ -263,16 +206,12 @@ pub fn Export.files(self) -> List<(Text, Text)> {
   layout = @problem.rules.layout
   var files: List<(Text, Text)> = [("report.txt", @report)]
   for file in @valid {
-    files.push((file.valid_path(@problem), layout.file_text(file.drawing)))
+    files.push((valid_path(@problem, file.case, file.variation), layout.file_text(file.drawing)))
   }
 
   for file in @invalid {
-    files.push((file.invalid_path(@problem), layout.file_text(file.drawing)))
+    files.push((invalid_path(@problem, file.case), layout.file_text(file.drawing)))
   }
 
   files
-}
-
-pub fn Export.summary(self) -> Text {
-  "{@valid.size.with_noun("valid test", "valid tests")}, {@invalid.size} invalid, {@left_out} left out"
 }

@@ -55,16 +55,6 @@ pub fn variant_of(drawing: Drawing, variation: Variation, limits: Limits) -> Var
   Variant { transform, drawing: image }
 }
 
-// Says why a drawing that isn't empty doesn't have this variant.
-pub fn why_not(drawing: Drawing, variation: Variation) -> Text {
-  diagonal = variation.diagonal else return "it's in one place, or over half as large as the limits"
-  if diagonal.has_all(drawing.places()) {
-    "its vertices are all on one {diagonal.name} diagonal"
-  } else {
-    "no shear of 1 or more fits in the limits"
-  }
-}
-
 // Shifts go into the limits' corners, and reflections are about the limits' middle.
 fn plan(variation: Variation, places: [Point], limits: Limits) -> Transform? {
   proved require every place in places { limits.has(place) }
