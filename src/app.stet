@@ -65,6 +65,12 @@ pub fn Findings.members_at(self, row: Size) -> (List<Vertex>, List<Edge>) {
 // A problem, and the case that's on the screen.
 pub data Page { problem: Problem, case: Size } where case < problem.cases.size
 
+// Deleting a case renumbers those after it, so a number only names the same case if the count is
+// the same too.
+fn Page.shows_same_case(self, other: Page) -> Bool {
+  @case == other.case and @problem.cases.size == other.problem.cases.size
+}
+
 spec fn Page.is_valid(self) -> Bool { @problem.rules.allow(@problem.cases[@case].value) }
 
 pub type App {
@@ -120,10 +126,26 @@ pub fn App.rules(self) -> read Rules { @history.present.problem.rules }
 fn App.revise(edit self, change: fn(edit Page)) {
   var page = copy @history.present.value
   change(edit page)
-  if page.problem == @problem() { return }
+  _ = @change_history(:record(page))
+}
 
-  @history.record(page)
+type HistoryChange = record(Page) | amend(Page) | undo | redo
+
+// Every change to the history comes through here, so that the findings keep up with it. Returns
+// false if there's nothing to record, undo or redo.
+fn App.change_history(edit self, take change: HistoryChange) -> Bool {
+  match take change {
+    :record(page) => {
+      if page.problem == @problem() { return false }
+      @history.record(page)
+    }
+    :amend(page) => @history.amend(page)
+    :undo => if not @history.undo() { return false }
+    :redo => if not @history.redo() { return false }
+  }
+
   @findings = examine(@history.present.value)
+  true
 }
 
 fn examine(page: Page) -> Frozen<Findings> {

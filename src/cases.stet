@@ -14,8 +14,7 @@ fn App.turn_page(edit self, by: Int) {
   claim @problem() == (old self).problem()
 
   page = Page { problem: @problem(), case: (@case() + by).floor_mod(@problem().cases.size) }
-  @history.amend(page)
-  @findings = examine(@history.present.value)
+  _ = @change_history(:amend(page))
   @show_case()
 }
 

@@ -101,9 +101,6 @@ fn App.reverse_polygon(edit self) {
   @redraw(drawing => drawing.polygons[polygon] = drawing.polygons[polygon].reversed())
 }
 
-// This differs after an undo or a redo if that has brought another case to the screen.
-fn App.position(self) -> (Size, Size) { (@case(), @problem().cases.size) }
-
 // In an unfinished polygon, this takes back the last corner.
 fn App.undo(edit self) {
   if edit @gesture is :outlining(corners) {
@@ -113,15 +110,14 @@ fn App.undo(edit self) {
   }
 
   @check_idle()
-  position = @position()
-  if not @history.undo() { fail Refusal { reason: "There's nothing to undo." } }
-  @findings = examine(@history.present.value)
-  if @position() != position { @show_case() }
+  @retrace(:undo, "There's nothing to undo.")
 }
 
-fn App.redo(edit self) {
-  position = @position()
-  if not @history.redo() { fail Refusal { reason: "There's nothing to redo." } }
-  @findings = examine(@history.present.value)
-  if @position() != position { @show_case() }
+fn App.redo(edit self) { @retrace(:redo, "There's nothing to redo.") }
+
+// Undoes or redoes a step, and brings its case into sight if that's another one.
+fn App.retrace(edit self, take change: HistoryChange, reason_if_none: Str) {
+  shown = copy @history.present
+  if not @change_history(change) { fail Refusal { reason: reason_if_none } }
+  if not @history.present.shows_same_case(shown.value) { @show_case() }
 }
