@@ -35,7 +35,7 @@ pub type Gesture = idle | outlining(corners: List<Point>) | carrying(Vertex)
 // The line at the bottom of the screen, which lasts until the next command.
 pub type Notice = silent | news(Text) | refusal(Text)
 
-// A command can't be carried out, and has changed nothing.
+// A command or an entry at a prompt can't be carried out, and has changed nothing.
 type Refusal { reason: Text }
 
 // What's known about the drawing. It's worked out once for each change.
@@ -163,8 +163,10 @@ fn examine(page: Page) -> Frozen<Findings> {
 
 pub fn App.perform(edit self, command: Command) {
   @notice = :silent
-  @carry_out(command) catch refusal { @notice = :refusal(refusal.reason) }
+  @carry_out(command) catch refusal { @show_refusal(refusal) }
 }
+
+fn App.show_refusal(edit self, refusal: Refusal) { @notice = :refusal(refusal.reason) }
 
 fn App.carry_out(edit self, command: Command) {
   if command.needs_idle_pen { @check_idle() }
@@ -237,14 +239,20 @@ pub fn App.close_prompt(edit self) {
   @open(if @mode is :typing_limits { :editing_rules(0) } else { :drawing })
 }
 
-pub fn App.go_to_entry(edit self) {
-  (x, y) = typed.pair(@entry) else {
-    @notice = :refusal("Type two whole numbers from -1e18 to 1e18.")
-    return
+// Acts on what has been typed at the open prompt, which stays open if that's refused.
+pub fn App.accept_entry(edit self) {
+  {
+    if @mode is :typing_limits { @set_limits_from_entry() } else { @go_to_entry() }
+    @close_prompt()
+  } catch refusal {
+    @show_refusal(refusal)
   }
+}
 
+fn App.go_to_entry(edit self) {
+  (x, y) = typed.pair(@entry)
+    else fail Refusal { reason: "Type two whole numbers from -1e18 to 1e18." }
   @pen = Point { x, y }
-  @close_prompt()
 }
 
 fn App.check_idle(self) {

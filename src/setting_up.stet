@@ -19,11 +19,10 @@ pub fn App.change_rule(edit self, row: RuleRow) {
   }
 }
 
-pub fn App.set_limits_from_entry(edit self) {
+fn App.set_limits_from_entry(edit self) {
   if typed.pair(@entry) is some((low, high)) and low <= high {
     @revise(page => page.problem.rules.limits = Limits { low, high })
-    @close_prompt()
   } else {
-    @notice = :refusal("Type two whole numbers from -1e18 to 1e18, the lowest first.")
+    fail Refusal { reason: "Type two whole numbers from -1e18 to 1e18, the lowest first." }
   }
 }

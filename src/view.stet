@@ -46,11 +46,9 @@ pub fn show(edit app: App) {
   notice_line(app)
   match app.mode {
     :drawing | :browsing(_) | :asking_to_drop(_) | :exporting => {}
-    :going_to => if prompt(edit app, "Go to", "x y, such as 1e9 -25") { app.go_to_entry() }
+    :going_to => prompt(edit app, "Go to", "x y, such as 1e9 -25")
     :editing_rules(row) => rules_dialog(edit app, row)
-    :typing_limits => if prompt(edit app, "Coordinate limits", "lowest highest, such as 0 1e9") {
-      app.set_limits_from_entry()
-    }
+    :typing_limits => prompt(edit app, "Coordinate limits", "lowest highest, such as 0 1e9")
     :helping => help_dialog(edit app)
     :quitting => ui.quit()
   }
@@ -204,13 +202,9 @@ fn rule_text(declared: Rules, row: RuleRow) -> Text {
   }
 }
 
-// Returns true when Enter is pressed.
-fn prompt(edit app: App, title: Str, placeholder: Str) -> Bool {
-  var is_entered = false
+fn prompt(edit app: App, title: Str, placeholder: Str) {
   ui.dialog(title, title, () => {
-    is_entered = ui.text_input("entry", edit app.entry, placeholder: placeholder)
+    if ui.text_input("entry", edit app.entry, placeholder: placeholder) { app.accept_entry() }
     if ui.is_pressed(:escape) { app.close_prompt() }
   })
-
-  is_entered
 }
