@@ -24,7 +24,8 @@ pub type Mode =
   | editing_rules(row: Size)
   | typing_limits
   | helping
-  | asking_to_drop(corner_count: Size)
+  // Whether to drop the corners of the unfinished polygon.
+  | asking_to_drop
   // These two are requests, which main and the view carry out at once.
   | exporting
   | quitting

@@ -58,9 +58,7 @@ fn App.finish(edit self) {
 // Drops what the pen is in the middle of, or else the chosen line. Undo can't bring back an
 // unfinished polygon, so it asks before it drops several corners.
 fn App.cancel(edit self) {
-  if @gesture is :outlining(corners) and corners.size >= 2 {
-    return @open(:asking_to_drop(corners.size))
-  }
+  if @gesture is :outlining(corners) and corners.size >= 2 { return @open(:asking_to_drop) }
 
   if @gesture is :idle { (@line_start, @line_end) = (none, none) }
   @gesture = :idle

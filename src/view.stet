@@ -23,7 +23,7 @@ const muted = Style { dim: true }
 pub fn show(edit app: App) {
   ui.intercept_keys(event => {
     // Ctrl-C has to get through, to end the program.
-    if app.mode is :asking_to_drop(_) and event is not :key(:char('c'), :ctrl) {
+    if app.mode is :asking_to_drop and event is not :key(:char('c'), :ctrl) {
       app.answer_drop(event is :key(:char('y'), :plain))
       return true
     }
@@ -45,7 +45,7 @@ pub fn show(edit app: App) {
   pen_lines(app)
   notice_line(app)
   match app.mode {
-    :drawing | :browsing(_) | :asking_to_drop(_) | :exporting => {}
+    :drawing | :browsing(_) | :asking_to_drop | :exporting => {}
     :going_to => prompt(edit app, "Go to", "x y, such as 1e9 -25")
     :editing_rules(row) => rules_dialog(edit app, row)
     :typing_limits => prompt(edit app, "Coordinate limits", "lowest highest, such as 0 1e9")
@@ -143,8 +143,11 @@ fn notice_line(app: App) {
     ui.text("An outside change to problem.json was moved to {name}", style: bad)
   }
 
-  if app.mode is :asking_to_drop(count) {
-    return ui.text("Drop {count} corners? y drops them, any other key keeps them.", style: bad)
+  if app.mode is :asking_to_drop and app.gesture is :outlining(corners) {
+    return ui.text(
+      "Drop {corners.size} corners? y drops them, any other key keeps them.",
+      style: bad,
+    )
   }
 
   match app.notice {
