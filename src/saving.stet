@@ -19,6 +19,8 @@ pub fn State.new(loaded: Problem?) -> State {
 // A change is saved before it's shown, since a timer wouldn't run during an export, while keys are
 // waiting or after Ctrl-Z. Drawing goes on after a failure, and the save is tried again.
 pub fn State.autosave(edit self, folder: Path) {
+  claim before storage.save(_, _, _, occasion) { occasion is :change }
+
   if @has_changes() and (@app.save_failure is none or ui.every("save", retry_interval)) {
     @app.save_failure = none
     @save(folder, :change) catch e { @app.save_failure = "{e}" }

@@ -86,6 +86,10 @@ pub fn save(folder: Path, problem: Problem, on_disk: OnDisk, occasion: Occasion)
     inspect returned :missing | :current | :earlier or set_aside returned _
   }
 
+  // A last save that finds the problem already there does no more than sync it.
+  claim before io.save(_, _, _) { not (occasion is :ending and inspect returned :current) }
+  claim before set_aside(_, _) { inspect returned :outside(_) }
+
   var copy_name: Text? = none
   match inspect(folder, problem, on_disk) {
     :current if occasion is :ending => {
