@@ -486,6 +486,17 @@ fn count_intact(folder: Str, export: Export) -> Size {
   export.files().count(((path, text)) => read_file("fence/{folder}/{path}") == text)
 }
 
+test "README.md's example exports the file that it shows" with scenarios {
+  scenarios.run(main, autostart: false, () => {
+    sketcher = start()
+    press(sketcher, "vg10 6\rvg-2 7\rv\r\ten ] f{change_rule("Convex")}", "Layout, Convex")
+    press(sketcher, "w", "Wrote export-001: 9 valid tests")
+    expect end(sketcher, :quit).is_empty()
+    expect read_file("fence/export-001/valid/01-original.in")
+      == "1\n3\n0 0\n10 6\n-2 7\n2\n5 3\n7 4\n"
+  })
+}
+
 test "an export files each case by its verdict, and leaves earlier exports alone" with scenarios {
   scenarios.run(main, autostart: false, () => {
     sketcher = start()
