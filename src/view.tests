@@ -168,7 +168,11 @@ test "Space draws a point, and v and Enter draw a polygon" {
   expect screen_after(keys).contains(each("■A1", "■A2", "■A3", "●p1"))
 }
 
-test "two points in one place have their own mark" { expect screen_after("  ll").contains("◎p1+") }
+test "two points in one place have their own mark" {
+  (before_mark, after_mark) = screen_after("  ll").cut_text("◎p1+")
+  (before_pen_at_origin, _) = screen_after("").cut_text("+")
+  expect after_mark is not none and before_mark.char_count() == before_pen_at_origin.char_count()
+}
 
 test "a vertex can be moved, or left where it was" {
   expect places_after("{triangle}mll\r") == [(0, 0), (8, 0), (2, 6)]
