@@ -35,21 +35,20 @@
 - While I browse, a highlight leaves the vertices' names whole. Enter on a near miss puts the pen on its vertex, and lays the line along its edge.
 - Left and right are as seen from the line's start, looking toward its end. A jump goes on from the spot on the line that's nearest to the pen.
 - A new case goes last, and deleting one renumbers those after it. A problem always has a case.
-- Undo covers drawings, cases and rules, even with the rules dialog closed, and lasts until the program ends. Moving the pen, the line or to another case isn't a step, so undo and redo first go to the case that they change. Nor is an action that leaves the problem exactly as it was.
+- Undo covers drawings, cases and rules, even with the rules dialog closed, and lasts until the program ends. Moving the pen, the line or to another case isn't a step, so undo and redo first go to the case that they change.
 - An unfinished polygon or move isn't saved. `q` refuses until it's finished or canceled, but Ctrl-C drops it.
 - With two or more corners placed, Esc or `z` asks before it drops them. Only a lowercase `y` does. Ctrl-C ends the program, and any other key or a paste only closes the question.
 - A few hundred vertices is the size that matters, and at that size a change must feel immediate.
 
 ### Exports
 
-- An empty case, or one that the layout can't hold, gets no file. An invalid case gets no variants.
-- A variant is left out if it would be the same as an earlier file of its case. So is an enlargement that can't at least double, and a shear if all of the vertices are on one line along its diagonal, as a single place is, if no whole k of 1 or more fits, or if it would slant an edge while Rectilinear is promised. None of these goes in invalid/, and the report says which reason it was.
+- An invalid case gets no variants, and a variant that's left out doesn't go in invalid/ either. Where two of a case's files would be the same, the earlier one is kept.
 - A reflected polygon keeps its first corner and lists the rest in reverse, so that it still runs the same way round. In any other variant, corners and points keep their order. The report names coincidences and near misses as they are in the original.
 - If an enlargement loses near misses, its line in the report says so.
 
 ### Saving
 
 - Only one copy of the program can have a folder open. problem.json is only loaded at the start, and if it's damaged then, it's refused and left as it is.
-- A change is saved before it's shown. A save that fails is reported, and tried again every 200 ms.
+- A save that fails is reported, and tried again every 200 ms.
 - Ending by `q`, Ctrl-C or a signal that lets the program finish counts as one more save, during which Ctrl-C, SIGTERM and SIGHUP are ignored. If it fails, the problem is printed and the exit code is 1. It writes and says nothing if the file already holds my problem, however it's spelled, or if the problem is new and I never changed it, even if something else has made a problem.json meanwhile.
 - A save that finds an outside version in problem.json first copies it to `problem-outside-001.json`, or the next free number, unless an earlier copy has just those contents. The screen names the copy until the program ends, and the last save names it on standard error. The two versions aren't merged, and one that lands during the save itself can still be lost.
